@@ -33,6 +33,10 @@ pub type Holder = townsfolk | tycoon(Tycoon) | company(Company)
 
 pub const holder_count = 16
 
+pub const all_holders: List<Holder> = Tycoon.all.map(tycoon => Holder.tycoon(tycoon))
+  + Company.all.map(company => Holder.company(company))
+  + [Holder.townsfolk]
+
 // Each holder has a place of their own in a list of `holder_count` items.
 pub fn Holder.seat(self) -> Int {
   match self {

@@ -1,5 +1,5 @@
 // The town's share register, which says who holds what. Only `transfer` can change it.
-import ./cast { Company, Holder, Tycoon, company_count, holder_count }
+import ./cast { Company, Holder, Tycoon, all_holders, company_count, holder_count }
 
 pub const shares_issued = 100
 
@@ -47,6 +47,20 @@ pub fn Register.held(self, holder: Holder, company: Company) -> Int {
 }
 
 pub fn Register.height(self, company: Company) -> Int { @heights[Int(company)] }
+
+// How far a company is below the highest one. It shrinks along every holding, so it shows that a
+// walk up the holdings comes to an end.
+pub spec fn Register.room_above(self, company: Company) -> Int {
+  claim result >= 0
+
+  (@heights.max() else 0) - @height(company)
+}
+
+pub fn Register.holders(self, company: Company) -> List<Holder> {
+  claim every holder in result { @held(holder, company) > 0 }
+
+  all_holders.filter(holder => @held(holder, company) > 0)
+}
 
 // Whether `upper` is `lower` itself, or is at the end of a chain of holdings that starts there.
 pub fn Register.rests_on(self, upper: Company, lower: Company) -> Bool {

@@ -1,0 +1,134 @@
+// Buying and selling shares.
+import ./cast { Company, Holder, Tycoon }
+import ./control { directs, empire }
+import ./register { shares_issued }
+import ./town { Town }
+
+// Once the townsfolk have no more to sell, a raid can pry this many shares from one other holder.
+pub const raid_limit = 10
+
+// Every share in a raid costs this percentage of the usual price.
+pub const raid_percent = 150
+
+pub type Count = Int where 1 <= it <= shares_issued, "Choose from 1 to 100 shares."
+
+// `holder` is the buyer in a purchase, and the seller in a sale.
+pub data Deal { holder: Holder, company: Company, count: Count }
+
+// Shares that their holder has no wish to sell.
+pub data Pried { from: Holder, count: Int }
+
+pub data Quote { price: Int, cost: Int, pried: Pried? }
+
+pub type Refusal =
+  | not_yours
+  | circular
+  | too_few(available: Int)
+  | too_dear(missing: Int)
+  | no_deals_left
+
+// A tycoon's own shares can't be pried loose while they have a second company to lean on.
+pub fn is_cornered(town: Town, tycoon: Tycoon) -> Bool { empire(town.register, tycoon).size <= 1 }
+
+fn can_be_raided(town: Town, raider: Tycoon, holder: Holder) -> Bool {
+  match holder {
+    :townsfolk => false
+    :tycoon(tycoon) => tycoon != raider and is_cornered(town, tycoon)
+    :company(_) => not directs(town.register, raider, holder)
+  }
+}
+
+// The most that a raid could pry loose, which comes from the largest holder that's open to one.
+pub fn raidable(town: Town, raider: Tycoon, company: Company) -> Pried? {
+  claim if result is some(pried) {
+    can_be_raided(town, raider, pried.from)
+      and 0 < pried.count <= min(10, town.held(pried.from, company))
+  }
+
+  holders = town.register.holders(company).filter(holder => can_be_raided(town, raider, holder))
+  from = try holders.max_by(holder => town.held(holder, company))
+  Pried { from, count: min(raid_limit, town.held(from, company)) }
+}
+
+// How many shares `tycoon` could get in one deal, given the money.
+pub fn available(town: Town, tycoon: Tycoon, company: Company) -> Int {
+  town.held(:townsfolk, company) + (raidable(town, tycoon, company)?.count else 0)
+}
+
+// What a purchase would cost, or why it would be refused.
+pub fn quote(town: Town, tycoon: Tycoon, deal: Deal) -> Quote {
+  if not directs(town.register, tycoon, deal.holder) { fail Refusal.not_yours }
+  if town.register.would_be_circular(deal.holder, deal.company) { fail Refusal.circular }
+  pried = to_pry(town, tycoon, deal)
+  usual_price = town.price(deal.company)
+  price = if pried is none { usual_price } else { usual_price * raid_percent / 100 }
+  cost = price * deal.count
+  funds = town.cash(deal.holder) + town.credit_limit(deal.holder, bought: usual_price * deal.count)
+  if cost > funds { fail Refusal.too_dear(cost - funds) }
+  Quote { price, cost, pried }
+}
+
+fn to_pry(town: Town, tycoon: Tycoon, deal: Deal) -> Pried? {
+  offered = town.held(:townsfolk, deal.company)
+  if deal.count <= offered { return none }
+  most = raidable(town, tycoon, deal.company) else fail Refusal.too_few(offered)
+  if deal.count > offered + most.count { fail Refusal.too_few(offered + most.count) }
+  Pried { from: most.from, count: deal.count - offered }
+}
+
+pub fn buy(edit town: Town, tycoon: Tycoon, deal: Deal) -> Quote {
+  spec before = old town
+  claim if fails { identical(town, before) }
+  claim if succeeds { directs(before.register, tycoon, deal.holder) }
+  claim if succeeds {
+    town.held(deal.holder, deal.company) == before.held(deal.holder, deal.company) + deal.count
+  }
+
+  // A purchase makes no money and loses none.
+  claim town.purses.sum() == before.purses.sum()
+
+  // Nobody but the townsfolk ever loses more than ten shares to one.
+  claim every holder: Holder, company: Company {
+    holder == :townsfolk or town.held(holder, company) >= before.held(holder, company) - 10
+  }
+
+  terms = quote(town, tycoon, deal)
+  if terms.pried is some(pried) {
+    trade(edit town, deal.company, pried.from, deal.holder, pried.count, terms.price)
+  }
+
+  trade(
+    edit town,
+    deal.company,
+    :townsfolk,
+    deal.holder,
+    deal.count - (terms.pried?.count else 0),
+    terms.price,
+  )
+  terms
+}
+
+// The townsfolk will always buy, at the usual price.
+pub fn sell(edit town: Town, tycoon: Tycoon, deal: Deal) {
+  if not directs(town.register, tycoon, deal.holder) { fail Refusal.not_yours }
+  held = town.held(deal.holder, deal.company)
+  if held < deal.count { fail Refusal.too_few(held) }
+  trade(edit town, deal.company, deal.holder, :townsfolk, deal.count, town.price(deal.company))
+}
+
+// Shares go one way, and money goes the other.
+pub fn trade(
+  edit town: Town,
+  company: Company,
+  seller: Holder,
+  buyer: Holder,
+  count: Int,
+  price: Int,
+) {
+  if count == 0 { return }
+  town.register.transfer(company, seller, buyer, count) catch _ {
+    panic("a trade is checked before it's made")
+  }
+
+  town.pay(buyer, seller, count * price)
+}

@@ -1,0 +1,87 @@
+import ./control { controller }
+import ./samples { bare_town, give, set_cash }
+
+fn by_ladders(count: Count, company: Company) -> Deal {
+  Deal { holder: :company(:ladders), company, count }
+}
+
+// Mrs. Vane holds 51 shares of the Hatters, which holds `count` of the Bakery.
+fn town_with_rival(count: Int) -> Town {
+  var town = bare_town()
+  set_cash(edit town, :ladders, 50_000)
+  give(edit town, :tycoon(:vane), 51, :hatters)
+  give(edit town, :company(:hatters), count, :bakery)
+  town
+}
+
+test "a company spends its cash, and then borrows" {
+  var town = bare_town()
+  set_cash(edit town, :ladders, 1_000)
+  expect buy(edit town, :you, by_ladders(51, :bakery))
+    == Quote { price: 80, cost: 4_080, pried: none }
+  expect town.loan(:company(:ladders)) == 3_080
+  expect controller(town.register, :bakery) == :you
+}
+
+test "the bank lends up to half of the assets, counting the new shares, and not a dollar more" {
+  var town = bare_town()
+  expect quote(town, :you, by_ladders(60, :laundry)).cost == 6_000
+  set_cash(edit town, :ladders, -1)
+  expect quote(town, :you, by_ladders(60, :laundry)) fails Refusal.too_dear(1)
+}
+
+test "the bank lends nothing to a person" {
+  deal = Deal { holder: :tycoon(:you), company: :bakery, count: 1 }
+  expect quote(bare_town(), :you, deal) fails Refusal.too_dear(80)
+}
+
+test "you can't deal for a company that you don't control" {
+  var town = town_with_rival(51)
+  deal = Deal { holder: :company(:hatters), company: :bakery, count: 1 }
+  expect buy(edit town, :you, deal) fails Refusal.not_yours
+  expect sell(edit town, :you, deal) fails Refusal.not_yours
+}
+
+test "a circle is refused, however much money there is" {
+  var town = bare_town()
+  give(edit town, :company(:ladders), 51, :bakery)
+  set_cash(edit town, :bakery, 50_000)
+  deal = Deal { holder: :company(:bakery), company: :ladders, count: 1 }
+  expect buy(edit town, :you, deal) fails Refusal.circular
+}
+
+test "a raid pays half as much again for every share, and pays those that it takes them from" {
+  var town = town_with_rival(51)
+  expect quote(town, :you, by_ladders(49, :bakery)).price == 80
+  terms = buy(edit town, :you, by_ladders(51, :bakery))
+  expect terms
+    == Quote { price: 120, cost: 6_120, pried: Pried { from: :company(:hatters), count: 2 } }
+  expect town.cash(:company(:hatters)) == 240
+  expect controller(town.register, :bakery) == :you
+}
+
+test "sixty-one shares are too many for one raid, but sixty aren't" {
+  expect quote(town_with_rival(61), :you, by_ladders(51, :bakery)) fails Refusal.too_few(49)
+  expect quote(town_with_rival(60), :you, by_ladders(50, :bakery)).pried?.count == 10
+}
+
+test "a tycoon's own shares are safe until they're down to one company" {
+  expect quote(town_with_rival(51), :you, by_ladders(51, :hatters)) fails Refusal.too_few(49)
+  expect quote(town_with_rival(50), :you, by_ladders(51, :hatters)).pried?.from
+    == Holder.tycoon(:vane)
+}
+
+test "you can't raid your own companies" {
+  var town = bare_town()
+  give(edit town, :company(:ladders), 100, :bakery)
+  expect available(town, :you, :bakery) == 0
+}
+
+test "a sale brings in the usual price" {
+  var town = bare_town()
+  give(edit town, :company(:ladders), 51, :bakery)
+  expect sell(edit town, :you, by_ladders(52, :bakery)) fails Refusal.too_few(51)
+  sell(edit town, :you, by_ladders(1, :bakery))
+  expect town.cash(:company(:ladders)) == 80
+  expect controller(town.register, :bakery) is none
+}
