@@ -16,11 +16,12 @@ pub table Payout | title: Str {
 }
 
 // `purses` has each holder's money by their seat, and a company's is negative while it's in debt.
-// `weather` and `profits` are those of the last year that ended.
+// `weather`, `profits` and `dividends` are those of the last year that ended.
 pub data Town {
   register: Register = Register(),
   purses: [Int; holder_count] = [0; holder_count],
   profits: [Int; company_count] = [0; company_count],
+  dividends: [Int; company_count] = [0; company_count],
   payouts: [Payout; company_count] = [Payout.half; company_count],
   weather: Weather = :fair,
 }
@@ -32,6 +33,9 @@ pub fn Town.cash(self, holder: Holder) -> Int { @purses[holder.seat()] }
 pub fn Town.loan(self, holder: Holder) -> Int { max(0, -@cash(holder)) }
 
 pub fn Town.profit(self, company: Company) -> Int { @profits[Int(company)] }
+
+// What each share was last paid.
+pub fn Town.dividend(self, company: Company) -> Int { @dividends[Int(company)] }
 
 pub fn Town.payout(self, company: Company) -> Payout { @payouts[Int(company)] }
 
