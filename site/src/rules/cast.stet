@@ -11,12 +11,12 @@ pub table Company | title: Str       | works: Int | temper: Temper {
   hatters         | "Hatters"        | 12_000     | :fickle
   pickles         | "Pickle Works"   | 14_000     | :steady
   foundry         | "Foundry"        | 16_000     | :ordinary
-  cinema          | "Picture House"  | 20_000     | :fickle
-  dairy           | "Dairy"          | 24_000     | :steady
-  brewery         | "Brewery"        | 30_000     | :ordinary
-  hotel           | "Grand Hotel"    | 38_000     | :fickle
-  tramway         | "Tramway"        | 52_000     | :ordinary
-  power           | "Power Station"  | 70_000     | :steady
+  cinema          | "Picture House"  | 18_000     | :fickle
+  dairy           | "Dairy"          | 20_000     | :steady
+  brewery         | "Brewery"        | 24_000     | :ordinary
+  hotel           | "Grand Hotel"    | 28_000     | :fickle
+  tramway         | "Tramway"        | 34_000     | :ordinary
+  power           | "Power Station"  | 40_000     | :steady
 }
 
 pub const company_count = 12

@@ -1,5 +1,5 @@
 // What a tycoon commands, and how little of it they own.
-import ./cast { Company, Holder, Tycoon, company_count }
+import ./cast { Company, Holder, Tycoon, all_holders, company_count }
 import ./register { Register, has_a_hundred_shares, shares_issued }
 
 pub const majority = 51
@@ -68,6 +68,11 @@ pub fn directs(register: Register, tycoon: Tycoon, holder: Holder) -> Bool {
     :tycoon(person) => person == tycoon
     :company(company) => controls(register, tycoon, company)
   }
+}
+
+// Everyone who deals as `tycoon` says: the tycoon in person, and then their companies.
+pub fn agents(register: Register, tycoon: Tycoon) -> List<Holder> {
+  all_holders.filter(holder => directs(register, tycoon, holder))
 }
 
 // The part of a company's profit, from 0 to 1, that would reach `tycoon` if every company paid out

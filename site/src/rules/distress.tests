@@ -22,19 +22,19 @@ fn sales_to_raise(short: Int) -> List<(Company, Int)> {
 }
 
 test "the least profitable holding goes first, and no more of it than is needed" {
-  // In a fire sale, a share of the Hotel fetches $304, and one of the Power Station $560.
+  // In a fire sale, a share of the Hotel fetches $224, and one of the Power Station $320.
   expect sales_to_raise(0) == []
-  expect sales_to_raise(304) == [(:hotel, 1)]
-  expect sales_to_raise(305) == [(:hotel, 2)]
-  expect sales_to_raise(609) == [(:hotel, 2), (:power, 1)]
-  expect sales_to_raise(608 + 1_680 + 1) == [(:hotel, 2), (:power, 3), (:bakery, 1)]
+  expect sales_to_raise(224) == [(:hotel, 1)]
+  expect sales_to_raise(225) == [(:hotel, 2)]
+  expect sales_to_raise(449) == [(:hotel, 2), (:power, 1)]
+  expect sales_to_raise(448 + 960 + 1) == [(:hotel, 2), (:power, 3), (:bakery, 1)]
 }
 
 test "a company that can't raise enough sells all that it holds" {
   var town = town_with_three_holdings()
   _ = raise_cash(edit town, :ladders, 1_000_000)
   expect town.holdings(:company(:ladders)) == []
-  expect town.cash(:company(:ladders)) == 608 + 1_680 + 51 * 64
+  expect town.cash(:company(:ladders)) == 448 + 960 + 51 * 64
 }
 
 test "of two holdings that earn the same, the smaller company goes first" {

@@ -1,6 +1,8 @@
 // Small towns for the tests of the rules, whose figures can be worked out by hand.
 import ./cast { Company, Holder }
-import ./town { Town }
+import ./deals { Count, Deal }
+import ./game { Move }
+import ./town { Payout, Town }
 
 // Nobody has any money, and you hold 51 shares of the Ladder Factory.
 pub fn bare_town() -> Town {
@@ -15,4 +17,41 @@ pub fn give(edit town: Town, holder: Holder, count: Int, company: Company) {
 
 pub fn set_cash(edit town: Town, company: Company, dollars: Int) {
   town.purses[Holder.company(company).seat()] = dollars
+}
+
+pub fn purchase(buyer: Company, count: Count, company: Company) -> Move {
+  :buy(Deal { holder: :company(buyer), company, count })
+}
+
+fn set_payouts(payout: Payout, companies: [Company]) -> List<Move> {
+  companies.map(company => Move.set_payout(company, payout))
+}
+
+// A way to win all of the first town, which a search found.
+pub fn winning_moves() -> List<Move> {
+  small = [Company.bakery, :laundry, :hatters, :pickles, :foundry]
+  years: List<(List<Move>, List<Move>)> = [
+    (
+      [purchase(:ladders, 61, :dairy), purchase(:dairy, 51, :power)],
+      set_payouts(:nothing, [:ladders, :dairy, :power]),
+    ),
+    (
+      [purchase(:power, 61, :tramway), purchase(:tramway, 61, :brewery)],
+      set_payouts(:nothing, [:brewery, :tramway]),
+    ),
+    ([purchase(:brewery, 51, :pickles)], set_payouts(:nothing, [:pickles])),
+    (
+      [purchase(:tramway, 51, :cinema), purchase(:laundry, 10, :pickles)],
+      set_payouts(:nothing, [:laundry, :hotel]),
+    ),
+    (
+      [purchase(:brewery, 51, :hatters), purchase(:pickles, 51, :bakery)],
+      set_payouts(:nothing, [:bakery, :hatters]),
+    ),
+    ([purchase(:hotel, 51, :foundry), purchase(:power, 10, :hatters)], set_payouts(:strip, small)),
+    ([purchase(:ladders, 10, :foundry)], set_payouts(:nothing, small)),
+    ([], []),
+  ]
+
+  years.flat_map(((purchases, payouts)) => purchases + payouts + [Move.end_year])
 }

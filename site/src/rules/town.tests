@@ -16,9 +16,9 @@ test "a crash cuts the value of works, but not of cash or of loans" {
   set_cash(edit town, :bakery, 2_000)
   set_cash(edit town, :laundry, -4_000)
   town.weather = :crash
-  expect town.price(:bakery) == 48 + 20
-  expect town.price(:laundry) == 60 - 40
-  expect town.spare(:company(:laundry)) == -1_000
+  expect town.price(:bakery) == 52 + 20
+  expect town.price(:laundry) == 65 - 40
+  expect town.spare(:company(:laundry)) == -750
 }
 
 test "a company that owes more than it has still has a price" {

@@ -3,10 +3,10 @@ import ./cast { Company, Temper }
 
 // `prices` is what works are valued at after such a year, as a percentage of their fair value.
 pub table Weather | title: Str | prices: Int {
-  boom            | "Boom"     | 120
+  boom            | "Boom"     | 115
   fair            | "Fair"     | 100
-  slump           | "Slump"    | 75
-  crash           | "Crash"    | 60
+  slump           | "Slump"    | 80
+  crash           | "Crash"    | 65
 }
 
 pub fn Weather.is_bad(self) -> Bool { self == :slump or self == :crash }

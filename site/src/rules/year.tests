@@ -13,20 +13,20 @@ test "a dividend comes down the whole ladder in one year, and thins as it comes"
   town.payouts.fill(:whole)
   _ = close_books(edit town, :fair)
 
-  // The Dairy makes $2,160, and the Ladder Factory $660 of its own.
-  expect town.dividend(:dairy) == 21
-  expect town.profit(:ladders) == 660 + 51 * 21
-  expect town.cash(:tycoon(:you)) == 51 * 17
+  // The Dairy makes $1,800, and the Ladder Factory $660 of its own.
+  expect town.dividend(:dairy) == 18
+  expect town.profit(:ladders) == 660 + 51 * 18
+  expect town.cash(:tycoon(:you)) == 51 * 15
 }
 
 test "each policy pays what it says" {
-  for (payout, per_share) in [(Payout.nothing, 0), (:half, 10), (:whole, 21), (:strip, 71)] {
+  for (payout, per_share) in [(Payout.nothing, 0), (:half, 9), (:whole, 18), (:strip, 68)] {
     var town = bare_town()
     set_cash(edit town, :dairy, 5_000)
     town.payouts[Int(Company.dairy)] = payout
     _ = close_books(edit town, :fair)
     expect town.dividend(:dairy) == per_share
-    expect town.cash(:company(:dairy)) == 7_160 - 100 * per_share
+    expect town.cash(:company(:dairy)) == 6_800 - 100 * per_share
   }
 }
 
@@ -34,7 +34,7 @@ test "interest comes out of profit, and a loss pays no dividend" {
   var town = bare_town()
   set_cash(edit town, :hotel, -1_000)
   _ = close_books(edit town, :slump)
-  expect town.profit(:hotel) == -3_040 - 70
+  expect town.profit(:hotel) == -2_240 - 70
   expect town.dividend(:hotel) == 0
 }
 
@@ -43,9 +43,9 @@ test "a crash breaks a ladder that was built on loans" {
   set_cash(edit town, :ladders, -6_000)
   sales = close_books(edit town, :crash).flat_map(it => it.sales)
 
-  // The Dairy pays $3 a share, and is then worth $148 a share. The Ladder Factory owes
-  // 6,000 + 420 + 360 - 153, and may only owe half of 3,600 + 51 * 148.
-  expect sales == [Sale { seller: :ladders, company: :dairy, count: 9, price: 118, short: 1_053 }]
+  // The Dairy pays $3 a share, and is then worth $133 a share. The Ladder Factory owes
+  // 6,000 + 420 + 360 - 153, and may only owe half of 3,900 + 51 * 133.
+  expect sales == [Sale { seller: :ladders, company: :dairy, count: 13, price: 106, short: 1_286 }]
   expect empire(town.register, :you) == [:ladders]
 }
 

@@ -1,0 +1,103 @@
+import ./cast { Holder, Tycoon, all_holders }
+import ./control { agents, empire, ownership, votes }
+import ./deals { Count, available }
+import ./founding { first_town }
+import ./samples { purchase, winning_moves }
+
+test "the whole of the first town can be won, and kept through the crash" {
+  var game = Game(first_town)
+  for move in winning_moves() { game.play(move) }
+  expect game.is_over() and empire(game.town.register, :you) == Company.all
+  expect game.play(:end_year) fails GameOver {}
+}
+
+test "there are two purchases a year, and a refused one isn't counted" {
+  var game = Game(first_town)
+  expect game.play(purchase(:ladders, 100, :power)) fails Refusal.too_dear(_)
+  game.play(purchase(:ladders, 51, :bakery))
+  game.play(purchase(:bakery, 1, :dairy))
+  expect game.play(purchase(:bakery, 1, :dairy)) fails Refusal.no_deals_left
+  game.play(:sell(Deal { holder: :company(:bakery), company: :dairy, count: 1 }))
+  game.play(:end_year)
+  expect game.purchases_left == 2 and game.year() == 1923
+}
+
+test "only your own companies' dividends can be set" {
+  var game = Game(first_town)
+  expect game.play(:set_payout(:hatters, :strip)) fails Refusal.not_yours
+}
+
+test "every town has one slump from 1924 to 1926, and a crash in 1929" (number: Int) {
+  almanac = write_almanac(number)
+  expect almanac.size == 8 and almanac[7] == :crash
+  expect almanac.count(it => it.is_bad()) == 2 and almanac[2..5].has(:slump)
+}
+
+// A generated step is turned into a move that's likely to be allowed.
+type Step =
+  | take_over(u8, Company)
+  | nibble(u8, Company, Count)
+  | drop(u8, Count)
+  | pay(Company, Payout)
+  | wait
+
+fn move_for(game: Game, step: Step) -> Move? {
+  register = game.town.register
+  yours = agents(register, :you)
+  match step {
+    :take_over(who, company) => {
+      count = try Count.of(51 - votes(register, :you, company))
+      Move.buy(Deal { holder: yours[Int(who) % yours.size], company, count })
+    }
+    :nibble(who, company, count) =>
+      Move.buy(Deal { holder: yours[Int(who) % yours.size], company, count })
+    :drop(who, count) => {
+      holder = yours[Int(who) % yours.size]
+      Move.sell(Deal { holder, company: try game.town.holdings(holder).last(), count })
+    }
+    :pay(company, payout) => Move.set_payout(company, payout)
+    :wait => Move.end_year
+  }
+}
+
+fn expect_sound(town: Town) {
+  expect town.purses.sum() == 0
+  for tycoon in Tycoon.all { expect town.cash(:tycoon(tycoon)) >= 0 }
+  for company in Company.all {
+    expect all_holders.sum(holder => town.held(holder, company)) == 100
+    expect Tycoon.all.sum(tycoon => ownership(town.register, tycoon, company)) < 1.000001
+  }
+}
+
+// Ends the year, and checks each thing that was reported.
+fn end_year_and_check(edit game: Game) {
+  game.play(:end_year)
+  report = game.reports[game.reports.size - 1]
+  for item in report.items {
+    expect_sound(item.town)
+    if item.news is :sold(seller, short, sales) {
+      expect item.town.dividend(seller) == 0
+      expect sales.sum(it => it.count * it.price) >= short
+        or item.town.holdings(:company(seller)) == []
+    }
+  }
+}
+
+test "any game keeps its books straight to the end" (number: u16, steps: List<Step>) {
+  set_time_limit(120s)
+  var game = Game(number)
+  for step in steps {
+    move = move_for(game, step) else continue
+    if game.is_over() { break }
+    if move == :end_year {
+      end_year_and_check(edit game)
+      continue
+    }
+
+    before = copy game
+    game.play(move) catch _ { expect game == before }
+    expect_sound(game.town)
+  }
+
+  while not game.is_over() { end_year_and_check(edit game) }
+}
