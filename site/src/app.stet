@@ -1,3 +1,12 @@
+import ./picture/stage { Stage }
+import ./rules/founding { first_town }
+import ./rules/game { Game }
+
 view Page() {
-  <main class="flow narrow"><h1>"Nothing to Lean On"</h1></main>
+  live game = Game(first_town)
+
+  <main class="light">
+    <h1>"Nothing to Lean On"</h1>
+    <div style.height="700px"><Stage town={@game.town} frame={:wide}/></div>
+  </main>
 }

@@ -1,0 +1,42 @@
+// One company: its building, filled with gold as far as you own it, and its sign.
+import ../rules/cast { Company, Tycoon }
+import ../rules/control { controller, ownership }
+import ../rules/town { Town }
+import ../words { dollars, owns, percent }
+import ./art { art_of, bulk }
+
+pub view Building(town: Town, company: Company, has_side_sign: Bool) {
+  live art = art_of(company)
+  live master = controller(town.register, company)
+  live yours = ownership(town.register, :you, company)
+  live caption = if @master is some(tycoon) {
+    "{owns(tycoon)} {percent(ownership(town.register, tycoon, company))}"
+  } else {
+    "{dollars(town.price(company))} a share"
+  }
+
+  <g
+    class="building"
+    class.raised={@master is not none}
+    class.side-sign={has_side_sign and @master is not none}
+  >
+    <rect class="reach" x="-40" y="-50" width="80" height="56"/>
+    <g transform="scale({bulk(company)})">
+      <path class="walls" d={@art.walls}/>
+      <path
+        class="gold"
+        d={@art.walls}
+        style.clip-path="inset({100.0 - @yours * 100.0}% 0 0) fill-box"
+      />
+      <path class="lines outline" d={@art.walls}/>
+      <path class="windows" d={@art.windows}/>
+      <path class="lines" d={@art.lines}/>
+    </g>
+    <rect class="plank" x="-34" width="68" height="4" rx="2"/>
+    <g class="sign">
+      <rect x="-47" y="4" width="94" height="31" rx="3"/>
+      <text class="name" y="18">{company.title}</text>
+      <text class="caption" y="30.5">{@caption}</text>
+    </g>
+  </g>
+}

@@ -1,0 +1,13 @@
+.stage {
+  position: relative;
+  height: 100%;
+  overflow: hidden;
+  background: linear-gradient(transparent, #fbf1d8 88%) #b9dbe0;
+  transition: background-color 1.2s;
+}
+.stage.boom { background-color: #f8d9a0 }
+.stage.slump { background-color: #8794a3 }
+.stage.crash { background-color: #343850 }
+
+svg { display: block; width: 100%; height: 100%; overflow: visible; user-select: none }
+.vacant { fill: #ffffff14; stroke: #3d4a3255; stroke-dasharray: 3 3 }

@@ -1,0 +1,34 @@
+// How figures and names are written on the page.
+import ./rules/cast { Company, Holder, Tycoon }
+
+pub fn dollars(amount: Int) -> Text {
+  if amount < 0 { "−${amount.abs().with_commas()}" } else { "${amount.with_commas()}" }
+}
+
+// `part` is from 0 to 1. A thin slice keeps enough digits to show that it's there.
+pub fn percent(part: F64) -> Text {
+  points = part * 100.0
+  if points == 0.0 { return "0%" }
+  if points < 0.01 { return "<0.01%" }
+  digits = if points < 0.995 { 2 } else if points < 9.95 { 1 } else { 0 }
+  "{points.to_fixed(digits)}%"
+}
+
+pub fn name_of(holder: Holder) -> Str {
+  match holder {
+    :townsfolk => "Townsfolk"
+    :tycoon(tycoon) => tycoon.title
+    :company(company) => company.title
+  }
+}
+
+pub table owns(tycoon: Tycoon) -> Str {
+  :you   => "you own"
+  :vane  => "she owns"
+  :grubb => "he owns"
+}
+
+expect dollars(1_234_567) == "$1,234,567" and dollars(-50) == "−$50"
+
+expect [0.0, 0.00001, 0.0046, 0.0677, 0.0999, 0.51].map(percent)
+  == ["0%", "<0.01%", "0.46%", "6.8%", "10%", "51%"]
