@@ -1,12 +1,29 @@
+import ./panels/company { CompanyCard }
+import ./panels/scoreboard { Scoreboard }
+import ./picture/lens { Lens }
 import ./picture/stage { Stage }
-import ./rules/founding { first_town }
-import ./rules/game { Game }
+import ./session
 
 view Page() {
-  live game = Game(first_town)
+  var lens = Lens.command
+  live town = session.game.town
 
-  <main class="light">
-    <h1>"Nothing to Lean On"</h1>
-    <div style.height="700px"><Stage town={@game.town} frame={:wide}/></div>
-  </main>
+  <div class="page light">
+    <header class="masthead"><h1>"Nothing to Lean On"</h1></header>
+    <main>
+      <section class="outlook" aria-label="The town">
+        <Scoreboard town={@town} lens={edit @lens}/>
+        <Stage
+          town={@town}
+          frame={:wide}
+          lens={@lens}
+          selected={session.selected}
+          on.select={session.select(value)}
+        />
+      </section>
+      <aside class="desk" aria-label="Your desk">
+        <div class="papers"><CompanyCard town={@town} company={session.selected}/></div>
+      </aside>
+    </main>
+  </div>
 }

@@ -1,4 +1,5 @@
 import test_tabs { css, open_tab }
+import ./steps { pick }
 
 with test_tabs
 
@@ -11,4 +12,42 @@ test "the first picture has each tycoon's ladder, and the rest of the town in th
 
   // The Bakery has works of $8,000, and $8,800 in cash.
   expect tab.texts(css("[data-company=bakery] .caption")) == ["$168 a share"]
+}
+
+test "the scoreboard sets what you command against what you own" {
+  tab = open_tab("/")
+
+  // The Ladder Factory is $6,000 of the town's $230,000.
+  expect tab.texts(css(".gauge strong")) == ["2.6%", "1.3%"]
+  expect tab.texts(css(".gauge small"))
+    == ["1 of 12 companies, with works of $6,000", "$3,060 of works, so each $1 commands $1.96"]
+}
+
+test "through the other lens, a building's area is your part of it" {
+  tab = open_tab("/")
+  tab.click(css(".gauge.own"))
+  expect tab.texts(css("[data-company=hatters] .caption")) == ["you own 0%"]
+  expect (tab.attribute(css("[data-company=ladders] .solid"), "style") else "").contains(
+    "scale: 0.714"
+  )
+  tab.click(css(".gauge.command"))
+  expect tab.texts(css("[data-company=hatters] .caption")) == ["she owns 51%"]
+}
+
+test "picking a building opens its books" {
+  tab = open_tab("/")
+  pick(tab, :hatters)
+  expect tab.texts(css(".allegiance")) == ["Mrs. Vane's"]
+  expect tab.texts(css(".holders li")) == ["Mrs. Vane 51", "Townsfolk 49"]
+  expect tab.count(css(".shares i")) == 100 and tab.count(css(".shares .camp-vane")) == 51
+
+  // It has works of $12,000, $14,400 in cash, and 51 shares of the Picture House at $369.
+  expect tab.texts(css(".books dd")) == ["$452", "$12,000", "$1,680", "$14,400", "$15,409", "0%"]
+  expect tab.texts(css(".holdings li")) == ["51 of the Picture House earned $1,285"]
+}
+
+test "a building can be picked from the keyboard" {
+  tab = open_tab("/")
+  tab.press_in(css("[data-company=power]"), "enter")
+  expect tab.texts(css(".company-card h2")) == ["Power Station"]
 }

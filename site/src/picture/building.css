@@ -1,4 +1,6 @@
 .reach { fill: transparent }
+.ghost { fill: #fffaeb55; stroke: var(--camp); stroke-dasharray: 2.5 2 }
+.solid { transition: scale .9s }
 .walls { fill: var(--camp); fill-rule: evenodd; transition: fill .6s }
 .gold { fill: var(--gold); fill-rule: evenodd; transition: clip-path .6s }
 .windows, .lines { stroke: var(--ink); stroke-linejoin: round; stroke-linecap: round }

@@ -4,12 +4,16 @@ import ../rules/control { controller, ownership }
 import ../rules/town { Town }
 import ../words { dollars, owns, percent }
 import ./art { art_of, bulk }
+import ./lens { Lens }
 
-pub view Building(town: Town, company: Company, has_side_sign: Bool) {
+pub view Building(town: Town, company: Company, lens: Lens, has_side_sign: Bool) {
   live art = art_of(company)
   live master = controller(town.register, company)
   live yours = ownership(town.register, :you, company)
-  live caption = if @master is some(tycoon) {
+  live gilded = if lens == :own { 1.0 } else { @yours }
+  live caption = if lens == :own {
+    "you own {percent(@yours)}"
+  } else if @master is some(tycoon) {
     "{owns(tycoon)} {percent(ownership(town.register, tycoon, company))}"
   } else {
     "{dollars(town.price(company))} a share"
@@ -22,15 +26,18 @@ pub view Building(town: Town, company: Company, has_side_sign: Bool) {
   >
     <rect class="reach" x="-40" y="-50" width="80" height="56"/>
     <g transform="scale({bulk(company)})">
-      <path class="walls" d={@art.walls}/>
-      <path
-        class="gold"
-        d={@art.walls}
-        style.clip-path="inset({100.0 - @yours * 100.0}% 0 0) fill-box"
-      />
-      <path class="lines outline" d={@art.walls}/>
-      <path class="windows" d={@art.windows}/>
-      <path class="lines" d={@art.lines}/>
+      <path class="ghost" d={@art.walls}/>
+      <g class="solid" style.scale={lens.size(@yours)}>
+        <path class="walls" d={@art.walls}/>
+        <path
+          class="gold"
+          d={@art.walls}
+          style.clip-path="inset({100.0 - @gilded * 100.0}% 0 0) fill-box"
+        />
+        <path class="lines outline" d={@art.walls}/>
+        <path class="windows" d={@art.windows}/>
+        <path class="lines" d={@art.lines}/>
+      </g>
     </g>
     <rect class="plank" x="-34" width="68" height="4" rx="2"/>
     <g class="sign">

@@ -11,3 +11,8 @@
 
 svg { display: block; width: 100%; height: 100%; overflow: visible; user-select: none }
 .vacant { fill: #ffffff14; stroke: #3d4a3255; stroke-dasharray: 3 3 }
+
+.company { cursor: pointer; outline: none }
+.company:hover { --sign: #fff; --sign-edge: var(--ink) }
+.company.selected { --sign: var(--ink); --sign-edge: var(--ink); --sign-ink: var(--paper) }
+.company:focus-visible { filter: drop-shadow(0 0 1px #fff) drop-shadow(0 0 4px #0b57d0) }

@@ -4,10 +4,11 @@ import ../rules/town { Town }
 import ./art { art_of, bulk, roof_height }
 import ./building { Building }
 import ./layout { Frame, Layout, Spot, tycoon_height }
+import ./lens { Lens }
 import ./props { Figure, Ladder, Point }
 import ./scenery { Scenery }
 
-pub view Stage(town: Town, frame: Frame) {
+pub view Stage(town: Town, frame: Frame, lens: Lens, selected: Company, on.select: Company) {
   live layout = Layout(town, frame)
   live spots = @layout.spots
 
@@ -50,10 +51,17 @@ pub view Stage(town: Town, frame: Frame) {
         spot = @spots[Holder.company(company).seat()]
         <g
           class="company camp-{@layout.rung(company)?.master.name else "none"}"
+          class.selected={company == selected}
           data-company={company.name}
+          role="button"
+          tabindex="0"
+          aria-pressed={company == selected}
+          on.click={on.select(company)}
+          on.keydown.enter={on.select(company)}
+          on.keydown.space.prevent={on.select(company)}
           transform="translate({spot.x} {spot.y}) scale({spot.scale})"
         >
-          <Building town={town} company={company} has_side_sign={frame == :wide}/>
+          <Building town={town} company={company} lens={lens} has_side_sign={frame == :wide}/>
         </g>
       }
     </svg>

@@ -23,6 +23,8 @@ pub fn commanded(town: Town, tycoon: Tycoon) -> Int {
 
 pub fn Standing.commanded_part(self) -> F64 { F64(@commanded) / F64(town_worth) }
 
+pub fn Standing.owned_dollars(self) -> Int { @owned.round().to_int_clamped(0, town_worth) }
+
 pub fn Standing.owned_part(self) -> F64 { @owned / F64(town_worth) }
 
 // How many dollars are commanded for each one that's owned.

@@ -1,0 +1,75 @@
+// The card for the company that's selected: who holds it, and what's in its books.
+import ../rules/cast { Company, Temper, Tycoon }
+import ../rules/control { controller, ownership }
+import ../rules/distress { cents_earned, selling_order }
+import ../rules/town { Town }
+import ../words { dollars, percent }
+import ./shareholders { Shareholders }
+
+table describe(temper: Temper) -> Str {
+  :steady   => "A steady trade, which pays even in a crash."
+  :ordinary => "An ordinary trade, which loses a little in a crash."
+  :fickle   => "A fickle trade: rich in a boom, ruinous in a crash."
+}
+
+table allegiance(master: Tycoon?) -> Str {
+  some(:you)   => "Yours"
+  some(:vane)  => "Mrs. Vane's"
+  some(:grubb) => "Col. Grubb's"
+  none         => "Independent"
+}
+
+pub view CompanyCard(town: Town, company: Company, children: view()) {
+  live master = controller(town.register, company)
+
+  <article class="company-card camp-{@master?.name else "none"}">
+    <header>
+      <h2>{company.title}</h2>
+      <span class="allegiance">{allegiance(@master)}</span>
+      <p>{describe(company.temper)}</p>
+    </header>
+    <div><Shareholders town={town} company={company}/></div>
+    <Books town={town} company={company}/>
+    children()
+    <Holdings town={town} company={company}/>
+  </article>
+}
+
+view Books(town: Town, company: Company) {
+  live cash = town.cash(:company(company))
+
+  <dl class="books">
+    <div><dt>"A share"</dt><dd>{dollars(town.price(company))}</dd></div>
+    <div><dt>"Works"</dt><dd>{dollars(town.weather.works_value(company))}</dd></div>
+    <div><dt>"Last profit"</dt><dd>{dollars(town.profit(company))}</dd></div>
+    <div class.owing={@cash < 0}>
+      <dt>
+        if @cash < 0 { "Loan" } else { "Cash" }
+      </dt>
+      <dd>{dollars(@cash.abs())}</dd>
+    </div>
+    <div><dt>"Loan limit"</dt><dd>{dollars(town.credit_limit(:company(company)))}</dd></div>
+    <div class="your-part">
+      <dt>"You own"</dt><dd>{percent(ownership(town.register, :you, company))}</dd>
+    </div>
+  </dl>
+}
+
+view Holdings(town: Town, company: Company) {
+  live order = selling_order(town, :company(company))
+
+  if not @order.is_empty() {
+    <section class="holdings">
+      <h3>"What it holds"</h3>
+      <ol>
+        for held in @order {
+          <li>
+            <span>"{town.held(:company(company), held)} of the {held.title} "</span>
+            <span>"earned {dollars(cents_earned(town, :company(company), held) / 100)}"</span>
+          </li>
+        }
+      </ol>
+      <small>"Short of cash, it sells whichever earned it least that year."</small>
+    </section>
+  }
+}
