@@ -23,3 +23,11 @@
 .camp-vane { --camp: #7b4a9e }
 .camp-grubb { --camp: #1f7470 }
 .camp-none { --camp: #cdc2a9 }
+
+/* The forms for buying and for selling. */
+.deal { display: grid; grid-template-columns: minmax(0, 1fr); gap: 8px }
+.deal > * { margin: 0 }
+.deal .primary { width: 100%; font-size: 1rem }
+.prospect { display: grid; align-content: start; gap: 6px; min-height: 4.4rem; font-size: .88rem; line-height: 1.35 }
+.prospect p { margin: 0 }
+.refusal, .borrowing { color: var(--alarm) }

@@ -1,7 +1,22 @@
 // Steps that the page tests share.
 import test_tabs { BrowserTab, css }
-import ./rules/cast { Company }
+import ./rules/cast { Company, Holder }
 
 pub fn pick(tab: BrowserTab, company: Company) {
   tab.click(css(".company .name", text: company.title))
 }
+
+pub fn choose(tab: BrowserTab, field: Str, holder: Holder) { tab.type(field, "{holder.seat()}") }
+
+pub fn buy(tab: BrowserTab, buyer: Company, count: Int, company: Company) {
+  pick(tab, company)
+  choose(tab, "Buyer", :company(buyer))
+  tab.type("Shares", "{count}")
+  tab.click(css("#buy"))
+}
+
+// What the open form says would come of its deal.
+pub fn prospect(tab: BrowserTab) -> Text { tab.texts(css(".prospect > p")).join(" ") }
+
+// The companies that the picture shows on your ladder, from the smallest.
+pub fn yours(tab: BrowserTab) -> List<Text> { tab.texts(css(".company.camp-you .name")) }

@@ -22,6 +22,16 @@ pub fn name_of(holder: Holder) -> Str {
   }
 }
 
+// A holder's name in the middle of a sentence.
+pub fn the(holder: Holder) -> Text {
+  match holder {
+    :townsfolk => "the townsfolk"
+    :tycoon(:you) => "you"
+    :tycoon(rival) => rival.title
+    :company(company) => "the {company.title}"
+  }
+}
+
 pub table owns(tycoon: Tycoon) -> Str {
   :you   => "you own"
   :vane  => "she owns"

@@ -26,6 +26,7 @@ pub type Refusal =
   | too_few(available: Int)
   | too_dear(missing: Int)
   | no_deals_left
+  | game_over
 
 // A tycoon's own shares can't be pried loose while they have a second company to lean on.
 pub fn is_cornered(town: Town, tycoon: Tycoon) -> Bool { empire(town.register, tycoon).size <= 1 }

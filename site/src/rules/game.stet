@@ -12,13 +12,12 @@ pub const purchases_a_year = 2
 
 pub type Move = buy(Deal) | sell(Deal) | set_payout(Company, Payout) | end_year
 
-pub data GameOver {}
-
 pub type Game {
   pub readonly town: Town,
   pub readonly purchases_left: Int = purchases_a_year,
   pub readonly plans: List<Plan>,
   pub readonly reports: List<Report> = [],
+  pub readonly moves: List<Move> = [],
   almanac: List<Weather>,
 }
 
@@ -32,7 +31,7 @@ pub fn Game.year(self) -> Int { first_year + @reports.size }
 pub fn Game.is_over(self) -> Bool { @year() > last_year }
 
 pub fn Game.play(edit self, move: Move) {
-  if @is_over() { fail GameOver {} }
+  if @is_over() { fail Refusal.game_over }
   match move {
     :buy(deal) => {
       if @purchases_left == 0 { fail Refusal.no_deals_left }
@@ -46,6 +45,15 @@ pub fn Game.play(edit self, move: Move) {
     }
     :end_year => @end_year()
   }
+
+  @moves.push(move)
+}
+
+// The game as it would be after a move.
+pub fn Game.after(self, move: Move) -> Game {
+  var next = copy self
+  next.play(move)
+  next
 }
 
 fn Game.end_year(edit self) {

@@ -8,7 +8,7 @@ test "the whole of the first town can be won, and kept through the crash" {
   var game = Game(first_town)
   for move in winning_moves() { game.play(move) }
   expect game.is_over() and empire(game.town.register, :you) == Company.all
-  expect game.play(:end_year) fails GameOver {}
+  expect game.play(:end_year) fails Refusal.game_over
 }
 
 test "there are two purchases a year, and a refused one isn't counted" {

@@ -1,0 +1,104 @@
+// The form for buying shares, which says what would come of a purchase before it's made.
+import ../rules/cast { Company, Holder }
+import ../rules/control { agents, majority, ownership, votes }
+import ../rules/deals { Count, Deal, Quote, Refusal, quote }
+import ../rules/game { Game }
+import ../rules/rivals { safe_majority }
+import ../rules/town { Town }
+import ../words { dollars, name_of, percent, the }
+import ./advice { explain, shares_to_reach, suggested_buyer, suggested_count }
+import ./fields { CountField, HolderField }
+
+type Prospect = allowed(terms: Quote, after: Game) | refused(Refusal)
+
+fn weigh(game: Game, deal: Deal) -> Prospect {
+  {
+    after = game.after(:buy(deal))
+    :allowed(quote(game.town, :you, deal), after)
+  } catch refusal {
+    :refused(refusal)
+  }
+}
+
+pub view BuyForm(game: Game, company: Company, on.buy: Deal) {
+  var count: Count? = suggested_count(game.town, company)
+  var chosen_buyer: Holder? = none
+  live town = game.town
+  live buyer = @chosen_buyer else suggested_buyer(@town, company, suggested_count(@town, company))
+  live deal = @count.map(it => Deal { holder: @buyer, company, count: it })
+  live prospect = @deal.map(it => weigh(game, it))
+
+  <form
+    class="deal"
+    on.submit={if @deal is some(deal) and @prospect is some(:allowed(_, _)) { on.buy(deal) }}
+  >
+    <HolderField
+      label="Buyer"
+      holders={agents(@town.register, :you)}
+      chosen={@buyer}
+      on.choose={@chosen_buyer = value}
+    >
+      view describe(holder) { "{name_of(holder)}, {means(@town, holder)}" }
+    </HolderField>
+    <CountField count={edit @count}>
+      for (aim, label) in [(majority, "Control"), (safe_majority, "Raid-proof")] key aim {
+        needed = shares_to_reach(@town, company, aim) else continue
+        <button
+          type="button"
+          class="small"
+          aria-pressed={@count == needed}
+          on.click={@count = needed}
+        >
+          "{label}: {needed}"
+        </button>
+      }
+    </CountField>
+    <div class="prospect" role="status">
+      if @deal is some(deal) and @prospect is some(prospect) {
+        match prospect {
+          :allowed(terms, after) => <Outcome
+            before={@town}
+            after={after}
+            deal={deal}
+            terms={terms}
+          />
+          :refused(refusal) => <p class="refusal">{explain(refusal, deal)}</p>
+        }
+      } else {
+        <p class="refusal">"Choose from 1 to 100 shares."</p>
+      }
+    </div>
+    if @prospect is some(:allowed(terms, _)) {
+      <button id="buy" class="primary">
+        "{if terms.pried is none { "Buy" } else { "Raid" }} for {dollars(terms.cost)}"
+      </button>
+    } else {
+      <button id="buy" class="primary" disabled>"Buy"</button>
+    }
+  </form>
+}
+
+fn means(town: Town, holder: Holder) -> Text {
+  loan = town.loan(holder)
+  if loan > 0 { "owing {dollars(loan)}" } else { "with {dollars(town.cash(holder))}" }
+}
+
+view Outcome(before: Town, after: Game, deal: Deal, terms: Quote) {
+  live borrowed = after.town.loan(deal.holder) - before.loan(deal.holder)
+  live your_votes = votes(after.town.register, :you, deal.company)
+  live your_part = percent(ownership(after.town.register, :you, deal.company))
+
+  <p>
+    if @your_votes >= majority {
+      "You'd " <b>"command it"</b> " with {@your_votes} votes, and own {@your_part}. "
+    } else {
+      "You'd have {@your_votes} of the {majority} votes that you need, and own {@your_part}. "
+    }
+    if terms.pried is some(pried) {
+      "This pries {pried.count} from {the(pried.from)}, so each share costs {dollars(terms.price)}. "
+    }
+    if @borrowed > 0 {
+      <b class="borrowing">"It takes a loan of {dollars(@borrowed)}."</b>
+    }
+  </p>
+}

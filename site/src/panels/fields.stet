@@ -1,0 +1,36 @@
+// The fields that buying and selling have in common.
+import ../rules/cast { Holder }
+import ../rules/deals { Count }
+
+pub view HolderField(
+  label: Str,
+  holders: [Holder],
+  chosen: Holder,
+  on.choose: Holder,
+  describe: view(Holder),
+) {
+  <label class="field">
+    <span>{label}</span>
+    <select
+      value={chosen.seat()}
+      on.change={
+        if holders.first_where(it => it.seat() == value) is some(holder) { on.choose(holder) }
+      }
+    >
+      for holder in holders key holder.seat() {
+        <option value={holder.seat()}>describe(holder)</option>
+      }
+    </select>
+  </label>
+}
+
+// `children` are buttons for the counts that are most likely to be wanted.
+pub view CountField(edit count: Count?, children: view()) {
+  <div class="field">
+    <label for="count">"Shares"</label>
+    <div class="counts">
+      <input id="count" type="number" min="1" max="100" value={edit @count}/>
+      children()
+    </div>
+  </div>
+}
