@@ -18,6 +18,8 @@
   --alarm: #b3121f;
 }
 
+h2, h3 { font-family: var(--font-heading); font-weight: 700 }
+
 /* Whatever belongs to a tycoon's camp is drawn in that tycoon's color. */
 .camp-you { --camp: var(--yours) }
 .camp-vane { --camp: #7b4a9e }

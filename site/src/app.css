@@ -23,4 +23,3 @@ main { display: grid; grid-template-columns: minmax(0, 1fr) 380px }
   grid-template: minmax(0, 1fr) auto / minmax(0, 1fr);
   border-left: 2px solid var(--ink);
 }
-.papers { padding: 14px 18px; overflow-y: auto }

@@ -1,5 +1,4 @@
-import ./panels/buying { BuyForm }
-import ./panels/company { CompanyCard }
+import ./panels/desk { Dealing }
 import ./panels/scoreboard { Scoreboard }
 import ./picture/lens { Lens }
 import ./picture/stage { Stage }
@@ -23,16 +22,7 @@ view Page() {
         />
       </section>
       <aside class="desk" aria-label="Your desk">
-        <div class="papers">
-          <CompanyCard town={@town} company={session.selected}>
-            <BuyForm
-              key={(session.selected, session.game.moves.size)}
-              game={session.game}
-              company={session.selected}
-              on.buy={session.play(:buy(value))}
-            />
-          </CompanyCard>
-        </div>
+        <Dealing game={session.game}/>
       </aside>
     </main>
   </div>

@@ -12,3 +12,5 @@ pub fn select(company: Company) { @selected = company }
 pub fn play(move: Move) {
   @game.play(move) catch _ { panic("a move was offered that the rules refuse") }
 }
+
+pub fn undo() { @game = @game.undone() }

@@ -32,6 +32,12 @@ pub fn the(holder: Holder) -> Text {
   }
 }
 
+pub fn list_of(companies: [Company]) -> Text {
+  names = companies.map(company => the(:company(company)))
+  if names.size <= 1 { return names.join("") }
+  "{names[..names.size - 1].join(", ")} and {names[names.size - 1]}"
+}
+
 pub table owns(tycoon: Tycoon) -> Str {
   :you   => "you own"
   :vane  => "she owns"
@@ -42,3 +48,5 @@ expect dollars(1_234_567) == "$1,234,567" and dollars(-50) == "−$50"
 
 expect [0.0, 0.00001, 0.0046, 0.0677, 0.0999, 0.51].map(percent)
   == ["0%", "<0.01%", "0.46%", "6.8%", "10%", "51%"]
+
+expect list_of([:bakery, :dairy, :hotel]) == "the Bakery, the Dairy and the Grand Hotel"

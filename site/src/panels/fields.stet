@@ -9,9 +9,10 @@ pub view HolderField(
   on.choose: Holder,
   describe: view(Holder),
 ) {
-  <label class="field">
-    <span>{label}</span>
+  <div class="field">
+    <label for="holder">{label}</label>
     <select
+      id="holder"
       value={chosen.seat()}
       on.change={
         if holders.first_where(it => it.seat() == value) is some(holder) { on.choose(holder) }
@@ -21,7 +22,7 @@ pub view HolderField(
         <option value={holder.seat()}>describe(holder)</option>
       }
     </select>
-  </label>
+  </div>
 }
 
 // `children` are buttons for the counts that are most likely to be wanted.

@@ -13,6 +13,7 @@ pub const purchases_a_year = 2
 pub type Move = buy(Deal) | sell(Deal) | set_payout(Company, Payout) | end_year
 
 pub type Game {
+  pub readonly number: Int,
   pub readonly town: Town,
   pub readonly purchases_left: Int = purchases_a_year,
   pub readonly plans: List<Plan>,
@@ -23,7 +24,26 @@ pub type Game {
 
 pub fn Game.new(number: Int) -> Game {
   town = found_town(number)
-  Game { plans: make_plans(town), town, almanac: write_almanac(number) }
+  Game { number, plans: make_plans(town), town, almanac: write_almanac(number) }
+}
+
+// Plays a town again from its start, as far as the first move that's refused.
+pub fn replay(number: Int, moves: [Move]) -> Game {
+  var game = Game(number)
+  for move in moves {
+    game.play(move) catch _ { break }
+  }
+
+  game
+}
+
+// Only this year's moves can be taken back.
+pub fn Game.can_undo(self) -> Bool { @moves.last() is some(move) and move != :end_year }
+
+pub fn Game.undone(self) -> Game {
+  require @can_undo()
+
+  replay(@number, @moves[..@moves.size - 1])
 }
 
 pub fn Game.year(self) -> Int { first_year + @reports.size }

@@ -1,0 +1,70 @@
+// The panel beside the picture, where you make your moves.
+import widgets/tabs
+import ../rules/control { controls }
+import ../rules/game { Game }
+import ../session
+import ./buying { BuyForm }
+import ./company { CompanyCard }
+import ./dividend { DividendPicker }
+import ./selling { SellForm }
+
+table Side | title: Str {
+  buy      | "Buy shares"
+  sell     | "Sell shares"
+}
+
+pub view Dealing(game: Game) {
+  live company = session.selected
+
+  <div class="papers">
+    <CompanyCard town={game.town} company={@company}>
+      if controls(game.town.register, :you, @company) {
+        <DividendPicker
+          town={game.town}
+          company={@company}
+          on.choose={session.play(:set_payout(@company, value))}
+        />
+      }
+      <Forms key={@company} game={game}/>
+    </CompanyCard>
+  </div>
+  <footer>
+    <p class="purchases">"{game.purchases_left.with_noun("purchase", "purchases")} left"</p>
+    <button disabled={not game.can_undo()} on.click={session.undo()}>"Undo"</button>
+  </footer>
+}
+
+view Forms(game: Game) {
+  var side = Side.buy
+
+  // A form starts afresh whenever shares may have moved, but not when a dividend is set.
+  live round = game.moves.count(move => move is not :set_payout(_, _))
+
+  <div class="forms">
+    <tabs.Tabs
+      id="side"
+      aria-label="Deal"
+      items={Side.all}
+      selected={@side}
+      on.select={@side = value}
+    >
+      view label(tab) { {tab.title} }
+    </tabs.Tabs>
+    <tabs.Panel id="side">
+      match @side {
+        :buy => <BuyForm
+          key={@round}
+          game={game}
+          company={session.selected}
+          on.buy={session.play(:buy(value))}
+        />
+        :sell => <SellForm
+          key={@round}
+          game={game}
+          company={session.selected}
+          on.sell={session.play(:sell(value))}
+        />
+      }
+    </tabs.Panel>
+  </div>
+}

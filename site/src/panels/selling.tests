@@ -1,0 +1,38 @@
+import test_tabs { css, open_tab }
+import ../steps { buy, pick, prospect, yours }
+
+with test_tabs
+
+test "spare shares can be sold without losing control" {
+  tab = open_tab("/")
+  buy(tab, :ladders, 61, :bakery)
+  tab.click("Sell shares")
+  tab.click("Spare: 10")
+  expect prospect(tab) == "A sale doesn't use up a purchase."
+  tab.click("Sell for $1,680")
+  expect tab.texts(css(".holders li")) == ["Ladder Factory 51", "Townsfolk 49"]
+  expect tab.is_visible("1 purchase left")
+}
+
+test "a sale warns of all that would fall with it, and can be undone" {
+  tab = open_tab("/")
+  buy(tab, :ladders, 51, :bakery)
+  buy(tab, :bakery, 51, :laundry)
+  pick(tab, :bakery)
+  tab.click("Sell shares")
+  expect prospect(tab).ends_with("You'd lose control of the Bakery and the Laundry.")
+  tab.click(css("#sell"))
+  expect yours(tab) == ["Ladder Factory"]
+  tab.click("Undo")
+  expect yours(tab) == ["Ladder Factory", "Bakery", "Laundry"]
+}
+
+test "you can't sell shares that you don't have" {
+  tab = open_tab("/")
+  tab.click("Sell shares")
+  expect tab.is_visible("Neither you nor your companies hold any shares of the Dairy.")
+  pick(tab, :ladders)
+  tab.click("Sell shares")
+  tab.type("Shares", "52")
+  expect prospect(tab) == "Choose from 1 to 51 shares." and tab.is_disabled("Sell")
+}
