@@ -1,15 +1,20 @@
 import ./panels/desk { Dealing }
+import ./panels/gazette { Gazette }
 import ./panels/scoreboard { Scoreboard }
+import ./panels/timeline { Timeline }
 import ./picture/lens { Lens }
 import ./picture/stage { Stage }
 import ./session
 
 view Page() {
   var lens = Lens.command
-  live town = session.game.town
+  live town = session.shown_town
 
   <div class="page light">
-    <header class="masthead"><h1>"Nothing to Lean On"</h1></header>
+    <header class="masthead">
+      <h1>"Nothing to Lean On"</h1>
+      <Timeline past={session.known_weather} this_year={session.shown_year}/>
+    </header>
     <main>
       <section class="outlook" aria-label="The town">
         <Scoreboard town={@town} lens={edit @lens}/>
@@ -22,7 +27,11 @@ view Page() {
         />
       </section>
       <aside class="desk" aria-label="Your desk">
-        <Dealing game={session.game}/>
+        if session.telling is some(telling) {
+          <Gazette telling={telling}/>
+        } else if not session.game.is_over() {
+          <Dealing game={session.game}/>
+        }
       </aside>
     </main>
   </div>

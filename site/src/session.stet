@@ -2,9 +2,22 @@
 import ./rules/cast { Company }
 import ./rules/founding { first_town }
 import ./rules/game { Game, Move }
+import ./telling { Telling }
+
+const time_to_read = 1.9s
 
 pub var game = Game(first_town)
 pub var selected = Company.dairy
+
+// While a year is being told, the game has already moved on to the next.
+pub var telling: Telling? = none
+pub live shown_town = if @telling is some(telling) { telling.latest().town } else { @game.town }
+pub live shown_year = @telling?.report.year else @game.year()
+
+// The weather of each year that the player has been told about.
+pub live known_weather = @game.reports
+  .filter(report => report.year < @shown_year or (@telling?.knows_weather() else false))
+  .map(report => report.weather)
 
 pub fn select(company: Company) { @selected = company }
 
@@ -14,3 +27,27 @@ pub fn play(move: Move) {
 }
 
 pub fn undo() { @game = @game.undone() }
+
+pub fn end_year() {
+  play(:end_year)
+  @telling = @game.reports.last().map(report => Telling { report })
+}
+
+task tell_the_year {
+  run while not (@telling?.is_finished() else true)
+
+  loop {
+    await sleep(time_to_read)
+    if edit @telling is some(telling) { telling.told += 1 }
+  }
+}
+
+// Skips to the end of the report, or puts it away if that has been reached.
+pub fn go_on() {
+  if edit @telling is some(telling) and not telling.is_finished() {
+    telling.told = telling.report.items.size
+  } else {
+    @telling = none
+    Window.focus("end-year")
+  }
+}

@@ -20,3 +20,11 @@ pub fn prospect(tab: BrowserTab) -> Text { tab.texts(css(".prospect > p")).join(
 
 // The companies that the picture shows on your ladder, from the smallest.
 pub fn yours(tab: BrowserTab) -> List<Text> { tab.texts(css(".company.camp-you .name")) }
+
+pub fn end_year(tab: BrowserTab) {
+  tab.click(css("#end-year"))
+  tab.click("Skip ahead")
+  tab.click(css("#go-on"))
+}
+
+pub fn stories(tab: BrowserTab) -> List<Text> { tab.texts(css(".gazette li")) }

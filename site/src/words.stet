@@ -14,6 +14,8 @@ pub fn percent(part: F64) -> Text {
   "{points.to_fixed(digits)}%"
 }
 
+pub fn shares(count: Int) -> Text { count.with_noun("share", "shares") }
+
 pub fn name_of(holder: Holder) -> Str {
   match holder {
     :townsfolk => "Townsfolk"

@@ -4,7 +4,7 @@ import ../rules/control { agents, majority, votes }
 import ../rules/deals { Count, Deal, Refusal, quote }
 import ../rules/rivals { safe_majority }
 import ../rules/town { Town }
-import ../words { dollars, the }
+import ../words { dollars, shares, the }
 
 // How many more shares would bring your votes up to `aim`.
 pub fn shares_to_reach(town: Town, company: Company, aim: Int) -> Count? {
@@ -41,7 +41,7 @@ pub fn explain(refusal: Refusal, deal: Deal) -> Text {
     :circular =>
       "Refused: that would be a circle, since the {company} already owns a piece of {the(buyer)}."
     :too_few(0) => "No shares of the {company} can be had."
-    :too_few(most) => "Only {most.with_noun("share", "shares")} can be had in one purchase."
+    :too_few(most) => "Only {shares(most)} can be had in one purchase."
     :too_dear(missing) if buyer is :tycoon(_) =>
       "You're {dollars(missing)} short, and the bank lends only to companies."
     :too_dear(missing) =>

@@ -28,9 +28,10 @@ pub view Dealing(game: Game) {
       <Forms key={@company} game={game}/>
     </CompanyCard>
   </div>
-  <footer>
+  <footer class="desk-actions">
     <p class="purchases">"{game.purchases_left.with_noun("purchase", "purchases")} left"</p>
     <button disabled={not game.can_undo()} on.click={session.undo()}>"Undo"</button>
+    <button id="end-year" class="ink" on.click={session.end_year()}>"End {game.year()}"</button>
   </footer>
 }
 

@@ -4,7 +4,7 @@ import ../rules/control { agents, majority, votes }
 import ../rules/deals { Count, Deal }
 import ../rules/game { Game }
 import ../rules/report { losses_between }
-import ../words { dollars, list_of, name_of }
+import ../words { dollars, list_of, name_of, shares }
 import ./fields { CountField, HolderField }
 
 pub view SellForm(game: Game, company: Company, on.sell: Deal) {
@@ -32,12 +32,12 @@ view Form(game: Game, company: Company, sellers: [Holder], on.sell: Deal) {
   <form class="deal" on.submit={if @deal is some(deal) and @after is not none { on.sell(deal) }}>
     <HolderField label="Seller" holders={sellers} chosen={@seller} on.choose={@seller = value}>
       view describe(holder) {
-        "{name_of(holder)}, with {game.town.held(holder, company).with_noun("share", "shares")}"
+        "{name_of(holder)}, with {shares(game.town.held(holder, company))}"
       }
     </HolderField>
     <CountField count={edit @count}>
-      for (shares, label) in [(@surplus, "Spare"), (Count.of(@held), "All")] key label {
-        preset = shares else continue
+      for (amount, label) in [(@surplus, "Spare"), (Count.of(@held), "All")] key label {
+        preset = amount else continue
         <button
           type="button"
           class="small"
@@ -52,7 +52,7 @@ view Form(game: Game, company: Company, sellers: [Holder], on.sell: Deal) {
       if @after is some(after) {
         <Outcome before={game} after={after}/>
       } else {
-        <p class="refusal">"Choose from 1 to {@held.with_noun("share", "shares")}."</p>
+        <p class="refusal">"Choose from 1 to {shares(@held)}."</p>
       }
     </div>
     if @after is some(after) {

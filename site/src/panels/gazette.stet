@@ -1,0 +1,50 @@
+// The town's newspaper, which tells how a year ended.
+import ../rules/cast { Tycoon }
+import ../rules/report { Item }
+import ../session
+import ../telling { Telling }
+import ./headlines { casualties, headline, story }
+
+pub view Gazette(telling: Telling) {
+  live report = telling.report
+
+  <article class="gazette">
+    <header>
+      <p class="nameplate">"The Teetering Gazette"</p>
+      <p class="dateline"><span>"31 December {@report.year}"</span><span>"Two cents"</span></p>
+      <h2>
+        if telling.knows_weather() {
+          {headline(@report.weather)}
+        } else {
+          "The rivals make their moves"
+        }
+      </h2>
+    </header>
+    <div class="column"><Stories items={telling.items()} aria-live="polite"/></div>
+  </article>
+  <footer class="desk-actions">
+    <button id="go-on" class="ink" autofocus on.click={session.go_on()}>
+      if not telling.is_finished() {
+        "Skip ahead"
+      } else if session.game.is_over() {
+        "The reckoning"
+      } else {
+        "On to {@report.year + 1}"
+      }
+    </button>
+  </footer>
+}
+
+pub view Stories(items: [Item], ...ol) {
+  <ol class="stories" ...>
+    for at, item in items key at {
+      <li>
+        <span>{story(item.news)}</span>
+        for tycoon in Tycoon.all {
+          text = casualties(item.losses, tycoon) else continue
+          <strong class="camp-{tycoon.name}">" {text}"</strong>
+        }
+      </li>
+    }
+  </ol>
+}
