@@ -3,8 +3,9 @@ import ./panels/gazette { Gazette }
 import ./panels/scoreboard { Scoreboard }
 import ./panels/timeline { Timeline }
 import ./picture/lens { Lens }
-import ./picture/stage { Stage }
+import ./picture/stage { Mood, Stage }
 import ./session
+import ./telling { Telling }
 
 view Page() {
   var lens = Lens.command
@@ -20,7 +21,7 @@ view Page() {
         <Scoreboard town={@town} lens={edit @lens}/>
         <Stage
           town={@town}
-          frame={:wide}
+          mood={mood_of(session.telling)}
           lens={@lens}
           selected={session.selected}
           on.select={session.select(value)}
@@ -35,4 +36,10 @@ view Page() {
       </aside>
     </main>
   </div>
+}
+
+fn mood_of(telling: Telling?) -> Mood {
+  some(it) = telling else return :calm
+  if it.is_finished() { return :payday }
+  if it.knows_weather() and it.report.weather.is_bad() { :storm } else { :calm }
 }

@@ -1,5 +1,5 @@
 // Steps that the page tests share.
-import test_tabs { BrowserTab, css }
+import test_tabs { BrowserTab, css, open_blank_tab }
 import ./rules/cast { Company, Holder }
 
 pub fn pick(tab: BrowserTab, company: Company) {
@@ -28,3 +28,11 @@ pub fn end_year(tab: BrowserTab) {
 }
 
 pub fn stories(tab: BrowserTab) -> List<Text> { tab.texts(css(".gazette li")) }
+
+// Opens the page with its picture at rest, so that a test doesn't have to draw every frame.
+pub fn open_still() -> BrowserTab {
+  tab = open_blank_tab()
+  tab.set_reduced_motion(true)
+  tab.visit("/")
+  tab
+}

@@ -1,10 +1,10 @@
-import test_tabs { css, open_tab }
-import ../steps { buy, pick, yours }
+import test_tabs { css }
+import ../steps { buy, open_still, pick, yours }
 
 with test_tabs
 
 test "Undo gives back the money and the purchase" {
-  tab = open_tab("/")
+  tab = open_still()
   expect tab.is_disabled("Undo")
   buy(tab, :ladders, 51, :dairy)
   tab.click("Undo")
@@ -15,7 +15,7 @@ test "Undo gives back the money and the purchase" {
 }
 
 test "a dividend is set only for your own company, and leaves a half-filled form alone" {
-  tab = open_tab("/")
+  tab = open_still()
   expect tab.count(css(".dividend")) == 0
   pick(tab, :ladders)
   tab.type("Shares", "7")

@@ -7,6 +7,7 @@ path, rect, circle, .sun { transition: fill 1.2s, opacity 1.2s }
 .downs { fill: #b3c7a0 }
 .green { fill: #9db887 }
 .road { fill: #efe4c9; stroke: #8a7d63; stroke-width: 1.5 }
+.vacant { fill: #ffffff14; stroke: #3d4a3255; stroke-dasharray: 3 3 }
 
 .boom .rays { opacity: 1 }
 .slump .sun, .crash .sun { opacity: 0 }

@@ -1,6 +1,7 @@
 // The sky, the hills and the street, which run on past the edges of the frame.
 import ../rules/cast { Company }
 import ../rules/weather { Weather }
+import ./art { art_of, bulk }
 import ./layout { Frame, street_depth }
 
 const cloud = "M-46 0a14 14 0 0 1 4-27a22 22 0 0 1 40-10a18 18 0 0 1 31 11a13 13 0 0 1 5 26Z"
@@ -30,4 +31,15 @@ pub view Scenery(frame: Frame, weather: Weather) {
       }
     </g>
   </g>
+}
+
+// The outline that a building leaves behind when it's carried up a ladder.
+pub view VacantLot(frame: Frame, company: Company) {
+  live lot = frame.lot(company)
+
+  <path
+    class="vacant"
+    transform="translate({@lot.x} {@lot.y}) scale({bulk(company)})"
+    d={art_of(company).walls}
+  />
 }

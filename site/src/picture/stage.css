@@ -10,7 +10,21 @@
 .stage.crash { background-color: #343850 }
 
 svg { display: block; width: 100%; height: 100%; overflow: visible; user-select: none }
-.vacant { fill: #ffffff14; stroke: #3d4a3255; stroke-dasharray: 3 3 }
+
+/* Rain, which is a striped sheet that slides down. */
+.stage::after {
+  content: "";
+  position: absolute;
+  inset: -120px -120px 0;
+  background: radial-gradient(1px 15px, #fffc, transparent) 0 0 / 47px 120px, radial-gradient(1px 11px, #fff9, transparent) 20px 25px / 71px 60px;
+  transform: skewX(-12deg);
+  opacity: 0;
+  transition: opacity 1s;
+  pointer-events: none;
+}
+.storm::after { opacity: 1 }
+@media (prefers-reduced-motion: no-preference) { .storm::after { animation: rain .3s linear infinite } }
+@keyframes rain { to { translate: -25px 120px } }
 
 .company { cursor: pointer; outline: none }
 .company:hover { --sign: #fff; --sign-edge: var(--ink) }

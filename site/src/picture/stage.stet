@@ -1,54 +1,57 @@
 // The ownership diagram.
+import ../device
 import ../rules/cast { Company, Holder, Tycoon }
 import ../rules/town { Town }
-import ./art { art_of, bulk, roof_height }
 import ./building { Building }
-import ./layout { Frame, Layout, Spot, tycoon_height }
+import ./figure { Figure }
+import ./layout { Frame, Layout }
 import ./lens { Lens }
-import ./props { Figure, Ladder, Point }
-import ./scenery { Scenery }
+import ./motion { Body, at_rest, blown, sways }
+import ./rigging { Ladders, Threads }
+import ./scenery { Scenery, VacantLot }
 
-pub view Stage(town: Town, frame: Frame, lens: Lens, selected: Company, on.select: Company) {
-  live layout = Layout(town, frame)
-  live spots = @layout.spots
+// What's going on in the town, apart from who holds what.
+pub type Mood = calm | storm | payday
 
-  <div class="stage {town.weather.name}">
+pub view Stage(town: Town, mood: Mood, lens: Lens, selected: Company, on.select: Company) {
+  live frame = if device.is_narrow { Frame.tall } else { Frame.wide }
+  live layout = Layout(town, @frame)
+  live sway = sways(town, mood == :storm)
+  var moving = at_rest(@layout)
+  live bodies = if device.wants_stillness { at_rest(@layout) } else { @moving }
+
+  task blow {
+    run while not device.wants_stillness
+
+    var last_frame = await Window.next_frame()
+    loop {
+      now = await Window.next_frame()
+
+      // A hidden tab gets no frames, so a long gap counts as a short one.
+      seconds = min(now - last_frame, 50.0) / 1000.0
+      last_frame = now
+      targets = blown(@layout, @frame, @sway, now / 1000.0)
+      for seat, edit body in @moving { body.chase(targets[seat], seconds) }
+    }
+  }
+
+  <div class="stage {town.weather.name} {mood.name}">
     <svg
-      viewBox="0 0 {frame.width} {frame.height}"
+      viewBox="0 0 {@frame.width} {@frame.height}"
       preserveAspectRatio="xMidYMax meet"
       role="group"
       aria-label="Who controls what"
     >
-      <Scenery frame={frame} weather={town.weather}/>
-      for company in Company.all {
-        lot = frame.lot(company)
-        if @layout.rung(company) is not none {
-          <path
-            class="vacant"
-            transform="translate({lot.x} {lot.y}) scale({bulk(company)})"
-            d={art_of(company).walls}
-          />
-        }
-      }
-      for rung in @layout.rungs {
-        top = @spots[Holder.company(rung.company).seat()]
-        <g class="ladder" data-to={rung.company.name}>
-          <Ladder
-            foot={top_of(rung.support, @spots[rung.support.seat()])}
-            top={Point { x: top.x, y: top.y }}
-            scale={top.scale}
-            shares={town.held(rung.support, rung.company)}
-          />
-        </g>
-      }
+      <Scenery frame={@frame} weather={town.weather}/>
+      for rung in @layout.rungs { <VacantLot frame={@frame} company={rung.company}/> }
+      <Threads town={town} layout={@layout} bodies={@bodies} selected={selected}/>
+      <Ladders town={town} layout={@layout} bodies={@bodies} is_payday={mood == :payday}/>
       for tycoon in Tycoon.all {
-        spot = @spots[Holder.tycoon(tycoon).seat()]
-        <g class="camp-{tycoon.name}" transform="translate({spot.x} {spot.y})">
+        <g class="camp-{tycoon.name}" transform={placement(@bodies[Holder.tycoon(tycoon).seat()])}>
           <Figure tycoon={tycoon} is_holding={@layout.rungs.any(it => it.master == tycoon)}/>
         </g>
       }
       for company in Company.all {
-        spot = @spots[Holder.company(company).seat()]
         <g
           class="company camp-{@layout.rung(company)?.master.name else "none"}"
           class.selected={company == selected}
@@ -59,17 +62,16 @@ pub view Stage(town: Town, frame: Frame, lens: Lens, selected: Company, on.selec
           on.click={on.select(company)}
           on.keydown.enter={on.select(company)}
           on.keydown.space.prevent={on.select(company)}
-          transform="translate({spot.x} {spot.y}) scale({spot.scale})"
+          transform={placement(@bodies[Holder.company(company).seat()])}
         >
-          <Building town={town} company={company} lens={lens} has_side_sign={frame == :wide}/>
+          <Building town={town} company={company} lens={lens} has_side_sign={@frame == :wide}/>
         </g>
       }
     </svg>
   </div>
 }
 
-// Where a ladder stands on a holder, which is on a building's roof or in a tycoon's hands.
-fn top_of(holder: Holder, spot: Spot) -> Point {
-  height = if holder is :company(company) { roof_height(company) } else { tycoon_height }
-  Point { x: spot.x, y: spot.y - height * spot.scale }
+fn placement(body: Body) -> Text {
+  "translate({body.spot.x.to_fixed(2)} {body.spot.y.to_fixed(2)})"
+    + " rotate({body.tilt.to_fixed(2)}) scale({body.spot.scale.to_fixed(3)})"
 }

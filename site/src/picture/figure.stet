@@ -1,27 +1,5 @@
-// The ladders, and the tycoons who hold them up. Each is drawn from the origin.
-import math { pi }
+// The tycoons who hold the ladders up. Each stands at the origin.
 import ../rules/cast { Tycoon }
-
-pub data Point { x: F64, y: F64 }
-
-// A ladder from `foot` to `top`, with a tag that says how many shares it stands for.
-pub view Ladder(foot: Point, top: Point, scale: F64, shares: Int) {
-  live across = top.x - foot.x
-  live up = top.y - foot.y
-  live length = (@across * @across + @up * @up).sqrt() / scale
-  live degrees = @up.atan2(@across) * 180.0 / pi
-
-  <g transform="translate({foot.x} {foot.y}) rotate({@degrees}) scale({scale})">
-    <path class="rungs" d="M0 0H{@length}"/>
-    <path class="rails" d="M0-5H{@length}M0 5H{@length}"/>
-  </g>
-  <g
-    class="tag"
-    transform="translate({foot.x + @across * 0.5 - 17.0 * scale} {foot.y + @up * 0.5}) scale({scale})"
-  >
-    <text y="4">"{shares}"</text>
-  </g>
-}
 
 table hat_of(tycoon: Tycoon) -> Literal {
   :you   => "M-6-31q1-6 7-5t5 4l4 1Z"

@@ -1,0 +1,55 @@
+import test_tabs { BrowserTab, css, open_tab, wait }
+import ../steps { buy, open_still }
+
+with test_tabs
+
+// A building's transform begins "translate(X Y)".
+fn position(tab: BrowserTab, company: Company) -> (F64, F64) {
+  transform =
+    tab.attribute(css("[data-company={company.name}]"), "transform") else panic("no transform")
+  numbers =
+    transform.replace("(", " ").replace(")", " ").split(' ').list().filter_map(it => it.to_float())
+  (numbers[0], numbers[1])
+}
+
+test "a company that's bought rises from the street, and then sways" {
+  tab = open_tab("/")
+  expect position(tab, :dairy) == (675.0, 622.0)
+  tab.click(css("#buy"))
+  wait(3s)
+  (x, y) = position(tab, :dairy)
+  expect y < position(tab, :ladders).1 - 100.0
+  wait(1s)
+  expect (position(tab, :dairy).0 - x).abs() > 1.0
+  expect position(tab, :bakery) == (135.0, 622.0)
+}
+
+test "for someone who asks for less motion, it goes straight there and keeps still" {
+  tab = open_still()
+  tab.click(css("#buy"))
+  before = position(tab, :dairy)
+  wait(1s)
+  expect position(tab, :dairy) == before and before.1 < 500.0
+}
+
+test "a ladder joins a company to its support, and a thread joins it to any other holder" {
+  tab = open_still()
+  buy(tab, :ladders, 53, :pickles)
+  expect tab.attribute(css(".ladder[data-to=pickles]"), "data-from")
+    == "{Holder.company(:ladders).seat()}"
+  expect tab.texts(css(".ladder[data-to=pickles] .tag")) == ["53"]
+  expect tab.attribute(css(".thread[data-to=pickles]"), "data-from")
+    == "{Holder.company(:foundry).seat()}"
+  expect tab.count(css(".thread")) == 1 and tab.count(css(".ladder")) == 5
+}
+
+test "coins roll down only the ladders of companies that pay" {
+  tab = open_still()
+  buy(tab, :ladders, 51, :bakery)
+  tab.click("Nothing")
+  tab.click("End 1922")
+  expect tab.count(css(".coins")) == 0
+  tab.click("Skip ahead")
+  expect tab.count(css("[data-to=ladders] .rims")) == 1
+    and tab.count(css("[data-to=bakery] .rims")) == 0
+}
