@@ -23,3 +23,6 @@ main { display: grid; grid-template-columns: minmax(0, 1fr) 380px }
   grid-template: minmax(0, 1fr) auto / minmax(0, 1fr);
   border-left: 2px solid var(--ink);
 }
+
+.strip { display: grid; grid-template-columns: 1fr 1fr minmax(305px, 1fr); min-height: 74px }
+.ticker { grid-column: 1 / -1; display: grid; place-items: center; margin: 0; padding: 4px 24px; background: var(--ink); color: var(--paper); font: italic 1.2rem/1.2 var(--font-heading); text-align: center }

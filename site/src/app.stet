@@ -1,9 +1,12 @@
 import ./panels/desk { Dealing }
 import ./panels/gazette { Gazette }
+import ./panels/headlines { story }
 import ./panels/scoreboard { Scoreboard }
 import ./panels/timeline { Timeline }
+import ./panels/warnings { Warnings }
 import ./picture/lens { Lens }
 import ./picture/stage { Mood, Stage }
+import ./rules/outlook { Outlook }
 import ./session
 import ./telling { Telling }
 
@@ -21,11 +24,23 @@ view Page() {
         <Scoreboard town={@town} lens={edit @lens}/>
         <Stage
           town={@town}
+          outlook={if session.telling is none { session.outlook } else { Outlook {} }}
           mood={mood_of(session.telling)}
           lens={@lens}
           selected={session.selected}
           on.select={session.select(value)}
         />
+        <div class="strip">
+          if session.telling is some(telling) {
+            <p class="ticker" aria-hidden="true">{story(telling.latest().news)}</p>
+          } else if not session.game.is_over() {
+            <Warnings
+              outlook={session.outlook}
+              on.select={session.select(value)}
+              on.shake={session.shake(value)}
+            />
+          }
+        </div>
       </section>
       <aside class="desk" aria-label="Your desk">
         if session.telling is some(telling) {

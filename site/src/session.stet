@@ -2,12 +2,15 @@
 import ./rules/cast { Company }
 import ./rules/founding { first_town }
 import ./rules/game { Game, Move }
+import ./rules/outlook { Outlook }
+import ./rules/weather { Weather }
 import ./telling { Telling }
 
 const time_to_read = 1.9s
 
 pub var game = Game(first_town)
 pub var selected = Company.dairy
+pub live outlook = Outlook(@game)
 
 // While a year is being told, the game has already moved on to the next.
 pub var telling: Telling? = none
@@ -16,7 +19,7 @@ pub live shown_year = @telling?.report.year else @game.year()
 
 // The weather of each year that the player has been told about.
 pub live known_weather = @game.reports
-  .filter(report => report.year < @shown_year or (@telling?.knows_weather() else false))
+  .filter(report => report.year < @shown_year or (@telling?.reveals_year() else false))
   .map(report => report.weather)
 
 pub fn select(company: Company) { @selected = company }
@@ -31,6 +34,10 @@ pub fn undo() { @game = @game.undone() }
 pub fn end_year() {
   play(:end_year)
   @telling = @game.reports.last().map(report => Telling { report })
+}
+
+pub fn shake(weather: Weather) {
+  @telling = Telling { report: @game.rehearse(weather), is_rehearsal: true }
 }
 
 task tell_the_year {

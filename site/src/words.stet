@@ -1,5 +1,6 @@
 // How figures and names are written on the page.
 import ./rules/cast { Company, Holder, Tycoon }
+import ./rules/weather { Weather }
 
 pub fn dollars(amount: Int) -> Text {
   if amount < 0 { "−${amount.abs().with_commas()}" } else { "${amount.with_commas()}" }
@@ -38,6 +39,10 @@ pub fn list_of(companies: [Company]) -> Text {
   names = companies.map(company => the(:company(company)))
   if names.size <= 1 { return names.join("") }
   "{names[..names.size - 1].join(", ")} and {names[names.size - 1]}"
+}
+
+pub fn bad_year(weather: Weather) -> Str {
+  if weather == :crash { "the crash" } else { "a slump" }
 }
 
 pub table owns(tycoon: Tycoon) -> Str {

@@ -3,11 +3,13 @@ import ../rules/cast { Company, Holder }
 import ../rules/control { agents, majority, ownership, votes }
 import ../rules/deals { Count, Deal, Quote, Refusal, quote }
 import ../rules/game { Game }
+import ../rules/outlook { Outlook }
 import ../rules/rivals { safe_majority }
 import ../rules/town { Town }
 import ../words { dollars, name_of, percent, the }
 import ./advice { explain, shares_to_reach, suggested_buyer, suggested_count }
 import ./fields { CountField, HolderField }
+import ./warnings { Verdict }
 
 type Prospect = allowed(terms: Quote, after: Game) | refused(Refusal)
 
@@ -101,4 +103,5 @@ view Outcome(before: Town, after: Game, deal: Deal, terms: Quote) {
       <b class="borrowing">"It takes a loan of {dollars(@borrowed)}."</b>
     }
   </p>
+  <Verdict trials={Outlook(after).trials}/>
 }

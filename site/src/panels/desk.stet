@@ -3,9 +3,11 @@ import widgets/tabs
 import ../rules/control { controls }
 import ../rules/game { Game }
 import ../session
+import ../words { bad_year }
 import ./buying { BuyForm }
 import ./company { CompanyCard }
 import ./dividend { DividendPicker }
+import ./headlines { story }
 import ./selling { SellForm }
 
 table Side | title: Str {
@@ -18,6 +20,9 @@ pub view Dealing(game: Game) {
 
   <div class="papers">
     <CompanyCard town={game.town} company={@company}>
+      if session.outlook.forced_sale(@company) is some((weather, item)) {
+        <p class="peril"><b>"In {bad_year(weather)}: "</b>{story(item.news)}</p>
+      }
       if controls(game.town.register, :you, @company) {
         <DividendPicker
           town={game.town}

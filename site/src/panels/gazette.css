@@ -1,8 +1,9 @@
 .gazette { display: grid; grid-template-rows: auto minmax(0, 1fr); padding: 16px 20px 0; background: #f4eedf; font-family: var(--font-heading) }
 
-header p { margin: 0 }
+p { margin: 0 }
 .nameplate { font-size: 1.5rem; font-weight: 700; font-variant: small-caps; text-align: center }
 .dateline { display: flex; justify-content: space-between; padding: 1px 0; border-top: 3px double; border-bottom: 1px solid; font-size: .8rem }
+.stamp { width: fit-content; margin-inline: auto; padding: 0 10px; border: 2px solid; color: var(--alarm); font: 700 .9rem/1.5 var(--font-sans); letter-spacing: .1em; text-transform: uppercase; rotate: -2deg }
 h2 { margin: 14px 0 10px; font-size: 1.75rem; line-height: 1.05; text-align: center; text-transform: uppercase; text-wrap: balance }
 
 /* A reversed column stays scrolled to its end, where the latest story is. */

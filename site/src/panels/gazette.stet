@@ -10,6 +10,7 @@ pub view Gazette(telling: Telling) {
 
   <article class="gazette">
     <header>
+      if telling.is_rehearsal { <p class="stamp">"Only a rehearsal"</p> }
       <p class="nameplate">"The Teetering Gazette"</p>
       <p class="dateline"><span>"31 December {@report.year}"</span><span>"Two cents"</span></p>
       <h2>
@@ -24,15 +25,15 @@ pub view Gazette(telling: Telling) {
   </article>
   <footer class="desk-actions">
     <button id="go-on" class="ink" autofocus on.click={session.go_on()}>
-      if not telling.is_finished() {
-        "Skip ahead"
-      } else if session.game.is_over() {
-        "The reckoning"
-      } else {
-        "On to {@report.year + 1}"
-      }
+      {next_step(telling, session.game.is_over())}
     </button>
   </footer>
+}
+
+fn next_step(telling: Telling, is_over: Bool) -> Text {
+  if not telling.is_finished() { return "Skip ahead" }
+  if telling.is_rehearsal { return "Back to {telling.report.year}" }
+  if is_over { "The reckoning" } else { "On to {telling.report.year + 1}" }
 }
 
 pub view Stories(items: [Item], ...ol) {

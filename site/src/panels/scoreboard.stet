@@ -19,7 +19,7 @@ pub view Scoreboard(town: Town, edit lens: Lens) {
     </Gauge>
     <Gauge label="You own" part={@standing.owned_part()} lens={:own} chosen={edit @lens}>
       "{dollars(@standing.owned_dollars())} of works"
-      if @standing.commanded > 0 { ", so each $1 commands ${@standing.reach().to_fixed(2)}" }
+      if @standing.reach() > 1.0 { ", so each $1 commands ${@standing.reach().to_fixed(2)}" }
     </Gauge>
   </div>
 }

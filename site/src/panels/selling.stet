@@ -3,9 +3,11 @@ import ../rules/cast { Company, Holder }
 import ../rules/control { agents, majority, votes }
 import ../rules/deals { Count, Deal }
 import ../rules/game { Game }
+import ../rules/outlook { Outlook }
 import ../rules/report { losses_between }
 import ../words { dollars, list_of, name_of, shares }
 import ./fields { CountField, HolderField }
+import ./warnings { Verdict }
 
 pub view SellForm(game: Game, company: Company, on.sell: Deal) {
   live sellers = agents(game.town.register, :you).filter(it => game.town.held(it, company) > 0)
@@ -74,4 +76,5 @@ view Outcome(before: Game, after: Game) {
       <b class="refusal">"You'd lose control of {list_of(@lost)}."</b>
     }
   </p>
+  <Verdict trials={Outlook(after).trials}/>
 }

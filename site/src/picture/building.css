@@ -17,3 +17,7 @@
 .raised .sign rect { fill: var(--sign, var(--paper)); stroke: var(--sign-edge, var(--camp)) }
 .name { font: 700 11.5px var(--font-heading); fill: var(--sign-ink, var(--ink)) }
 .caption { font-size: 11px; fill: var(--sign-ink, #4f4a41) }
+
+.pennant path, .shaky path { stroke-width: 1.3; stroke-linejoin: round; stroke-linecap: round }
+.pennant path { fill: var(--camp); stroke: var(--ink) }
+.shaky path { fill: var(--alarm); stroke: var(--paper); stroke-width: 1.8 }

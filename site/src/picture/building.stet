@@ -47,3 +47,20 @@ pub view Building(town: Town, company: Company, lens: Lens, has_side_sign: Bool)
     </g>
   </g>
 }
+
+// A pennant for each rival who's after a company, and a warning if a bad year would make it sell.
+pub view Signals(bidders: [Tycoon], is_shaky: Bool) {
+  for at, rival in bidders key rival {
+    <g class="pennant camp-{rival.name}" transform="translate(-32 {at * 13})">
+      <title>"{rival.title} is bidding for it"</title>
+      <path d="M0 {at * -13}V-52l22 6l-22 6"/>
+    </g>
+  }
+  if is_shaky {
+    <g class="shaky" transform="translate(-43 -14)">
+      <title>"A bad year would force it to sell"</title>
+      <path d="M0-10L10 8H-10Z"/>
+      <path d="M0-3v5m0 3v.1"/>
+    </g>
+  }
+}

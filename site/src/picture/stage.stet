@@ -1,8 +1,9 @@
 // The ownership diagram.
 import ../device
 import ../rules/cast { Company, Holder, Tycoon }
+import ../rules/outlook { Outlook }
 import ../rules/town { Town }
-import ./building { Building }
+import ./building { Building, Signals }
 import ./figure { Figure }
 import ./layout { Frame, Layout }
 import ./lens { Lens }
@@ -13,7 +14,14 @@ import ./scenery { Scenery, VacantLot }
 // What's going on in the town, apart from who holds what.
 pub type Mood = calm | storm | payday
 
-pub view Stage(town: Town, mood: Mood, lens: Lens, selected: Company, on.select: Company) {
+pub view Stage(
+  town: Town,
+  outlook: Outlook,
+  mood: Mood,
+  lens: Lens,
+  selected: Company,
+  on.select: Company,
+) {
   live frame = if device.is_narrow { Frame.tall } else { Frame.wide }
   live layout = Layout(town, @frame)
   live sway = sways(town, mood == :storm)
@@ -65,6 +73,10 @@ pub view Stage(town: Town, mood: Mood, lens: Lens, selected: Company, on.select:
           transform={placement(@bodies[Holder.company(company).seat()])}
         >
           <Building town={town} company={company} lens={lens} has_side_sign={@frame == :wide}/>
+          <Signals
+            bidders={outlook.bidders(company)}
+            is_shaky={outlook.forced_sale(company) is not none}
+          />
         </g>
       }
     </svg>

@@ -1,0 +1,62 @@
+// The strip under the picture, which warns of the rivals' bids and of the bad years to come.
+import icons { Icon }
+import ../rules/cast { Company, Tycoon }
+import ../rules/outlook { Bid, Outlook, Trial }
+import ../rules/weather { Weather }
+import ../words { bad_year, list_of, shares, the }
+
+pub view Warnings(outlook: Outlook, on.select: Company, on.shake: Weather) {
+  for rival in [Tycoon.vane, :grubb] {
+    <div class="notice camp-{rival.name}">
+      if outlook.bids.first_where(bid => bid.plan.tycoon == rival) is some(bid) {
+        <p>
+          <b>{rival.title}</b>
+          " wants the "
+          <button class="link" on.click={on.select(bid.plan.company)}>
+            {bid.plan.company.title}
+          </button>
+        </p>
+        <small class.alarm={not bid.your_losses().is_empty()}>{prospects(bid)}</small>
+      } else {
+        <p><b>{rival.title}</b>" is lying low"</p>
+        <small>"There will be no bid this year."</small>
+      }
+    </div>
+  }
+  <div class="trials" role="group" aria-labelledby="trials-label">
+    <p id="trials-label"><b>"Shake the ladder."</b>" If it hit now, you'd keep:"</p>
+    for trial in outlook.trials {
+      <button
+        class="small"
+        class.alarm={trial.kept < trial.at_stake}
+        on.click={on.shake(trial.weather)}
+      >
+        <Icon
+          name={if trial.weather == :crash { icons.cloud_lightning } else { icons.cloud_rain }}
+        />
+        "{trial.weather.title}: {trial.kept} of {trial.at_stake}"
+      </button>
+    }
+  </div>
+}
+
+fn prospects(bid: Bid) -> Text {
+  :bought(_, deal, _) = bid.outcome.news else return "As things stand, that bid is foiled."
+  lost = bid.your_losses()
+  match lost.size {
+    0 => "At the year's end, {the(deal.holder)} will buy {shares(deal.count)}, unless you get in first."
+    1 | 2 => "Unless you act, you'll lose {list_of(lost)}."
+    else => "Unless you act, you'll lose {lost.size} companies."
+  }
+}
+
+// How your ladder would fare after a deal.
+pub view Verdict(trials: [Trial]) {
+  <ul class="verdict" aria-label="After this deal">
+    for trial in trials {
+      <li class.alarm={trial.kept < trial.at_stake}>
+        "In {bad_year(trial.weather)} you'd keep " <b>"{trial.kept} of {trial.at_stake}"</b>
+      </li>
+    }
+  </ul>
+}

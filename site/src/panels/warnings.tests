@@ -1,0 +1,69 @@
+import test_tabs { css, wait }
+import ../steps { buy, end_year, open_still, pick, stories, yours }
+
+with test_tabs
+
+test "the rivals announce their bids, and getting in first foils one" {
+  tab = open_still()
+  expect tab.texts(css(".notice p"))
+    == ["Mrs. Vane wants the Grand Hotel", "Col. Grubb wants the Power Station"]
+  expect tab.count(css("[data-company=power] .pennant.camp-grubb")) == 1
+  tab.click(css(".notice button", text: "Power Station"))
+  tab.click("Buy for $32,640")
+  expect tab.texts(css(".notice.camp-grubb small")) == ["As things stand, that bid is foiled."]
+  expect tab.count(css("[data-company=power] .pennant")) == 0
+  tab.click("End 1922")
+  tab.click("Skip ahead")
+  expect stories(tab).has("Col. Grubb's bid for the Power Station is foiled.")
+}
+
+test "a raid is announced, and happens unless you thicken your stake" {
+  for defends in [false, true] {
+    tab = open_still()
+    buy(tab, :ladders, 51, :dairy)
+    end_year(tab)
+    expect tab.texts(css(".notice .alarm")) == ["Unless you act, you'll lose the Dairy."]
+    if defends {
+      tab.click("Raid-proof: 10")
+      tab.click(css("#buy"))
+      expect tab.count(css(".notice .alarm")) == 0
+    }
+
+    end_year(tab)
+    expect yours(tab).has("Dairy") == defends
+    tab.close()
+  }
+}
+
+test "shaking the ladder shows the crash, and changes nothing" {
+  tab = open_still()
+  pick(tab, :power)
+  expect tab.texts(css(".verdict li"))
+    == ["In a slump you'd keep 1 of 2", "In the crash you'd keep 1 of 2"]
+  tab.click(css("#buy"))
+  expect tab.count(css("[data-company=ladders] .shaky")) == 1
+
+  // In a slump it would owe 16,640 + 1,164 - 60 - 612, on assets of 4,800 + 51 * 572.
+  pick(tab, :ladders)
+  expect tab.texts(css(".peril"))
+    == ["In a slump: The Ladder Factory is $146 short, and sells 1 share of the Power Station."]
+
+  // In the crash it would owe 16,640 + 1,164 + 360 - 306, on assets of 3,900 + 51 * 506.
+  tab.click("Crash: 1 of 2")
+  wait(20s)
+  expect stories(tab)
+    .any(it => it.starts_with("The Ladder Factory is $3,005 short, and sells 8 shares"))
+  expect tab.is_visible("Only a rehearsal") and yours(tab) == ["Ladder Factory"]
+  expect tab.texts(css(".timeline li"))[0] == "1922 ·"
+  tab.click("Back to 1922")
+  expect yours(tab) == ["Ladder Factory", "Power Station"] and tab.is_visible("1 purchase left")
+}
+
+test "a larger dividend from above steadies the rung below" {
+  tab = open_still()
+  buy(tab, :ladders, 51, :power)
+  expect tab.texts(css(".trials button")) == ["Slump: 1 of 2", "Crash: 1 of 2"]
+  tab.click("Strip it")
+  expect tab.texts(css(".trials button")) == ["Slump: 2 of 2", "Crash: 2 of 2"]
+  expect tab.count(css("[data-company=ladders] .shaky")) == 0
+}

@@ -1,0 +1,60 @@
+// What's coming, if you end the year as things stand. It's all read from rehearsals of the real
+// thing.
+import ./cast { Company, Tycoon }
+import ./control { controls, empire }
+import ./game { Game }
+import ./report { Item, Report }
+import ./rivals { Plan }
+import ./weather { Weather }
+
+// A rival's plan, and what would come of it.
+pub data Bid { plan: Plan, outcome: Item }
+
+// A bad year, and how many of the companies that you have now would still be yours after it.
+pub data Trial { key weather: Weather, report: Report, kept: Int, at_stake: Int }
+
+pub data Outlook { bids: List<Bid> = [], trials: List<Trial> = [] }
+
+pub fn Outlook.new(game: Game) -> Outlook {
+  trials = game.threats().map(weather => Trial(game, weather))
+  first = trials.first() else return Outlook {}
+
+  // A report begins with an item for each plan, whatever the weather turns out to be.
+  bids = List.filled_by(game.plans.size, at => Bid {
+    plan: game.plans[at],
+    outcome: first.report.items[at],
+  })
+
+  Outlook { bids, trials }
+}
+
+fn Trial.new(game: Game, weather: Weather) -> Trial {
+  report = game.rehearse(weather)
+  yours = empire(game.town.register, :you)
+  kept = yours.count(company => controls(report.town.register, :you, company))
+  Trial { weather, report, kept, at_stake: yours.size }
+}
+
+pub fn Bid.is_foiled(self) -> Bool { @outcome.news is :foiled(_) }
+
+// The companies that this bid would take from you.
+pub fn Bid.your_losses(self) -> List<Company> {
+  @outcome.losses.filter(loss => loss.tycoon == :you).map(loss => loss.company)
+}
+
+pub fn Outlook.bidders(self, company: Company) -> List<Tycoon> {
+  @bids
+    .filter(bid => bid.plan.company == company and not bid.is_foiled())
+    .map(bid => bid.plan.tycoon)
+}
+
+// The first of the coming bad years that would force `company` to sell, and the news of it.
+pub fn Outlook.forced_sale(self, company: Company) -> (Weather, Item)? {
+  for trial in @trials {
+    sale =
+      trial.report.items.first_where(item => item.news is :sold(seller, _, _) and seller == company)
+    if sale is some(item) { return (trial.weather, item) }
+  }
+
+  none
+}
