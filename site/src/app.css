@@ -1,16 +1,5 @@
 .page { --masthead: 56px; min-height: 100dvh; background: var(--paper); color: var(--ink) }
 
-.masthead {
-  display: flex;
-  align-items: center;
-  gap: 8px 20px;
-  min-height: var(--masthead);
-  padding: 0 16px;
-  background: var(--ink);
-  color: var(--paper);
-}
-h1 { margin: 0; font-size: 1.5rem; font-style: italic; letter-spacing: 0; white-space: nowrap; color: inherit }
-
 main { display: grid; grid-template-columns: minmax(0, 1fr) 380px }
 .outlook, .desk { height: max(560px, 100dvh - var(--masthead)) }
 .outlook { display: grid; grid-template: auto minmax(0, 1fr) auto / minmax(0, 1fr) }

@@ -1,8 +1,11 @@
+import widgets/dialog
+import widgets/tooltips
 import ./panels/desk { Dealing }
 import ./panels/gazette { Gazette }
 import ./panels/headlines { story }
+import ./panels/masthead { Masthead }
+import ./panels/reckoning { Reckoning }
 import ./panels/scoreboard { Scoreboard }
-import ./panels/timeline { Timeline }
 import ./panels/warnings { Warnings }
 import ./picture/lens { Lens }
 import ./picture/stage { Mood, Stage }
@@ -15,10 +18,7 @@ view Page() {
   live town = session.shown_town
 
   <div class="page light">
-    <header class="masthead">
-      <h1>"Nothing to Lean On"</h1>
-      <Timeline past={session.known_weather} this_year={session.shown_year}/>
-    </header>
+    <Masthead/>
     <main>
       <section class="outlook" aria-label="The town">
         <Scoreboard town={@town} lens={edit @lens}/>
@@ -33,7 +33,9 @@ view Page() {
         <div class="strip">
           if session.telling is some(telling) {
             <p class="ticker" aria-hidden="true">{story(telling.latest().news)}</p>
-          } else if not session.game.is_over() {
+          } else if session.game.is_over() {
+            <p class="ticker">"The dust has settled on Little Teetering."</p>
+          } else {
             <Warnings
               outlook={session.outlook}
               on.select={session.select(value)}
@@ -45,11 +47,15 @@ view Page() {
       <aside class="desk" aria-label="Your desk">
         if session.telling is some(telling) {
           <Gazette telling={telling}/>
-        } else if not session.game.is_over() {
+        } else if session.game.is_over() {
+          <Reckoning game={session.game}/>
+        } else {
           <Dealing game={session.game}/>
         }
       </aside>
     </main>
+    <dialog.ConfirmDialog/>
+    <tooltips.Tooltips/>
   </div>
 }
 

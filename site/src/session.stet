@@ -8,8 +8,12 @@ import ./telling { Telling }
 
 const time_to_read = 1.9s
 
+// The Ladder Factory can afford this in any town, so a game opens with a purchase that's ready to
+// make.
+const first_pick = Company.dairy
+
 pub var game = Game(first_town)
-pub var selected = Company.dairy
+pub var selected = first_pick
 pub live outlook = Outlook(@game)
 
 // While a year is being told, the game has already moved on to the next.
@@ -58,3 +62,17 @@ pub fn go_on() {
     Window.focus("end-year")
   }
 }
+
+fn resume(game: Game) {
+  @game = game
+  @telling = none
+}
+
+pub fn rewind(year: Int) { resume(@game.rewound(year)) }
+
+pub fn start(number: Int) {
+  resume(Game(number))
+  @selected = first_pick
+}
+
+pub fn start_elsewhere() { start(100 + Random.below(9_900)) }

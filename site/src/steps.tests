@@ -1,6 +1,8 @@
 // Steps that the page tests share.
 import test_tabs { BrowserTab, css, open_blank_tab }
 import ./rules/cast { Company, Holder }
+import ./rules/deals { Deal }
+import ./rules/game { Move }
 
 pub fn pick(tab: BrowserTab, company: Company) {
   tab.click(css(".company .name", text: company.title))
@@ -35,4 +37,16 @@ pub fn open_still() -> BrowserTab {
   tab.set_reduced_motion(true)
   tab.visit("/")
   tab
+}
+
+pub fn make_move(tab: BrowserTab, move: Move) {
+  match move {
+    :buy(Deal { holder: :company(buyer), company, count }) => buy(tab, buyer, count, company)
+    :set_payout(company, payout) => {
+      pick(tab, company)
+      tab.click(payout.title)
+    }
+    :end_year => end_year(tab)
+    else => panic("no test makes that move")
+  }
 }

@@ -9,3 +9,6 @@ span { font-size: .72rem }
 .slump, .crash { background: #7d2520 }
 li[aria-current="step"] { background: var(--paper); color: var(--ink) }
 li[aria-current="step"] span { color: var(--alarm) }
+
+button { display: block; width: 100%; min-height: 0; padding: 0; color: inherit; line-height: inherit; text-align: center }
+li:has(button:hover) { outline: 1px solid var(--paper) }

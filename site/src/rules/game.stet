@@ -46,6 +46,17 @@ pub fn Game.undone(self) -> Game {
   replay(@number, @moves[..@moves.size - 1])
 }
 
+// The game as it was at the start of an earlier year.
+pub fn Game.rewound(self, year: Int) -> Game {
+  var earlier = Game(@number)
+  for move in @moves {
+    if earlier.year() == year { break }
+    earlier.play(move) catch _ { panic("a move that was allowed once is allowed again") }
+  }
+
+  earlier
+}
+
 pub fn Game.year(self) -> Int { first_year + @reports.size }
 
 pub fn Game.is_over(self) -> Bool { @year() > last_year }

@@ -101,3 +101,7 @@ test "any game keeps its books straight to the end" (number: u16, steps: List<St
 
   while not game.is_over() { end_year_and_check(edit game) }
 }
+
+test "in any town, the Ladder Factory can afford to take over the Dairy" (number: Int) {
+  _ = Game(number).after(purchase(:ladders, 51, :dairy))
+}

@@ -53,6 +53,13 @@ fn Report.add(edit self, take news: News, take town: Town) {
   @town = town
 }
 
+// The town after the rivals' bids, and before anyone had been forced to sell.
+pub fn Report.before_weather(self) -> read Town {
+  item =
+    @items.first_where(it => it.news is :weather(_)) else panic("every report gives the weather")
+  item.town
+}
+
 pub fn losses_between(before: Town, after: Town) -> List<Loss> {
   Company.all.filter_map(company => {
     tycoon = try controller(before.register, company)

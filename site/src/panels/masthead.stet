@@ -1,0 +1,34 @@
+// The bar along the top of the page.
+import widgets/dialog
+import ../session
+import ./timeline { Timeline }
+
+pub view Masthead() {
+  <header class="masthead">
+    <h1>"Nothing to Lean On"</h1>
+    <Timeline
+      past={session.known_weather}
+      this_year={session.shown_year}
+      on.rewind={await go_back(value)}
+    />
+    <nav aria-label="Game">
+      <button on.click={await leave_town()}>"New town"</button>
+    </nav>
+  </header>
+}
+
+fn go_back(year: Int) {
+  detail = "Every move that you've made since then will be forgotten."
+  if await dialog.confirm("Go back to the start of {year}?", detail: detail, accept: "Go back") {
+    session.rewind(year)
+  }
+}
+
+fn leave_town() {
+  if not session.game.moves.is_empty() and not session.game.is_over() {
+    detail = "This game will be lost. The next town has other savings, and other years."
+    if not await dialog.confirm("Leave this town?", detail: detail, accept: "Leave town") { return }
+  }
+
+  session.start_elsewhere()
+}

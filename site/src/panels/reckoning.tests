@@ -1,0 +1,64 @@
+import test_tabs { css }
+import ../rules/samples { winning_moves }
+import ../steps { buy, end_year, make_move, open_still, yours }
+
+test "each ending has its words" {
+  expect epitaph(12, 12, true) == "The whole town, and it stood"
+  expect epitaph(5, 0, false) == "Nothing to lean on"
+  expect epitaph(8, 4, true) == "The ladder came down"
+  expect epitaph(12, 11, true) == "Shaken, but standing"
+  expect epitaph(7, 7, true) == "First citizen of Little Teetering"
+  expect epitaph(2, 2, false) == "A short ladder, but a sound one"
+}
+
+test "the whole town can be won with the page's own controls" with test_tabs {
+  set_time_limit(120s)
+  tab = open_still()
+  for move in winning_moves() { make_move(tab, move) }
+  expect tab.texts(css(".reckoning h2")) == ["The whole town, and it stood"]
+  expect tab.texts(css(".league li"))
+    == ["You 12 companies, 100%", "Mrs. Vane 0 companies, 0%", "Col. Grubb 0 companies, 0%"]
+
+  // In 1922 you own 3,060 + 0.3111 * 20,000 + 0.158661 * 40,000, and command $66,000.
+  first_year = css(".reckoning svg g:first-of-type")
+  expect tab.attribute(first_year, "aria-label") == "1922: commanded 29%, owned 6.8%"
+  expect tab.attribute(css(".reckoning g:last-of-type .commanded"), "height") == "110"
+
+  tab.click("This town again")
+  expect yours(tab) == ["Ladder Factory"] and tab.is_visible("End 1922")
+}
+
+test "someone who does nothing loses the Ladder Factory, and can still play to the end"
+    with test_tabs {
+  tab = open_still()
+  for _ in 0..8 { end_year(tab) }
+  expect tab.texts(css(".reckoning h2")) == ["Nothing to lean on"]
+  tab.click("Another town")
+  expect yours(tab) == ["Ladder Factory"] and tab.is_visible("End 1922")
+}
+
+test "going back to a year asks first, and keeps what came before it" with test_tabs {
+  tab = open_still()
+  buy(tab, :ladders, 61, :bakery)
+  end_year(tab)
+  buy(tab, :bakery, 51, :laundry)
+  end_year(tab)
+  tab.click("Go back to 1923")
+  tab.click("Cancel")
+  expect tab.is_visible("End 1924")
+  tab.click("Go back to 1923")
+  tab.click("Go back")
+  expect yours(tab) == ["Ladder Factory", "Bakery"] and tab.is_visible("End 1923")
+}
+
+test "leaving for a new town asks first, even while a year is being told" with test_tabs {
+  tab = open_still()
+  buy(tab, :ladders, 61, :bakery)
+  tab.click("End 1922")
+  tab.click("New town")
+  tab.click("Cancel")
+  expect yours(tab) == ["Ladder Factory", "Bakery"]
+  tab.click("New town")
+  tab.click("Leave town")
+  expect yours(tab) == ["Ladder Factory"] and tab.is_visible("End 1922")
+}
