@@ -1,10 +1,10 @@
 import test_tabs { css }
-import ./steps { open_still, pick }
+import ./steps { open_game, pick }
 
 with test_tabs
 
 test "the first picture has each tycoon's ladder, and the rest of the town in the street" {
-  tab = open_still()
+  tab = open_game()
   expect tab.texts(css(".camp-you .name")) == ["Ladder Factory"]
   expect tab.texts(css(".camp-you .caption")) == ["you own 51%"]
   expect tab.texts(css(".camp-vane .caption")) == ["she owns 51%", "she owns 26%"]
@@ -15,7 +15,7 @@ test "the first picture has each tycoon's ladder, and the rest of the town in th
 }
 
 test "the scoreboard sets what you command against what you own" {
-  tab = open_still()
+  tab = open_game()
 
   // The Ladder Factory is $6,000 of the town's $230,000.
   expect tab.texts(css(".gauge strong")) == ["2.6%", "1.3%"]
@@ -24,7 +24,7 @@ test "the scoreboard sets what you command against what you own" {
 }
 
 test "through the other lens, a building's area is your part of it" {
-  tab = open_still()
+  tab = open_game()
   tab.click(css(".gauge.own"))
   expect tab.texts(css("[data-company=hatters] .caption")) == ["you own 0%"]
   expect (tab.attribute(css("[data-company=ladders] .solid"), "style") else "").contains(
@@ -35,7 +35,7 @@ test "through the other lens, a building's area is your part of it" {
 }
 
 test "picking a building opens its books" {
-  tab = open_still()
+  tab = open_game()
   pick(tab, :hatters)
   expect tab.texts(css(".allegiance")) == ["Mrs. Vane's"]
   expect tab.texts(css(".holders li")) == ["Mrs. Vane 51", "Townsfolk 49"]
@@ -47,7 +47,7 @@ test "picking a building opens its books" {
 }
 
 test "a building can be picked from the keyboard" {
-  tab = open_still()
+  tab = open_game()
   tab.press_in(css("[data-company=power]"), "enter")
   expect tab.texts(css(".company-card h2")) == ["Power Station"]
 }

@@ -1,7 +1,9 @@
 // The game that's being played, and what the player is looking at.
+import json { Json }
+import storage
 import ./rules/cast { Company }
 import ./rules/founding { first_town }
-import ./rules/game { Game, Move }
+import ./rules/game { Game, Move, replay }
 import ./rules/outlook { Outlook }
 import ./rules/weather { Weather }
 import ./telling { Telling }
@@ -12,7 +14,13 @@ const time_to_read = 1.9s
 // make.
 const first_pick = Company.dairy
 
-pub var game = Game(first_town)
+// Only the moves are saved, and the game is played again from them. So nothing that's in storage
+// can make a town that breaks the rules.
+data SavedGame { number: Int = first_town, moves: List<Move> = [] }
+SavedGame is Json
+
+live saved = storage.slot("game", SavedGame {}, on.outside_change: @telling = none)
+pub live game = replay(@saved.value.number, @saved.value.moves)
 pub var selected = first_pick
 pub live outlook = Outlook(@game)
 
@@ -30,12 +38,12 @@ pub fn select(company: Company) { @selected = company }
 
 // The controls offer only moves that are allowed.
 pub fn play(move: Move) {
-  @game.play(move) catch _ { panic("a move was offered that the rules refuse") }
+  resume(@game.after(move) catch _ { panic("a move was offered that the rules refuse") })
 }
 
-pub fn undo() { @game = @game.undone() }
+pub fn undo() { resume(@game.undone()) }
 
-pub fn end_year() {
+pub fn close_year() {
   play(:end_year)
   @telling = @game.reports.last().map(report => Telling { report })
 }
@@ -64,7 +72,7 @@ pub fn go_on() {
 }
 
 fn resume(game: Game) {
-  @game = game
+  @saved.set(SavedGame { number: game.number, moves: game.moves })
   @telling = none
 }
 

@@ -1,5 +1,5 @@
 // Steps that the page tests share.
-import test_tabs { BrowserTab, css, open_blank_tab }
+import test_tabs { BrowserTab, css, open_tab }
 import ./rules/cast { Company, Holder }
 import ./rules/deals { Deal }
 import ./rules/game { Move }
@@ -31,11 +31,10 @@ pub fn end_year(tab: BrowserTab) {
 
 pub fn stories(tab: BrowserTab) -> List<Text> { tab.texts(css(".gazette li")) }
 
-// Opens the page with its picture at rest, so that a test doesn't have to draw every frame.
-pub fn open_still() -> BrowserTab {
-  tab = open_blank_tab()
-  tab.set_reduced_motion(true)
-  tab.visit("/")
+// Opens the page at a low frame rate, so that a test that waits has little to draw.
+pub fn open_game() -> BrowserTab {
+  tab = open_tab("/")
+  tab.set_frame_rate(1)
   tab
 }
 

@@ -1,10 +1,10 @@
 import test_tabs { css }
-import ../steps { buy, choose, open_still, pick, prospect, yours }
+import ../steps { buy, choose, open_game, pick, prospect, yours }
 
 with test_tabs
 
 test "the first screen is one press away from a second company" {
-  tab = open_still()
+  tab = open_game()
 
   // The Dairy is $420 a share, and the Ladder Factory has $16,000.
   expect prospect(tab) == "You'd command it with 51 votes, and own 26%. It takes a loan of $5,420."
@@ -16,7 +16,7 @@ test "the first screen is one press away from a second company" {
 }
 
 test "a company that was just bought buys the next, and your part thins" {
-  tab = open_still()
+  tab = open_game()
   tab.click(css("#buy"))
   pick(tab, :brewery)
   tab.click(css("#buy"))
@@ -29,7 +29,7 @@ test "a company that was just bought buys the next, and your part thins" {
 }
 
 test "fifty shares are a stake, and one more is control" {
-  tab = open_still()
+  tab = open_game()
   pick(tab, :bakery)
   tab.type("Shares", "50")
   expect prospect(tab) == "You'd have 50 of the 51 votes that you need, and own 26%."
@@ -40,7 +40,7 @@ test "fifty shares are a stake, and one more is control" {
 }
 
 test "a circle is refused, with the reason" {
-  tab = open_still()
+  tab = open_game()
   buy(tab, :ladders, 51, :bakery)
   pick(tab, :ladders)
   choose(tab, "Buyer", :company(:bakery))
@@ -52,7 +52,7 @@ test "a circle is refused, with the reason" {
 }
 
 test "a raid takes a company from a rival" {
-  tab = open_still()
+  tab = open_game()
   pick(tab, :pickles)
   expect prospect(tab).contains("This pries 2 from the Foundry, so each share costs $357.")
   tab.click("Raid for $18,207")
@@ -60,7 +60,7 @@ test "a raid takes a company from a rival" {
 }
 
 test "a count that's blank, too large or too dear buys nothing" {
-  tab = open_still()
+  tab = open_game()
   pick(tab, :tramway)
   for typed in ["", "0", "101", "2.5"] {
     tab.type("Shares", typed)
@@ -75,14 +75,14 @@ test "a count that's blank, too large or too dear buys nothing" {
 }
 
 test "a third purchase has to wait for next year" {
-  tab = open_still()
+  tab = open_game()
   buy(tab, :ladders, 1, :bakery)
   buy(tab, :ladders, 1, :bakery)
   expect prospect(tab) == "You've made both of this year's purchases. End the year to make more."
 }
 
 test "a double click makes one purchase" {
-  tab = open_still()
+  tab = open_game()
   pick(tab, :bakery)
   tab.double_click(css("#buy"))
   expect tab.texts(css(".holders li")) == ["Ladder Factory 51", "Townsfolk 49"]

@@ -20,8 +20,8 @@ pub view Dealing(game: Game) {
 
   <div class="papers">
     <CompanyCard town={game.town} company={@company}>
-      if session.outlook.forced_sale(@company) is some((weather, item)) {
-        <p class="peril"><b>"In {bad_year(weather)}: "</b>{story(item.news)}</p>
+      if session.outlook.forced_sale(@company) is some((weather, news)) {
+        <p class="peril"><b>"In {bad_year(weather)}: "</b>{story(news)}</p>
       }
       if controls(game.town.register, :you, @company) {
         <DividendPicker
@@ -36,7 +36,7 @@ pub view Dealing(game: Game) {
   <footer class="desk-actions">
     <p class="purchases">"{game.purchases_left.with_noun("purchase", "purchases")} left"</p>
     <button disabled={not game.can_undo()} on.click={session.undo()}>"Undo"</button>
-    <button id="end-year" class="ink" on.click={session.end_year()}>"End {game.year()}"</button>
+    <button id="end-year" class="ink" on.click={session.close_year()}>"End {game.year()}"</button>
   </footer>
 }
 

@@ -1,10 +1,10 @@
 import test_tabs { css }
-import ../steps { buy, open_still, pick, yours }
+import ../steps { buy, open_game, pick, yours }
 
 with test_tabs
 
 test "Undo gives back the money and the purchase" {
-  tab = open_still()
+  tab = open_game()
   expect tab.is_disabled("Undo")
   buy(tab, :ladders, 51, :dairy)
   tab.click("Undo")
@@ -15,7 +15,7 @@ test "Undo gives back the money and the purchase" {
 }
 
 test "a dividend is set only for your own company, and leaves a half-filled form alone" {
-  tab = open_still()
+  tab = open_game()
   expect tab.count(css(".dividend")) == 0
   pick(tab, :ladders)
   tab.type("Shares", "7")

@@ -1,10 +1,10 @@
 import test_tabs { css, wait }
-import ../steps { buy, end_year, open_still, pick, stories, yours }
+import ../steps { buy, end_year, open_game, pick, stories, yours }
 
 with test_tabs
 
 test "the year is told an item at a time, and the picture keeps pace" {
-  tab = open_still()
+  tab = open_game()
   tab.click("End 1922")
   expect stories(tab)
     == ["Mrs. Vane's Picture House buys 61 shares of the Grand Hotel for $34,160."]
@@ -25,7 +25,7 @@ test "the year is told an item at a time, and the picture keeps pace" {
 }
 
 test "a dividend that you set is the one that's paid" {
-  tab = open_still()
+  tab = open_game()
   pick(tab, :ladders)
   tab.click("Strip it")
   tab.click("End 1922")
@@ -36,7 +36,7 @@ test "a dividend that you set is the one that's paid" {
 }
 
 test "a slump makes a borrower sell, and all that stood on that rung falls" {
-  tab = open_still()
+  tab = open_game()
   buy(tab, :ladders, 51, :power)
   buy(tab, :power, 61, :tramway)
   end_year(tab)
@@ -56,7 +56,7 @@ test "a slump makes a borrower sell, and all that stood on that rung falls" {
 }
 
 test "a double click ends one year" {
-  tab = open_still()
+  tab = open_game()
   tab.double_click("End 1922")
   wait(10s)
   expect tab.is_visible("On to 1923")

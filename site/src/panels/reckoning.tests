@@ -1,6 +1,6 @@
 import test_tabs { css }
 import ../rules/samples { winning_moves }
-import ../steps { buy, end_year, make_move, open_still, yours }
+import ../steps { buy, end_year, make_move, open_game, yours }
 
 test "each ending has its words" {
   expect epitaph(12, 12, true) == "The whole town, and it stood"
@@ -13,7 +13,7 @@ test "each ending has its words" {
 
 test "the whole town can be won with the page's own controls" with test_tabs {
   set_time_limit(120s)
-  tab = open_still()
+  tab = open_game()
   for move in winning_moves() { make_move(tab, move) }
   expect tab.texts(css(".reckoning h2")) == ["The whole town, and it stood"]
   expect tab.texts(css(".league li"))
@@ -30,7 +30,7 @@ test "the whole town can be won with the page's own controls" with test_tabs {
 
 test "someone who does nothing loses the Ladder Factory, and can still play to the end"
     with test_tabs {
-  tab = open_still()
+  tab = open_game()
   for _ in 0..8 { end_year(tab) }
   expect tab.texts(css(".reckoning h2")) == ["Nothing to lean on"]
   tab.click("Another town")
@@ -38,7 +38,7 @@ test "someone who does nothing loses the Ladder Factory, and can still play to t
 }
 
 test "going back to a year asks first, and keeps what came before it" with test_tabs {
-  tab = open_still()
+  tab = open_game()
   buy(tab, :ladders, 61, :bakery)
   end_year(tab)
   buy(tab, :bakery, 51, :laundry)
@@ -52,7 +52,7 @@ test "going back to a year asks first, and keeps what came before it" with test_
 }
 
 test "leaving for a new town asks first, even while a year is being told" with test_tabs {
-  tab = open_still()
+  tab = open_game()
   buy(tab, :ladders, 61, :bakery)
   tab.click("End 1922")
   tab.click("New town")

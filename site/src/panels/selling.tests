@@ -1,10 +1,10 @@
 import test_tabs { css }
-import ../steps { buy, open_still, pick, prospect, yours }
+import ../steps { buy, open_game, pick, prospect, yours }
 
 with test_tabs
 
 test "spare shares can be sold without losing control" {
-  tab = open_still()
+  tab = open_game()
   buy(tab, :ladders, 61, :bakery)
   tab.click("Sell shares")
   tab.click("Spare: 10")
@@ -15,7 +15,7 @@ test "spare shares can be sold without losing control" {
 }
 
 test "a sale warns of all that would fall with it, and can be undone" {
-  tab = open_still()
+  tab = open_game()
   buy(tab, :ladders, 51, :bakery)
   buy(tab, :bakery, 51, :laundry)
   pick(tab, :bakery)
@@ -28,7 +28,7 @@ test "a sale warns of all that would fall with it, and can be undone" {
 }
 
 test "you can't sell shares that you don't have" {
-  tab = open_still()
+  tab = open_game()
   tab.click("Sell shares")
   expect tab.is_visible("Neither you nor your companies hold any shares of the Dairy.")
   pick(tab, :ladders)

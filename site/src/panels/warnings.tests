@@ -1,10 +1,10 @@
 import test_tabs { css, wait }
-import ../steps { buy, end_year, open_still, pick, stories, yours }
+import ../steps { buy, end_year, open_game, pick, stories, yours }
 
 with test_tabs
 
 test "the rivals announce their bids, and getting in first foils one" {
-  tab = open_still()
+  tab = open_game()
   expect tab.texts(css(".notice p"))
     == ["Mrs. Vane wants the Grand Hotel", "Col. Grubb wants the Power Station"]
   expect tab.count(css("[data-company=power] .pennant.camp-grubb")) == 1
@@ -18,25 +18,23 @@ test "the rivals announce their bids, and getting in first foils one" {
 }
 
 test "a raid is announced, and happens unless you thicken your stake" {
-  for defends in [false, true] {
-    tab = open_still()
-    buy(tab, :ladders, 51, :dairy)
-    end_year(tab)
-    expect tab.texts(css(".notice .alarm")) == ["Unless you act, you'll lose the Dairy."]
-    if defends {
-      tab.click("Raid-proof: 10")
-      tab.click(css("#buy"))
-      expect tab.count(css(".notice .alarm")) == 0
-    }
-
-    end_year(tab)
-    expect yours(tab).has("Dairy") == defends
-    tab.close()
+  defends = each(false, true)
+  tab = open_game()
+  buy(tab, :ladders, 51, :dairy)
+  end_year(tab)
+  expect tab.texts(css(".notice .alarm")) == ["Unless you act, you'll lose the Dairy."]
+  if defends {
+    tab.click("Raid-proof: 10")
+    tab.click(css("#buy"))
+    expect tab.count(css(".notice .alarm")) == 0
   }
+
+  end_year(tab)
+  expect yours(tab).has("Dairy") == defends
 }
 
 test "shaking the ladder shows the crash, and changes nothing" {
-  tab = open_still()
+  tab = open_game()
   pick(tab, :power)
   expect tab.texts(css(".verdict li"))
     == ["In a slump you'd keep 1 of 2", "In the crash you'd keep 1 of 2"]
@@ -60,7 +58,7 @@ test "shaking the ladder shows the crash, and changes nothing" {
 }
 
 test "a larger dividend from above steadies the rung below" {
-  tab = open_still()
+  tab = open_game()
   buy(tab, :ladders, 51, :power)
   expect tab.texts(css(".trials button")) == ["Slump: 1 of 2", "Crash: 1 of 2"]
   tab.click("Strip it")

@@ -1,5 +1,5 @@
-import test_tabs { BrowserTab, css, open_tab, wait }
-import ../steps { buy, open_still }
+import test_tabs { BrowserTab, css, open_blank_tab, open_tab, wait }
+import ../steps { buy, open_game }
 
 with test_tabs
 
@@ -25,7 +25,9 @@ test "a company that's bought rises from the street, and then sways" {
 }
 
 test "for someone who asks for less motion, it goes straight there and keeps still" {
-  tab = open_still()
+  tab = open_blank_tab()
+  tab.set_reduced_motion(true)
+  tab.visit("/")
   tab.click(css("#buy"))
   before = position(tab, :dairy)
   wait(1s)
@@ -33,7 +35,7 @@ test "for someone who asks for less motion, it goes straight there and keeps sti
 }
 
 test "a ladder joins a company to its support, and a thread joins it to any other holder" {
-  tab = open_still()
+  tab = open_game()
   buy(tab, :ladders, 53, :pickles)
   expect tab.attribute(css(".ladder[data-to=pickles]"), "data-from")
     == "{Holder.company(:ladders).seat()}"
@@ -44,7 +46,7 @@ test "a ladder joins a company to its support, and a thread joins it to any othe
 }
 
 test "coins roll down only the ladders of companies that pay" {
-  tab = open_still()
+  tab = open_game()
   buy(tab, :ladders, 51, :bakery)
   tab.click("Nothing")
   tab.click("End 1922")

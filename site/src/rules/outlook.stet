@@ -3,7 +3,7 @@
 import ./cast { Company, Tycoon }
 import ./control { controls, empire }
 import ./game { Game }
-import ./report { Item, Report }
+import ./report { Item, News, Report }
 import ./rivals { Plan }
 import ./weather { Weather }
 
@@ -49,11 +49,13 @@ pub fn Outlook.bidders(self, company: Company) -> List<Tycoon> {
 }
 
 // The first of the coming bad years that would force `company` to sell, and the news of it.
-pub fn Outlook.forced_sale(self, company: Company) -> (Weather, Item)? {
+pub fn Outlook.forced_sale(self, company: Company) -> (Weather, News)? {
   for trial in @trials {
-    sale =
-      trial.report.items.first_where(item => item.news is :sold(seller, _, _) and seller == company)
-    if sale is some(item) { return (trial.weather, item) }
+    for item in trial.report.items {
+      if item.news is :sold(seller, _, _) and seller == company {
+        return (trial.weather, item.news)
+      }
+    }
   }
 
   none

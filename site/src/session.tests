@@ -1,0 +1,58 @@
+import test_tabs { css, wait }
+import ./rules/deals { Deal }
+import ./steps { buy, end_year, open_game, pick, yours }
+
+with test_tabs
+
+test "a game is still there after a reload, with its dividends and its Undo" {
+  tab = open_game()
+  buy(tab, :ladders, 61, :bakery)
+  end_year(tab)
+  buy(tab, :bakery, 51, :laundry)
+  tab.click("Nothing")
+  tab.reload()
+  expect yours(tab) == ["Ladder Factory", "Bakery", "Laundry"] and tab.is_visible("End 1923")
+  pick(tab, :laundry)
+  expect tab.texts(css(".dividend [aria-pressed=true]")) == ["Nothing"]
+  tab.click("Undo")
+  tab.click("Undo")
+  expect yours(tab) == ["Ladder Factory", "Bakery"]
+}
+
+test "a reload while the year is being told doesn't take the year back" {
+  tab = open_game()
+  tab.click("End 1922")
+  tab.reload()
+  expect tab.is_visible("End 1923")
+}
+
+test "two tabs play the same game, and a move in one ends a rehearsal in the other" {
+  (one, other) = (open_game(), open_game())
+  other.click("Crash: 1 of 1")
+  buy(one, :ladders, 51, :bakery)
+  wait(1s)
+  buy(other, :bakery, 51, :laundry)
+  wait(1s)
+  expect yours(one) == ["Ladder Factory", "Bakery", "Laundry"]
+    and one.is_visible("0 purchases left")
+}
+
+test "a saved game is played only as far as the rules allow" {
+  fair = Move.buy(Deal { holder: :company(:ladders), company: :bakery, count: 51 })
+  circle = Move.buy(Deal { holder: :company(:bakery), company: :ladders, count: 1 })
+  tab = open_game()
+  tab.store(:local, "game", json.encode(SavedGame { moves: [fair, circle, :end_year] }))
+  tab.reload()
+  expect yours(tab) == ["Ladder Factory", "Bakery"] and tab.is_visible("1 purchase left")
+  buy(tab, :bakery, 51, :laundry)
+  expect yours(tab) == ["Ladder Factory", "Bakery", "Laundry"]
+}
+
+test "storage that's damaged or full doesn't stop the game" {
+  tab = open_game()
+  tab.store(:local, "game", "not a game")
+  tab.reload()
+  tab.set_storage_full(true)
+  buy(tab, :ladders, 51, :bakery)
+  expect yours(tab) == ["Ladder Factory", "Bakery"]
+}
