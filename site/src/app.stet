@@ -5,10 +5,12 @@ import ./panels/gazette { Gazette }
 import ./panels/headlines { story }
 import ./panels/masthead { Masthead }
 import ./panels/reckoning { Reckoning }
+import ./panels/records { Records }
 import ./panels/scoreboard { Scoreboard }
 import ./panels/warnings { Warnings }
 import ./picture/lens { Lens }
 import ./picture/stage { Mood, Stage }
+import ./rules/cast { Company }
 import ./rules/outlook { Outlook }
 import ./session
 import ./telling { Telling }
@@ -44,7 +46,7 @@ view Page() {
           }
         </div>
       </section>
-      <aside class="desk" aria-label="Your desk">
+      <aside id="desk" class="desk" aria-label="Your desk">
         if session.telling is some(telling) {
           <Gazette telling={telling}/>
         } else if session.game.is_over() {
@@ -53,10 +55,17 @@ view Page() {
           <Dealing game={session.game}/>
         }
       </aside>
+      <Records town={@town} reports={session.back_issues} on.select={show_card(value)}/>
     </main>
     <dialog.ConfirmDialog/>
     <tooltips.Tooltips/>
   </div>
+}
+
+// On a narrow screen the card is under the picture, and may be out of sight.
+fn show_card(company: Company) {
+  session.select(company)
+  Window.scroll_into_view("desk")
 }
 
 fn mood_of(telling: Telling?) -> Mood {

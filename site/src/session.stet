@@ -29,6 +29,8 @@ pub var telling: Telling? = none
 pub live shown_town = if @telling is some(telling) { telling.latest().town } else { @game.town }
 pub live shown_year = @telling?.report.year else @game.year()
 
+pub live back_issues = @game.reports.filter(report => report.year < @shown_year)
+
 // The weather of each year that the player has been told about.
 pub live known_weather = @game.reports
   .filter(report => report.year < @shown_year or (@telling?.reveals_year() else false))
