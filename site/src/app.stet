@@ -3,6 +3,7 @@ import widgets/tooltips
 import ./panels/desk { Dealing }
 import ./panels/gazette { Gazette }
 import ./panels/headlines { story }
+import ./panels/help { Coach }
 import ./panels/masthead { Masthead }
 import ./panels/reckoning { Reckoning }
 import ./panels/records { Records }
@@ -31,7 +32,9 @@ view Page() {
           lens={@lens}
           selected={session.selected}
           on.select={session.select(value)}
-        />
+        >
+          if session.telling is none { <Coach game={session.game}/> }
+        </Stage>
         <div class="strip">
           if session.telling is some(telling) {
             <p class="ticker" aria-hidden="true">{story(telling.latest().news)}</p>

@@ -6,7 +6,7 @@ table describe(payout: Payout) -> Str {
   :nothing => "It keeps its profit, to pay off loans or to buy with."
   :half    => "Half of its profit goes to its shareholders."
   :whole   => "All of its profit goes to its shareholders."
-  :strip   => "All of its cash goes to its shareholders, yours or not."
+  :strip   => "All of its profit and its cash go to its shareholders."
 }
 
 pub view DividendPicker(town: Town, company: Company, on.choose: Payout) {

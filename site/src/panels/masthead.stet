@@ -1,9 +1,12 @@
 // The bar along the top of the page.
 import widgets/dialog
 import ../session
+import ./help { Help }
 import ./timeline { Timeline }
 
 pub view Masthead() {
+  var shows_help = false
+
   <header class="masthead">
     <h1>"Nothing to Lean On"</h1>
     <Timeline
@@ -12,9 +15,11 @@ pub view Masthead() {
       on.rewind={await go_back(value)}
     />
     <nav aria-label="Game">
+      <button on.click={@shows_help = true}>"How to play"</button>
       <button on.click={await leave_town()}>"New town"</button>
     </nav>
   </header>
+  if @shows_help { <Help on.close={@shows_help = false}/> }
 }
 
 fn go_back(year: Int) {

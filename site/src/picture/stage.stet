@@ -21,6 +21,7 @@ pub view Stage(
   lens: Lens,
   selected: Company,
   on.select: Company,
+  children: view(),
 ) {
   live frame = if device.is_narrow { Frame.tall } else { Frame.wide }
   live layout = Layout(town, @frame)
@@ -80,6 +81,7 @@ pub view Stage(
         </g>
       }
     </svg>
+    children()
   </div>
 }
 

@@ -1,0 +1,23 @@
+import test_tabs { css }
+import ../steps { buy, open_game }
+
+with test_tabs
+
+test "the coach talks you through two purchases, and then goes" {
+  tab = open_game()
+  expect tab.texts(css(".coach b"))
+    == ["Command the whole town, and keep it through the crash of 1929."]
+  buy(tab, :ladders, 51, :dairy)
+  expect tab.texts(css(".coach b")) == ["Now the Dairy's $22,000 is yours to spend too."]
+  buy(tab, :dairy, 51, :brewery)
+  expect tab.count(css(".coach")) == 0
+}
+
+test "the rules open and close, and leave a half-filled form alone" {
+  tab = open_game()
+  tab.type("Shares", "7")
+  tab.click("How to play")
+  expect tab.count(css(".help dt")) == 6
+  tab.press("escape")
+  expect tab.count(css(".help dt")) == 0 and tab.value("Shares") == "7"
+}
