@@ -38,3 +38,7 @@ h2, h3 { font-family: var(--font-heading); font-weight: 700 }
 .desk-actions { display: flex; align-items: center; gap: 8px; padding: 10px 18px; border-top: 1px solid var(--rule); background: #f6edd5 }
 button.ink { border-color: var(--ink); background: var(--ink); color: var(--paper); font-size: 1rem; font-weight: 700 }
 button.ink:hover { background: #463f4f }
+
+@media (max-width: 1040px) {
+  .desk-actions { position: fixed; inset: auto 0 0; z-index: 5 }
+}

@@ -2,7 +2,7 @@ import widgets/dialog
 import widgets/tooltips
 import ./panels/desk { Dealing }
 import ./panels/gazette { Gazette }
-import ./panels/headlines { story }
+import ./panels/headlines { bulletin }
 import ./panels/help { Coach }
 import ./panels/masthead { Masthead }
 import ./panels/reckoning { Reckoning }
@@ -11,7 +11,6 @@ import ./panels/scoreboard { Scoreboard }
 import ./panels/warnings { Warnings }
 import ./picture/lens { Lens }
 import ./picture/stage { Mood, Stage }
-import ./rules/cast { Company }
 import ./rules/outlook { Outlook }
 import ./session
 import ./telling { Telling }
@@ -28,7 +27,7 @@ view Page() {
         <Stage
           town={@town}
           outlook={if session.telling is none { session.outlook } else { Outlook {} }}
-          mood={mood_of(session.telling)}
+          mood={mood_of(session.telling, session.game.is_over())}
           lens={@lens}
           selected={session.selected}
           on.select={session.select(value)}
@@ -37,7 +36,7 @@ view Page() {
         </Stage>
         <div class="strip">
           if session.telling is some(telling) {
-            <p class="ticker" aria-hidden="true">{story(telling.latest().news)}</p>
+            <p class="ticker" aria-hidden="true">{bulletin(telling.latest())}</p>
           } else if session.game.is_over() {
             <p class="ticker">"The dust has settled on Little Teetering."</p>
           } else {
@@ -58,21 +57,15 @@ view Page() {
           <Dealing game={session.game}/>
         }
       </aside>
-      <Records town={@town} reports={session.back_issues} on.select={show_card(value)}/>
+      <Records town={@town} reports={session.back_issues} on.select={session.select(value)}/>
     </main>
     <dialog.ConfirmDialog/>
     <tooltips.Tooltips/>
   </div>
 }
 
-// On a narrow screen the card is under the picture, and may be out of sight.
-fn show_card(company: Company) {
-  session.select(company)
-  Window.scroll_into_view("desk")
-}
-
-fn mood_of(telling: Telling?) -> Mood {
-  some(it) = telling else return :calm
+fn mood_of(telling: Telling?, is_over: Bool) -> Mood {
+  some(it) = telling else return if is_over { :dawn } else { :calm }
   if it.is_finished() { return :payday }
   if it.knows_weather() and it.report.weather.is_bad() { :storm } else { :calm }
 }

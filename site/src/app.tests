@@ -1,4 +1,4 @@
-import test_tabs { css }
+import test_tabs { becomes_true, css }
 import ./steps { open_game, pick }
 
 with test_tabs
@@ -50,4 +50,19 @@ test "a building can be picked from the keyboard" {
   tab = open_game()
   tab.press_in(css("[data-company=power]"), "enter")
   expect tab.texts(css(".company-card h2")) == ["Power Station"]
+}
+
+test "on a phone, nothing runs off the side, and the street has two rows" {
+  tab = open_game()
+  tab.resize(360, 740)
+  expect becomes_true(2s, () => tab.attribute(css(".stage svg"), "viewBox") == "0 0 510 790")
+  expect not tab.overflows_horizontally(css("html"))
+  tab.click("End 1922")
+  tab.click("Skip ahead")
+  expect not tab.overflows_horizontally(css("html"))
+}
+
+test "pressing things at random never breaks the page" {
+  set_time_limit(120s)
+  open_game().run_random_steps(80)
 }

@@ -36,11 +36,18 @@ pub live known_weather = @game.reports
   .filter(report => report.year < @shown_year or (@telling?.reveals_year() else false))
   .map(report => report.weather)
 
-pub fn select(company: Company) { @selected = company }
+// On a narrow screen the card is under the picture, so the page scrolls to whichever has changed.
+pub fn select(company: Company) {
+  @selected = company
+  Window.scroll_into_view("desk")
+}
+
+fn show_the_picture() { Window.scroll_into_view("stage") }
 
 // The controls offer only moves that are allowed.
 pub fn play(move: Move) {
   resume(@game.after(move) catch _ { panic("a move was offered that the rules refuse") })
+  if move is not :set_payout(_, _) { show_the_picture() }
 }
 
 pub fn undo() { resume(@game.undone()) }
@@ -52,6 +59,7 @@ pub fn close_year() {
 
 pub fn shake(weather: Weather) {
   @telling = Telling { report: @game.rehearse(weather), is_rehearsal: true }
+  show_the_picture()
 }
 
 task tell_the_year {
@@ -70,6 +78,7 @@ pub fn go_on() {
   } else {
     @telling = none
     Window.focus("end-year")
+    if @game.is_over() { Window.scroll_into_view("desk") }
   }
 }
 

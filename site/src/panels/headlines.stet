@@ -1,7 +1,7 @@
 // How the Gazette puts each piece of news.
 import ../rules/cast { Tycoon }
 import ../rules/deals { Deal, Quote }
-import ../rules/report { Loss, News }
+import ../rules/report { Item, Loss, News }
 import ../rules/weather { Weather }
 import ../words { dollars, list_of, shares, the }
 
@@ -39,4 +39,11 @@ pub fn casualties(losses: [Loss], tycoon: Tycoon) -> Text? {
   lost = losses.filter(loss => loss.tycoon == tycoon).map(loss => loss.company)
   if lost.is_empty() { return none }
   "{tycoon.title} {if tycoon == :you { "lose" } else { "loses" }} {list_of(lost)}."
+}
+
+// An item in one line, to go under the picture.
+pub fn bulletin(item: Item) -> Text {
+  if item.news is :weather(weather) { return headline(weather) }
+  loss = casualties(item.losses, :you) else return story(item.news)
+  "{story(item.news)} {loss}"
 }

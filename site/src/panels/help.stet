@@ -48,7 +48,7 @@ pub view Help(on.close) {
       </Rule>
       <Rule title="Loans">
         "A company borrows what it lacks, at {interest_percent}%, up to half of the value of its works and "
-        "holdings. Any cash that it gets goes to paying the loan off."
+        "holdings. The profit that it keeps pays the loan off."
       </Rule>
       <Rule title="Dividends">
         "They go to every shareholder, from the top of the ladder down, and can rescue a rung below in "

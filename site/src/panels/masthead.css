@@ -12,3 +12,10 @@ h1 { margin: 0; font-size: 1.5rem; font-style: italic; letter-spacing: 0; white-
 nav { display: flex; gap: 6px }
 button { border: 1px solid #ffffff40; background: none; color: inherit; white-space: nowrap }
 button:hover { background: #ffffff22 }
+
+@media (max-width: 860px) {
+  .masthead { display: grid; grid-template-columns: 1fr auto; gap: 6px; padding: 8px }
+  .masthead :global(.timeline) { grid-area: 2 / 1 / auto / -1 }
+  h1 { font-size: 1.15rem; white-space: normal }
+  button { padding-inline: 8px; font-size: .8rem }
+}

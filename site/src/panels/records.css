@@ -2,3 +2,4 @@
 h2 { margin: 0; font-size: 1.4rem }
 p { max-width: 46rem; margin: 2px 0 12px; color: var(--faint-ink); font-size: .9rem }
 details { max-width: 46rem; margin: 0 }
+.ledger :global(:is(table, tr, th, td)) { --row-background: var(--paper); background-color: var(--paper) }

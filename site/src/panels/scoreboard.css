@@ -26,3 +26,11 @@ small { font-size: .8rem }
 
 .track { height: 8px; border-radius: 4px; background: #e6dcc2; overflow: hidden }
 .track span { display: block; height: 100%; background: var(--fill); transition: width .8s }
+
+@media (max-width: 700px) {
+  .gauge { padding-inline: 10px }
+  .label { font-size: .95rem }
+  strong { font-size: 1.5rem }
+  .of, .hint { display: none }
+  small { font-size: .72rem; line-height: 1.25 }
+}

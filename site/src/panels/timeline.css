@@ -12,3 +12,8 @@ li[aria-current="step"] span { color: var(--alarm) }
 
 button { display: block; width: 100%; min-height: 0; padding: 0; color: inherit; line-height: inherit; text-align: center }
 li:has(button:hover) { outline: 1px solid var(--paper) }
+
+@media (max-width: 700px) {
+  b { font-size: .9rem }
+  span { font-size: .66rem }
+}

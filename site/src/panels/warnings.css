@@ -12,8 +12,10 @@ small.alarm { color: var(--alarm); font-weight: 700 }
 .trials button { flex: 1; font-weight: 700; white-space: nowrap }
 
 .verdict { display: flex; flex-wrap: wrap; gap: 4px; margin: 0; padding: 0; list-style: none; font-size: .78rem }
-.verdict li { flex: auto; margin: 0; padding: 3px 6px; border-radius: 4px; text-align: center }
+.verdict li { flex: auto; margin: 0; padding: 3px 2px; border-radius: 4px; text-align: center }
 .verdict b { font-family: inherit }
 
 .trials button, .verdict li { border-color: #8fae86; background: #e2eed8; color: #24521f }
 .trials .alarm, .verdict .alarm { border-color: #d9998f; background: #fadfd6; color: var(--alarm) }
+
+@media (max-width: 700px) { .trials { grid-column: 1 / -1; padding-bottom: 10px } }

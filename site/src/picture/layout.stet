@@ -4,15 +4,20 @@ import ../rules/cast { Company, Holder, Tycoon, company_count, holder_count }
 import ../rules/control { agents, controller }
 import ../rules/town { Town }
 
-// `ground` is where the tycoons stand. A building and its sign need `slot` across and `rung` up.
-pub table Frame | width: F64 | height: F64 | ground: F64 | lots_per_row: Int | slot: F64
-    | rung: F64 {
-  wide | 1080.0 | 660.0 | 556.0 | 12 | 170.0 | 66.0
-  tall | 510.0  | 860.0 | 662.0 | 6  | 98.0  | 98.0
+// There's a frame for each shape of screen. `ground` is where the tycoons stand, and the street has
+// `rows` rows. A building and its sign need `slot` across and `rung` up.
+pub table Frame | width: F64 | height: F64 | ground: F64 | rows: Int | slot: F64 | rung: F64 {
+  low           | 1160.0     | 620.0       | 512.0       | 1         | 170.0     | 66.0
+  wide          | 1080.0     | 670.0       | 563.0       | 1         | 170.0     | 66.0
+  tall          | 510.0      | 790.0       | 592.0       | 2         | 98.0      | 98.0
 }
 
-pub const street_depth = 94.0
+// A sign hangs beside its building if there's room, and otherwise under it.
+pub fn Frame.has_side_signs(self) -> Bool { self != :tall }
+
+const street_depth = 94.0
 pub const tycoon_height = 40.0
+const name_width = 100.0
 const top_margin = 16.0
 const largest_scale = 1.35
 const longest_rung = 150.0
@@ -30,11 +35,16 @@ pub fn Layout.rung(self, company: Company) -> Rung? {
   @rungs.first_where(it => it.company == company)
 }
 
+// How far down the frame a row of the street is.
+pub fn Frame.curb(self, row: Int) -> F64 { @ground + 67.0 + F64(row) * street_depth }
+
 pub fn Frame.lot(self, company: Company) -> Spot {
-  (row, column) = (Int(company) / @lots_per_row, Int(company) % @lots_per_row)
+  lots_per_row = company_count / @rows
+  lot_width = @width / F64(lots_per_row)
   Spot {
-    x: (F64(column) + 0.5) * @width / F64(@lots_per_row),
-    y: @ground + 66.0 + F64(row) * street_depth,
+    x: (F64(Int(company) % lots_per_row) + 0.5) * lot_width,
+    y: @curb(Int(company) / lots_per_row),
+    scale: lot_width / 86.0,
   }
 }
 
@@ -51,10 +61,10 @@ pub fn Layout.new(town: Town, frame: Frame) -> Layout {
     layout.spots[Holder.company(company).seat()] = frame.lot(company)
   }
 
-  // In a wide frame the signs hang to the right, so the ladders stand left of their slots' middles.
-  var left = 0.2 * step - (if frame == :wide { 44.0 * scale } else { 0.0 })
+  // Signs hang to the right, so the ladders stand left of their slots' middles.
+  var left = 0.2 * step - (if frame.has_side_signs() { 44.0 * scale } else { 0.0 })
   for tycoon in [Tycoon.vane, :you, :grubb] {
-    layout.place(:tycoon(tycoon), left, Grid { ground: frame.ground, step, rise, scale })
+    layout.place(:tycoon(tycoon), left, Grid { frame, step, rise, scale })
     left += breadth(rungs, :tycoon(tycoon)) * step
   }
 
@@ -83,7 +93,7 @@ fn breadth(rungs: [Rung], holder: Holder) -> F64 {
   max(1.0, rungs.filter(it => it.support == holder).sum(it => breadth(rungs, :company(it.company))))
 }
 
-data Grid { ground: F64, step: F64, rise: F64, scale: F64 }
+data Grid { frame: Frame, step: F64, rise: F64, scale: F64 }
 
 // Places `holder`, and all that stands on it, in the slots that begin at `left`.
 // allow(may-not-terminate): Each rung is a level above its support.
@@ -92,7 +102,7 @@ fn Layout.place(edit self, holder: Holder, left: F64, grid: Grid) {
   @spots[holder.seat()] = if holder is :company(company) and @rung(company) is some(rung) {
     grid.spot(middle, rung.level)
   } else {
-    Spot { x: middle, y: grid.ground }
+    Spot { x: min(middle, grid.frame.width - name_width), y: grid.frame.ground }
   }
 
   var next = left
@@ -105,9 +115,12 @@ fn Layout.place(edit self, holder: Holder, left: F64, grid: Grid) {
 // The levels step left and right in turn, so that even a single chain looks as if it might topple.
 fn Grid.spot(self, middle: F64, level: Int) -> Spot {
   stagger = if level % 2 == 0 { 9.0 } else { -9.0 }
+
+  // The building takes the top of its level, and the rest is for its ladder.
+  headroom = if @frame.has_side_signs() { min(0.68 * @rise, 70.0 * @scale) } else { 46.0 * @scale }
   Spot {
     x: middle + stagger * @scale,
-    y: @ground - tycoon_height - F64(level) * @rise + min(0.68 * @rise, 70.0 * @scale),
+    y: @frame.ground - tycoon_height - F64(level) * @rise + headroom,
     scale: @scale,
   }
 }

@@ -14,5 +14,5 @@ test "a building comes to rest on its lot, even at twenty frames a second" {
   lot = Frame.wide.lot(:bakery)
   for _ in 0..80 { body.chase(Body { spot: lot }, 0.05) }
   expect (body.spot.x - lot.x).abs() < 0.1 and (body.spot.y - lot.y).abs() < 0.1
-  expect body.tilt.abs() < 0.1 and (body.spot.scale - 1.0).abs() < 0.01
+  expect body.tilt.abs() < 0.1 and (body.spot.scale - lot.scale).abs() < 0.01
 }

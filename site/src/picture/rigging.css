@@ -1,4 +1,4 @@
-.rails, .rungs { fill: none; stroke: #7a5230 }
+.rails, .rungs { fill: none; stroke: var(--rail, #7a5230); transition: stroke 1.2s }
 .rails { stroke-width: 2.4; stroke-linecap: round }
 .rungs { stroke-width: 10; stroke-dasharray: 1.8 5.2 }
 

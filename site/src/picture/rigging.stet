@@ -4,7 +4,7 @@ import math { pi }
 import ../rules/cast { Company, Holder }
 import ../rules/town { Town }
 import ./art { roof_height }
-import ./layout { Layout, Spot, tycoon_height }
+import ./layout { Frame, Layout, Spot, tycoon_height }
 import ./motion { Body }
 
 // Where a ladder stands on a holder, which is on a building's roof or in a tycoon's hands.
@@ -15,21 +15,23 @@ fn top_of(holder: Holder, bodies: [Body]) -> Spot {
   Spot { ..spot, x: spot.x + height * (tilt * pi / 180.0).sin(), y: spot.y - height }
 }
 
-pub view Ladders(town: Town, layout: Layout, bodies: [Body], is_payday: Bool) {
+pub view Ladders(frame: Frame, town: Town, layout: Layout, bodies: [Body], is_payday: Bool) {
   for rung in layout.rungs {
     <g class="ladder" data-from={rung.support.seat()} data-to={rung.company.name}>
       <Ladder
         foot={top_of(rung.support, bodies)}
         top={bodies[Holder.company(rung.company).seat()].spot}
         shares={town.held(rung.support, rung.company)}
+        tag_at={if frame.has_side_signs() { 0.5 } else { 0.25 }}
         is_paying={is_payday and town.dividend(rung.company) > 0}
       />
     </g>
   }
 }
 
-// It's drawn lying along the x axis, and then turned to reach from `foot` to `top`.
-view Ladder(foot: Spot, top: Spot, shares: Int, is_paying: Bool) {
+// It's drawn lying along the x axis, and then turned to reach from `foot` to `top`. `tag_at` is how
+// far up it the number of shares is written.
+view Ladder(foot: Spot, top: Spot, shares: Int, tag_at: F64, is_paying: Bool) {
   live across = top.x - foot.x
   live up = top.y - foot.y
   live length = (@across.hypot(@up) / top.scale).round()
@@ -44,7 +46,7 @@ view Ladder(foot: Spot, top: Spot, shares: Int, is_paying: Bool) {
   </g>
   <g
     class="tag"
-    transform="translate({foot.x + @across / 2.0} {foot.y + @up / 2.0}) scale({top.scale})"
+    transform="translate({foot.x + @across * tag_at} {foot.y + @up * tag_at}) scale({top.scale})"
   >
     <text x="-17" y="4">"{shares}"</text>
   </g>

@@ -2,7 +2,7 @@
 import ../rules/cast { Company }
 import ../rules/weather { Weather }
 import ./art { art_of, bulk }
-import ./layout { Frame, street_depth }
+import ./layout { Frame }
 
 const cloud = "M-46 0a14 14 0 0 1 4-27a22 22 0 0 1 40-10a18 18 0 0 1 31 11a13 13 0 0 1 5 26Z"
 
@@ -26,10 +26,16 @@ pub view Scenery(frame: Frame, weather: Weather) {
       <path class="hills" d={@hills}/>
       <path class="downs" d={@downs}/>
       <rect class="green" x="-1200" y="-3" width="3600" height="400"/>
-      for row in 0..Company.all.size / frame.lots_per_row {
-        <rect class="road" x="-1200" y={66.0 + F64(row) * street_depth} width="3600" height="39"/>
-      }
     </g>
+    for row in 0..frame.rows {
+      <rect
+        class="road"
+        x="-1200"
+        y={frame.curb(row)}
+        width="3600"
+        height={if frame.rows == 1 { 44 } else { 38 }}
+      />
+    }
   </g>
 }
 
@@ -39,7 +45,7 @@ pub view VacantLot(frame: Frame, company: Company) {
 
   <path
     class="vacant"
-    transform="translate({@lot.x} {@lot.y}) scale({bulk(company)})"
+    transform="translate({@lot.x} {@lot.y}) scale({@lot.scale * bulk(company)})"
     d={art_of(company).walls}
   />
 }

@@ -7,7 +7,7 @@
 }
 .stage.boom { background-color: #f8d9a0 }
 .stage.slump { background-color: #8794a3 }
-.stage.crash { background-color: #343850 }
+.stage.crash { background-color: #343850; --rail: #e8b877 }
 
 svg { display: block; width: 100%; height: 100%; overflow: visible; user-select: none }
 
@@ -30,3 +30,5 @@ svg { display: block; width: 100%; height: 100%; overflow: visible; user-select:
 .company:hover { --sign: #fff; --sign-edge: var(--ink) }
 .company.selected { --sign: var(--ink); --sign-edge: var(--ink); --sign-ink: var(--paper) }
 .company:focus-visible { filter: drop-shadow(0 0 1px #fff) drop-shadow(0 0 4px #0b57d0) }
+
+@media (max-width: 1040px) { .stage { scroll-margin: 80px 0 140px } }

@@ -3,16 +3,17 @@ import ../device
 import ../rules/cast { Company, Holder, Tycoon }
 import ../rules/outlook { Outlook }
 import ../rules/town { Town }
+import ../rules/weather { Weather }
 import ./building { Building, Signals }
 import ./figure { Figure }
-import ./layout { Frame, Layout }
+import ./layout { Layout }
 import ./lens { Lens }
 import ./motion { Body, at_rest, blown, sways }
 import ./rigging { Ladders, Threads }
 import ./scenery { Scenery, VacantLot }
 
-// What's going on in the town, apart from who holds what.
-pub type Mood = calm | storm | payday
+// What's going on in the town, apart from who holds what. `dawn` is the morning after the crash.
+pub type Mood = calm | storm | payday | dawn
 
 pub view Stage(
   town: Town,
@@ -23,9 +24,10 @@ pub view Stage(
   on.select: Company,
   children: view(),
 ) {
-  live frame = if device.is_narrow { Frame.tall } else { Frame.wide }
+  live frame = device.frame
   live layout = Layout(town, @frame)
   live sway = sways(town, mood == :storm)
+  live sky = if mood == :dawn { Weather.boom } else { town.weather }
   var moving = at_rest(@layout)
   live bodies = if device.wants_stillness { at_rest(@layout) } else { @moving }
 
@@ -44,17 +46,23 @@ pub view Stage(
     }
   }
 
-  <div class="stage {town.weather.name} {mood.name}">
+  <div id="stage" class="stage {@sky.name} {mood.name}">
     <svg
       viewBox="0 0 {@frame.width} {@frame.height}"
       preserveAspectRatio="xMidYMax meet"
       role="group"
       aria-label="Who controls what"
     >
-      <Scenery frame={@frame} weather={town.weather}/>
+      <Scenery frame={@frame} weather={@sky}/>
       for rung in @layout.rungs { <VacantLot frame={@frame} company={rung.company}/> }
       <Threads town={town} layout={@layout} bodies={@bodies} selected={selected}/>
-      <Ladders town={town} layout={@layout} bodies={@bodies} is_payday={mood == :payday}/>
+      <Ladders
+        frame={@frame}
+        town={town}
+        layout={@layout}
+        bodies={@bodies}
+        is_payday={mood == :payday}
+      />
       for tycoon in Tycoon.all {
         <g class="camp-{tycoon.name}" transform={placement(@bodies[Holder.tycoon(tycoon).seat()])}>
           <Figure tycoon={tycoon} is_holding={@layout.rungs.any(it => it.master == tycoon)}/>
@@ -73,7 +81,12 @@ pub view Stage(
           on.keydown.space.prevent={on.select(company)}
           transform={placement(@bodies[Holder.company(company).seat()])}
         >
-          <Building town={town} company={company} lens={lens} has_side_sign={@frame == :wide}/>
+          <Building
+            town={town}
+            company={company}
+            lens={lens}
+            has_side_sign={@frame.has_side_signs()}
+          />
           <Signals
             bidders={outlook.bidders(company)}
             is_shaky={outlook.forced_sale(company) is not none}

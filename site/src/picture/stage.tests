@@ -14,14 +14,16 @@ fn position(tab: BrowserTab, company: Company) -> (F64, F64) {
 
 test "a company that's bought rises from the street, and then sways" {
   tab = open_tab("/")
-  expect position(tab, :dairy) == (675.0, 622.0)
+  tab.resize(1366, 720)
+  wait(5s)
+  expect position(tab, :dairy) == (725.0, 579.0)
   tab.click(css("#buy"))
   wait(3s)
   (x, y) = position(tab, :dairy)
   expect y < position(tab, :ladders).1 - 100.0
   wait(1s)
   expect (position(tab, :dairy).0 - x).abs() > 1.0
-  expect position(tab, :bakery) == (135.0, 622.0)
+  expect position(tab, :bakery) == (145.0, 579.0)
 }
 
 test "for someone who asks for less motion, it goes straight there and keeps still" {
@@ -31,7 +33,7 @@ test "for someone who asks for less motion, it goes straight there and keeps sti
   tab.click(css("#buy"))
   before = position(tab, :dairy)
   wait(1s)
-  expect position(tab, :dairy) == before and before.1 < 500.0
+  expect position(tab, :dairy) == before and before.1 < 450.0
 }
 
 test "a ladder joins a company to its support, and a thread joins it to any other holder" {
