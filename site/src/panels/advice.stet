@@ -15,17 +15,13 @@ pub fn suggested_count(town: Town, company: Company) -> Count {
   shares_to_reach(town, company, majority) else shares_to_reach(town, company, safe_majority) else 1
 }
 
-// Prefers a buyer that the rules allow, then one that can pay, and then the one with the most cash.
+// Of the buyers that can make the deal, this prefers the one that would borrow least. If none can,
+// it's the one that comes nearest.
 pub fn suggested_buyer(town: Town, company: Company, count: Count) -> Holder {
-  best = agents(town.register, :you).max_by(
-    holder => (
-      not town.register.would_be_circular(holder, company),
-      is_allowed(town, Deal { holder, company, count }),
-      town.cash(holder),
-    )
-  )
-
-  best else :tycoon(:you)
+  buyers =
+    agents(town.register, :you).filter(it => not town.register.would_be_circular(it, company))
+  able = buyers.filter(holder => is_allowed(town, Deal { holder, company, count }))
+  able.max_by(it => town.cash(it)) else buyers.max_by(it => town.spare(it)) else :tycoon(:you)
 }
 
 fn is_allowed(town: Town, deal: Deal) -> Bool {

@@ -53,6 +53,7 @@ test "a slump makes a borrower sell, and all that stood on that rung falls" {
       + " You lose the Tramway and the Power Station."
   )
   expect yours(tab) == ["Ladder Factory"]
+  expect tab.texts(css(".gauge.command small")) == ["1 of 12 companies, with works of $4,800"]
 }
 
 test "a double click ends one year" {

@@ -15,10 +15,10 @@ pub view Scoreboard(town: Town, edit lens: Lens) {
       lens={:command}
       chosen={edit @lens}
     >
-      "{@standing.empire.size} of {company_count} companies, with works of {dollars(@standing.commanded)}"
+      "{@standing.empire.size} of {company_count} companies, with works of {dollars(town.weather.revalue(@standing.commanded))}"
     </Gauge>
     <Gauge label="You own" part={@standing.owned_part()} lens={:own} chosen={edit @lens}>
-      "{dollars(@standing.owned_dollars())} of works"
+      "{dollars(town.weather.revalue(@standing.owned_dollars()))} of works"
       if @standing.reach() > 1.0 { ", so each $1 commands ${@standing.reach().to_fixed(2)}" }
     </Gauge>
   </div>

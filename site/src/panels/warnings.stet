@@ -1,6 +1,6 @@
 // The strip under the picture, which warns of the rivals' bids and of the bad years to come.
 import icons { Icon }
-import ../rules/cast { Company, Tycoon }
+import ../rules/cast { Company, Holder, Tycoon }
 import ../rules/outlook { Bid, Outlook, Trial }
 import ../rules/weather { Weather }
 import ../words { bad_year, list_of, shares, the }
@@ -41,13 +41,19 @@ pub view Warnings(outlook: Outlook, on.select: Company, on.shake: Weather) {
 }
 
 fn prospects(bid: Bid) -> Text {
-  :bought(_, deal, _) = bid.outcome.news else return "As things stand, that bid is foiled."
+  :bought(_, deal, terms) = bid.outcome.news else return "As things stand, that bid is foiled."
   lost = bid.your_losses()
-  match lost.size {
-    0 => "At the year's end, {the(deal.holder)} will buy {shares(deal.count)}, unless you get in first."
-    1 | 2 => "Unless you act, you'll lose {list_of(lost)}."
-    else => "Unless you act, you'll lose {lost.size} companies."
+  if lost.is_empty() {
+    return "At the year's end, {the(deal.holder)} will buy {shares(deal.count)}, unless you get in first."
   }
+
+  remedy = if terms.pried?.from == Holder.tycoon(:you) {
+    "Get a second company"
+  } else {
+    "Thicken your stake"
+  }
+
+  "{remedy}, or you'll lose {if lost.size > 2 { "{lost.size} companies" } else { list_of(lost) }}."
 }
 
 // How your ladder would fare after a deal.

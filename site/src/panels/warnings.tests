@@ -22,7 +22,7 @@ test "a raid is announced, and happens unless you thicken your stake" {
   tab = open_game()
   buy(tab, :ladders, 51, :dairy)
   end_year(tab)
-  expect tab.texts(css(".notice .alarm")) == ["Unless you act, you'll lose the Dairy."]
+  expect tab.texts(css(".notice .alarm")) == ["Thicken your stake, or you'll lose the Dairy."]
   if defends {
     tab.click("Raid-proof: 10")
     tab.click(css("#buy"))
@@ -64,4 +64,13 @@ test "a larger dividend from above steadies the rung below" {
   tab.click("Strip it")
   expect tab.texts(css(".trials button")) == ["Slump: 2 of 2", "Crash: 2 of 2"]
   expect tab.count(css("[data-company=ladders] .shaky")) == 0
+}
+
+test "with only one company, even your own shares are in danger, until you get a second" {
+  tab = open_game()
+  for _ in 0..3 { end_year(tab) }
+  expect tab.texts(css(".notice .alarm"))
+    == ["Get a second company, or you'll lose the Ladder Factory."]
+  buy(tab, :ladders, 61, :bakery)
+  expect tab.count(css(".notice .alarm")) == 0
 }

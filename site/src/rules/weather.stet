@@ -31,4 +31,7 @@ pub fn Weather.trade(self, company: Company) -> Int {
   company.works * margin(self, company.temper) / 100
 }
 
-pub fn Weather.works_value(self, company: Company) -> Int { company.works * @prices / 100 }
+// What works that are worth `dollars` in a fair year are valued at.
+pub fn Weather.revalue(self, dollars: Int) -> Int { dollars * @prices / 100 }
+
+pub fn Weather.works_value(self, company: Company) -> Int { @revalue(company.works) }
