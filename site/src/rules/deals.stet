@@ -93,6 +93,12 @@ pub fn buy(edit town: Town, tycoon: Tycoon, deal: Deal) -> Quote {
     holder == :townsfolk or town.held(holder, company) >= before.held(holder, company) - 10
   }
 
+  // A tycoon who has a second company loses none of their own shares.
+  claim every owner: Tycoon, company: Company {
+    town.held(:tycoon(owner), company) >= before.held(:tycoon(owner), company)
+      or is_cornered(before, owner)
+  }
+
   terms = quote(town, tycoon, deal)
   if terms.pried is some(pried) {
     trade(edit town, deal.company, pried.from, deal.holder, pried.count, terms.price)

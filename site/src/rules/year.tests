@@ -1,4 +1,5 @@
 import ./control { empire }
+import ./distress { selling_order }
 import ./samples { bare_town, give, set_cash }
 import ./town { Payout }
 
@@ -57,5 +58,28 @@ test "cash that's stripped from above can save the rung below" {
     town.payouts[Int(Company.dairy)] = payout
     _ = close_books(edit town, :crash)
     expect empire(town.register, :you).size == companies
+  }
+}
+
+test "what's least profitable goes by the year that's ending, and not the one before" {
+  var town = bare_town()
+  give(edit town, :company(:ladders), 10, :bakery)
+  give(edit town, :company(:ladders), 10, :hotel)
+  _ = close_books(edit town, :boom)
+  expect selling_order(town, :company(:ladders)) == [:bakery, :hotel]
+
+  set_cash(edit town, :ladders, -3_000)
+  sales = close_books(edit town, :crash).flat_map(it => it.sales)
+  expect sales.map(sale => sale.company) == [:hotel]
+}
+
+test "a company that's right at its limit sells nothing, and one dollar over sells a share" {
+  // After a slump it may owe half of 4,800 + 10 * 68. It makes $60, and pays $183 of interest.
+  for (loan, count) in [(2_617, 0), (2_618, 1)] {
+    var town = bare_town()
+    give(edit town, :company(:ladders), 10, :bakery)
+    town.payouts.fill(:nothing)
+    set_cash(edit town, :ladders, -loan)
+    expect close_books(edit town, :slump).sum(it => it.sales.sum(sale => sale.count)) == count
   }
 }
