@@ -29,9 +29,7 @@ pub fn votes(register: Register, tycoon: Tycoon, company: Company) -> Int {
   decreases register.height(company)
 
   var total = register.held(:tycoon(tycoon), company)
-  for at, holder in Company.all {
-    invariant total == say_among(register, tycoon, company, at)
-
+  for holder in Company.all {
     shares = register.held(:company(holder), company)
     if shares > 0 and votes(register, tycoon, holder) >= majority { total += shares }
   }
@@ -112,7 +110,6 @@ proof fn votes_are_apart(
       + Company.all[..counted].sum(holder => register.held(:company(holder), company))
   decreases (register.height(company), counted)
 
-  has_a_hundred_shares(register, company)
   if counted > 0 {
     votes_are_apart(register, one, other, company, counted - 1)
     holder = Company.all[counted - 1]

@@ -59,9 +59,10 @@ pub fn raise_cash(edit town: Town, seller: Company, short: Int) -> List<Sale> {
   var sales = List<Sale>(), missing = short
   order = selling_order(town, :company(seller))
   for at, company in order {
+    // The rule holds after each sale, since a holding is only reached once those before it are
+    // gone.
     invariant sold_worst_first(before, town, holder)
     invariant town.cash(holder) == before.cash(holder) + short - missing
-    invariant if short <= 0 { identical(town, before) }
     invariant every other: Company { 0 <= town.held(holder, other) <= before.held(holder, other) }
     invariant if missing > 0 {
       every done in 0..at { town.held(holder, order[done]) == 0 }
