@@ -30,13 +30,33 @@ h2, h3 { font-family: var(--font-heading); font-weight: 700 }
 .deal { display: grid; grid-template-columns: minmax(0, 1fr); gap: 8px }
 .deal > * { margin: 0 }
 .deal .primary { width: 100%; font-size: 1rem }
-.prospect { display: grid; align-content: start; gap: 6px; min-height: 4.4rem; font-size: .88rem; line-height: 1.35 }
+.prospect {
+  display: grid;
+  align-content: start;
+  gap: 6px;
+  min-height: 4.4rem;
+  font-size: .88rem;
+  line-height: 1.35;
+}
 .prospect p { margin: 0 }
 .refusal, .borrowing { color: var(--alarm) }
 
 /* The row of buttons at the foot of the desk. */
-.desk-actions { display: flex; align-items: center; gap: 8px; padding: 10px 18px; border-top: 1px solid var(--rule); background: #f6edd5 }
-button.ink { border-color: var(--ink); background: var(--ink); color: var(--paper); font-size: 1rem; font-weight: 700 }
+.desk-actions {
+  display: flex;
+  align-items: center;
+  gap: 8px;
+  padding: 10px 18px;
+  border-top: 1px solid var(--rule);
+  background: #f6edd5;
+}
+button.ink {
+  border-color: var(--ink);
+  background: var(--ink);
+  color: var(--paper);
+  font-size: 1rem;
+  font-weight: 700;
+}
 button.ink:hover { background: #463f4f }
 
 @media (max-width: 1040px) {

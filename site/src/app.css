@@ -1,4 +1,10 @@
-.page { --masthead: 56px; --background: var(--paper); min-height: 100dvh; background: var(--paper); color: var(--ink) }
+.page {
+  --masthead: 56px;
+  --background: var(--paper);
+  min-height: 100dvh;
+  background: var(--paper);
+  color: var(--ink);
+}
 
 main { display: grid; grid-template-columns: minmax(0, 1fr) 380px }
 .outlook, .desk { height: max(560px, 100dvh - var(--masthead)) }
@@ -14,14 +20,30 @@ main { display: grid; grid-template-columns: minmax(0, 1fr) 380px }
 }
 
 .strip { display: grid; grid-template-columns: 1fr 1fr minmax(305px, 1fr); min-height: 74px }
-.ticker { grid-column: 1 / -1; display: grid; place-items: center; margin: 0; padding: 4px 24px; background: var(--ink); color: var(--paper); font: italic 1.2rem/1.2 var(--font-heading); text-align: center }
+.ticker {
+  grid-column: 1 / -1;
+  display: grid;
+  place-items: center;
+  margin: 0;
+  padding: 4px 24px;
+  background: var(--ink);
+  color: var(--paper);
+  font: italic 1.2rem/1.2 var(--font-heading);
+  text-align: center;
+}
 
 /* On a smaller screen, the desk goes under the picture. */
 @media (max-width: 1040px) {
   main { display: block }
   .outlook, .desk { height: auto }
   .outlook { grid-template-rows: none }
-  .desk { position: static; display: block; border-left: 0; border-top: 2px solid var(--ink); scroll-margin-bottom: 60px }
+  .desk {
+    position: static;
+    display: block;
+    border-left: 0;
+    border-top: 2px solid var(--ink);
+    scroll-margin-bottom: 60px;
+  }
   .page { padding-bottom: 60px }
 }
 

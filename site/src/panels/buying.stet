@@ -1,25 +1,24 @@
 // The form for buying shares, which says what would come of a purchase before it's made.
 import ../rules/cast { Company, Holder }
 import ../rules/control { agents, majority, ownership, votes }
-import ../rules/deals { Count, Deal, Quote, Refusal, quote }
+import ../rules/deals { Count, Deal, Quote, quote }
 import ../rules/game { Game }
 import ../rules/outlook { Outlook }
 import ../rules/rivals { safe_majority }
 import ../rules/town { Town }
 import ../words { dollars, name_of, percent, the }
 import ./advice { explain, shares_to_reach, suggested_buyer, suggested_count }
-import ./fields { CountField, HolderField }
+import ./fields { CountField, HolderField, Preset }
 import ./warnings { Verdict }
 
-type Prospect = allowed(terms: Quote, after: Game) | refused(Refusal)
+type Prospect = allowed(deal: Deal, terms: Quote, after: Game) | refused(reason: Text)
 
-fn weigh(game: Game, deal: Deal) -> Prospect {
-  {
-    after = game.after(:buy(deal))
-    :allowed(quote(game.town, :you, deal), after)
-  } catch refusal {
-    :refused(refusal)
-  }
+fn weigh(game: Game, buyer: Holder, company: Company, typed: Count?) -> Prospect {
+  count = typed else return :refused("Choose from 1 to 100 shares.")
+  deal = Deal { holder: buyer, company, count }
+  after = game.after(:buy(deal)) catch refusal { return :refused(explain(refusal, deal)) }
+  terms = quote(game.town, :you, deal) catch _ { panic("a deal that was made has a quote") }
+  :allowed(deal, terms, after)
 }
 
 pub view BuyForm(game: Game, company: Company, on.buy: Deal) {
@@ -27,13 +26,9 @@ pub view BuyForm(game: Game, company: Company, on.buy: Deal) {
   var chosen_buyer: Holder? = none
   live town = game.town
   live buyer = @chosen_buyer else suggested_buyer(@town, company, suggested_count(@town, company))
-  live deal = @count.map(it => Deal { holder: @buyer, company, count: it })
-  live prospect = @deal.map(it => weigh(game, it))
+  live prospect = weigh(game, @buyer, company, @count)
 
-  <form
-    class="deal"
-    on.submit={if @deal is some(deal) and @prospect is some(:allowed(_, _)) { on.buy(deal) }}
-  >
+  <form class="deal" on.submit={if @prospect is :allowed(deal, _, _) { on.buy(deal) }}>
     <HolderField
       label="Buyer"
       holders={agents(@town.register, :you)}
@@ -45,32 +40,18 @@ pub view BuyForm(game: Game, company: Company, on.buy: Deal) {
     <CountField count={edit @count}>
       for (aim, label) in [(majority, "Control"), (safe_majority, "Raid-proof")] key aim {
         needed = shares_to_reach(@town, company, aim) else continue
-        <button
-          type="button"
-          class="small"
-          aria-pressed={@count == needed}
-          on.click={@count = needed}
-        >
-          "{label}: {needed}"
-        </button>
+        <Preset label={label} shares={needed} count={edit @count}/>
       }
     </CountField>
     <div class="prospect" role="status">
-      if @deal is some(deal) and @prospect is some(prospect) {
-        match prospect {
-          :allowed(terms, after) => <Outcome
-            before={@town}
-            after={after}
-            deal={deal}
-            terms={terms}
-          />
-          :refused(refusal) => <p class="refusal">{explain(refusal, deal)}</p>
+      match @prospect {
+        :allowed(deal, terms, after) => {
+          <Outcome before={@town} after={after} deal={deal} terms={terms}/>
         }
-      } else {
-        <p class="refusal">"Choose from 1 to 100 shares."</p>
+        :refused(reason) => <p class="refusal">{reason}</p>
       }
     </div>
-    if @prospect is some(:allowed(terms, _)) {
+    if @prospect is :allowed(_, terms, _) {
       <button id="buy" class="primary">
         "{if terms.pried is none { "Buy" } else { "Raid" }} for {dollars(terms.cost)}"
       </button>

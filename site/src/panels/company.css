@@ -3,7 +3,14 @@
 header { display: flex; flex-wrap: wrap; align-items: center; justify-content: space-between }
 h2 { margin: 0; font-size: 1.55rem }
 header p { width: 100%; margin: 0; color: var(--faint-ink); font-size: .85rem }
-.allegiance { padding: 2px 10px; border-radius: 1em; background: var(--camp); color: #fff; font-size: .78rem; font-weight: 700 }
+.allegiance {
+  padding: 2px 10px;
+  border-radius: 1em;
+  background: var(--camp);
+  color: #fff;
+  font-size: .78rem;
+  font-weight: 700;
+}
 .camp-none .allegiance { color: var(--ink) }
 
 .books { display: grid; grid-template-columns: repeat(3, 1fr); gap: 6px 10px; margin: 0 }

@@ -3,4 +3,12 @@
 
 .purchases { margin: 0 auto 0 0; font-size: .88rem }
 
-.peril { margin: 0; padding: 5px 9px; border-radius: 4px; background: #fadfd6; color: var(--alarm); font-size: .85rem; line-height: 1.3 }
+.peril {
+  margin: 0;
+  padding: 5px 9px;
+  border-radius: 4px;
+  background: #fadfd6;
+  color: var(--alarm);
+  font-size: .85rem;
+  line-height: 1.3;
+}

@@ -25,7 +25,7 @@ pub view HolderField(
   </div>
 }
 
-// `children` are buttons for the counts that are most likely to be wanted.
+// `children` are presets for the counts that are most likely to be wanted.
 pub view CountField(edit count: Count?, children: view()) {
   <div class="field">
     <label for="count">"Shares"</label>
@@ -34,4 +34,10 @@ pub view CountField(edit count: Count?, children: view()) {
       children()
     </div>
   </div>
+}
+
+pub view Preset(label: Str, shares: Count, edit count: Count?) {
+  <button type="button" class="small" aria-pressed={@count == shares} on.click={@count = shares}>
+    "{label}: {shares}"
+  </button>
 }

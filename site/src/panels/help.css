@@ -16,7 +16,11 @@
 
 .help { width: min(52rem, 94vw); max-width: none; background: var(--paper); color: var(--ink) }
 h2 { font-size: 1.8rem; outline: none }
-dl { display: grid; grid-template-columns: repeat(auto-fit, minmax(min(19rem, 100%), 1fr)); gap: 12px 28px }
+dl {
+  display: grid;
+  grid-template-columns: repeat(auto-fit, minmax(min(19rem, 100%), 1fr));
+  gap: 12px 28px;
+}
 dt { color: var(--yours); font: 700 1.1rem var(--font-heading) }
 dd { margin: 0; line-height: 1.4 }
 .advice { padding: 8px 12px; border-radius: 4px; background: #f6e7bd }

@@ -11,7 +11,14 @@ text { fill: var(--ink); font-size: 11px; text-anchor: middle }
 .bad { --key: #dcdde0 }
 rect { fill: var(--key) }
 figcaption { display: flex; gap: 14px; justify-content: center; margin-top: 4px; font-size: .8rem }
-figcaption span::before { content: ""; display: inline-block; width: 10px; height: 10px; margin-right: 5px; background: var(--key) }
+figcaption span::before {
+  content: "";
+  display: inline-block;
+  width: 10px;
+  height: 10px;
+  margin-right: 5px;
+  background: var(--key);
+}
 
 .league { padding: 0 }
 li { display: flex; gap: .3em; margin: 0; padding: 5px 0; border-top: 1px solid var(--rule) }

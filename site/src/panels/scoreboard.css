@@ -21,8 +21,19 @@
 strong { font: 700 1.9rem/1 var(--font-heading); color: var(--figure) }
 .of, small { color: var(--faint-ink) }
 small { font-size: .8rem }
-.hint { margin-left: auto; padding: 1px 8px; border: 1px solid var(--rule); border-radius: 1em; font-size: .72rem; align-self: center }
-[aria-pressed="true"] .hint { background: var(--ink); border-color: var(--ink); color: var(--paper) }
+.hint {
+  margin-left: auto;
+  padding: 1px 8px;
+  border: 1px solid var(--rule);
+  border-radius: 1em;
+  font-size: .72rem;
+  align-self: center;
+}
+[aria-pressed="true"] .hint {
+  background: var(--ink);
+  border-color: var(--ink);
+  color: var(--paper);
+}
 
 .track { height: 8px; border-radius: 4px; background: #e6dcc2; overflow: hidden }
 .track span { display: block; height: 100%; background: var(--fill); transition: width .8s }

@@ -6,7 +6,7 @@ import ../rules/game { Game }
 import ../rules/outlook { Outlook }
 import ../rules/report { losses_between }
 import ../words { dollars, list_of, name_of, shares }
-import ./fields { CountField, HolderField }
+import ./fields { CountField, HolderField, Preset }
 import ./warnings { Verdict }
 
 pub view SellForm(game: Game, company: Company, on.sell: Deal) {
@@ -40,14 +40,7 @@ view Form(game: Game, company: Company, sellers: [Holder], on.sell: Deal) {
     <CountField count={edit @count}>
       for (amount, label) in [(@surplus, "Spare"), (Count.of(@held), "All")] key label {
         preset = amount else continue
-        <button
-          type="button"
-          class="small"
-          aria-pressed={@count == preset}
-          on.click={@count = preset}
-        >
-          "{label}: {preset}"
-        </button>
+        <Preset label={label} shares={preset} count={edit @count}/>
       }
     </CountField>
     <div class="prospect" role="status">

@@ -1,17 +1,37 @@
 p { margin: 0; font-size: .92rem }
 b { font-family: var(--font-heading) }
 
-.notice { padding: 7px 12px; border-top: 4px solid var(--camp); border-right: 1px solid var(--rule); line-height: 1.25 }
+.notice {
+  padding: 7px 12px;
+  border-top: 4px solid var(--camp);
+  border-right: 1px solid var(--rule);
+  line-height: 1.25;
+}
 .notice b { color: var(--camp) }
 .notice .link { color: inherit; font: inherit; text-decoration: underline }
 small { display: block; color: var(--faint-ink); font-size: .8rem }
 small.alarm { color: var(--alarm); font-weight: 700 }
 
-.trials { display: flex; flex-wrap: wrap; align-content: start; gap: 3px 6px; padding: 6px 12px; border-top: 4px solid var(--ink) }
+.trials {
+  display: flex;
+  flex-wrap: wrap;
+  align-content: start;
+  gap: 3px 6px;
+  padding: 6px 12px;
+  border-top: 4px solid var(--ink);
+}
 .trials p { width: 100% }
 .trials button { flex: 1; font-weight: 700; white-space: nowrap }
 
-.verdict { display: flex; flex-wrap: wrap; gap: 4px; margin: 0; padding: 0; list-style: none; font-size: .78rem }
+.verdict {
+  display: flex;
+  flex-wrap: wrap;
+  gap: 4px;
+  margin: 0;
+  padding: 0;
+  list-style: none;
+  font-size: .78rem;
+}
 .verdict li { flex: auto; margin: 0; padding: 3px 2px; border-radius: 4px; text-align: center }
 .verdict b { font-family: inherit }
 

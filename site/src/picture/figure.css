@@ -7,7 +7,13 @@ text {
   stroke-linejoin: round;
 }
 .shadow { fill: #0002 }
-.limbs { fill: none; stroke: var(--ink); stroke-width: 2.4; stroke-linecap: round; stroke-linejoin: round }
+.limbs {
+  fill: none;
+  stroke: var(--ink);
+  stroke-width: 2.4;
+  stroke-linecap: round;
+  stroke-linejoin: round;
+}
 .cloth, .face { stroke: var(--ink); stroke-width: 1.2; stroke-linejoin: round }
 .cloth { fill: var(--camp) }
 .face { fill: #ecc39c }

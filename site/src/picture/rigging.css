@@ -14,7 +14,13 @@
 }
 
 /* Each dot of a dotted line is a coin, which rolls down toward the holder. */
-.coins { fill: none; stroke: var(--gold); stroke-width: 8; stroke-linecap: round; stroke-dasharray: 0 20 }
+.coins {
+  fill: none;
+  stroke: var(--gold);
+  stroke-width: 8;
+  stroke-linecap: round;
+  stroke-dasharray: 0 20;
+}
 .rims { stroke: var(--dark-gold); stroke-width: 10 }
 @media (prefers-reduced-motion: no-preference) { .coins { animation: roll .55s linear infinite } }
 @keyframes roll { to { stroke-dashoffset: 20 } }

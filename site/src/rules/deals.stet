@@ -29,7 +29,7 @@ pub type Refusal =
   | game_over
 
 // A tycoon's own shares can't be pried loose while they have a second company to lean on.
-pub fn is_cornered(town: Town, tycoon: Tycoon) -> Bool { empire(town.register, tycoon).size <= 1 }
+fn is_cornered(town: Town, tycoon: Tycoon) -> Bool { empire(town.register, tycoon).size <= 1 }
 
 fn can_be_raided(town: Town, raider: Tycoon, holder: Holder) -> Bool {
   match holder {
@@ -40,7 +40,7 @@ fn can_be_raided(town: Town, raider: Tycoon, holder: Holder) -> Bool {
 }
 
 // The most that a raid could pry loose, which comes from the largest holder that's open to one.
-pub fn raidable(town: Town, raider: Tycoon, company: Company) -> Pried? {
+fn raidable(town: Town, raider: Tycoon, company: Company) -> Pried? {
   claim if result is some(pried) {
     can_be_raided(town, raider, pried.from)
       and 0 < pried.count <= min(10, town.held(pried.from, company))
@@ -49,11 +49,6 @@ pub fn raidable(town: Town, raider: Tycoon, company: Company) -> Pried? {
   holders = town.register.holders(company).filter(holder => can_be_raided(town, raider, holder))
   from = try holders.max_by(holder => town.held(holder, company))
   Pried { from, count: min(raid_limit, town.held(from, company)) }
-}
-
-// How many shares `tycoon` could get in one deal, given the money.
-pub fn available(town: Town, tycoon: Tycoon, company: Company) -> Int {
-  town.held(:townsfolk, company) + (raidable(town, tycoon, company)?.count else 0)
 }
 
 // What a purchase would cost, or why it would be refused.
@@ -100,18 +95,14 @@ pub fn buy(edit town: Town, tycoon: Tycoon, deal: Deal) -> Quote {
   }
 
   terms = quote(town, tycoon, deal)
+  Deal { holder: buyer, company, count } = deal
+  var offered: Int = count
   if terms.pried is some(pried) {
-    trade(edit town, deal.company, pried.from, deal.holder, pried.count, terms.price)
+    trade(edit town, company, pried.from, buyer, pried.count, terms.price)
+    offered -= pried.count
   }
 
-  trade(
-    edit town,
-    deal.company,
-    :townsfolk,
-    deal.holder,
-    deal.count - (terms.pried?.count else 0),
-    terms.price,
-  )
+  trade(edit town, company, :townsfolk, buyer, offered, terms.price)
   terms
 }
 

@@ -74,7 +74,11 @@ test "a tycoon's own shares are safe until they're down to one company" {
 test "you can't raid your own companies" {
   var town = bare_town()
   give(edit town, :company(:ladders), 100, :bakery)
-  expect available(town, :you, :bakery) == 0
+  expect quote(town, :you, Deal {
+    holder: :tycoon(:you),
+    company: :bakery,
+    count: 1,
+  }) fails Refusal.too_few(0)
 }
 
 test "a sale brings in the usual price" {

@@ -1,6 +1,6 @@
 import ./cast { Holder, Tycoon, all_holders }
 import ./control { agents, empire, ownership, votes }
-import ./deals { Count, available }
+import ./deals { Count }
 import ./founding { first_town }
 import ./samples { purchase, winning_moves }
 
