@@ -1,5 +1,5 @@
 import test_tabs { becomes_true, css }
-import ./steps { open_game, pick }
+import ./steps { buy, open_game, pick }
 
 with test_tabs
 
@@ -65,4 +65,13 @@ test "on a phone, nothing runs off the side, and the street has two rows" {
 test "pressing things at random never breaks the page" {
   set_time_limit(120s)
   open_game().run_random_steps(80)
+}
+
+test "a company's holdings are listed from the least profitable" {
+  tab = open_game()
+  buy(tab, :ladders, 51, :bakery)
+  buy(tab, :ladders, 2, :power)
+  pick(tab, :ladders)
+  expect tab.texts(css(".holdings li"))
+    == ["2 of the Power Station earned $72", "51 of the Bakery earned $367"]
 }

@@ -23,6 +23,9 @@ test "the whole town can be won with the page's own controls" with test_tabs {
   first_year = css(".reckoning svg g:first-of-type")
   expect tab.attribute(first_year, "aria-label") == "1922: commanded 29%, owned 6.8%"
   expect tab.attribute(css(".reckoning g:last-of-type .commanded"), "height") == "110"
+  expect (tab.attribute(css(".reckoning g:first-of-type .owned"), "height") else "").starts_with(
+    "7.47"
+  )
 
   tab.click("This town again")
   expect yours(tab) == ["Ladder Factory"] and tab.is_visible("End 1922")
@@ -61,4 +64,18 @@ test "leaving for a new town asks first, even while a year is being told" with t
   tab.click("New town")
   tab.click("Leave town")
   expect yours(tab) == ["Ladder Factory"] and tab.is_visible("End 1922")
+}
+
+test "the reckoning counts what you had on either side of the crash" with test_tabs {
+  set_time_limit(120s)
+  tab = open_game()
+  moves = winning_moves()
+  for move in moves[..moves.size - 1] { make_move(tab, move) }
+
+  // One reckless loan at the bottom of the ladder, in the last year, is enough.
+  buy(tab, :ladders, 25, :power)
+  end_year(tab)
+  expect tab.texts(css(".reckoning h2")) == ["The ladder came down"]
+  expect tab.texts(css(".summary"))[0]
+    .starts_with("You went into the crash with 12 companies, and came out with 1.")
 }

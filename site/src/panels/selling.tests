@@ -1,5 +1,5 @@
 import test_tabs { css }
-import ../steps { buy, open_game, pick, prospect, yours }
+import ../steps { buy, choose, end_year, open_game, pick, prospect, yours }
 
 with test_tabs
 
@@ -35,4 +35,18 @@ test "you can't sell shares that you don't have" {
   tab.click("Sell shares")
   tab.type("Shares", "52")
   expect prospect(tab) == "Choose from 1 to 51 shares." and tab.is_disabled("Sell")
+}
+
+test "the seller that you choose is the one that sells" {
+  tab = open_game()
+  buy(tab, :ladders, 51, :bakery)
+  buy(tab, :bakery, 21, :laundry)
+  end_year(tab)
+  buy(tab, :ladders, 30, :laundry)
+  tab.click("Sell shares")
+  choose(tab, "Seller", :company(:bakery))
+  tab.click("All: 21")
+  expect tab.texts(css(".verdict b")) == ["2 of 2", "2 of 2"]
+  tab.click(css("#sell"))
+  expect tab.texts(css(".holders li")) == ["Ladder Factory 30", "Townsfolk 70"]
 }

@@ -1,4 +1,4 @@
-import test_tabs { css, wait }
+import test_tabs { becomes_true, css, wait }
 import ../steps { buy, end_year, open_game, pick, stories, yours }
 
 with test_tabs
@@ -48,6 +48,9 @@ test "shaking the ladder shows the crash, and changes nothing" {
 
   // In the crash it would owe 16,640 + 1,164 + 360 - 306, on assets of 3,900 + 51 * 506.
   tab.click("Crash: 1 of 2")
+  expect becomes_true(20s, () => tab.texts(css(".ticker")) == ["Crash! Panic in the High Street"])
+  expect tab.count(css(".stage.crash.storm")) == 1
+  expect becomes_true(20s, () => tab.has_text(css(".ticker"), "You lose the Power Station."))
   wait(20s)
   expect stories(tab)
     .any(it => it.starts_with("The Ladder Factory is $3,005 short, and sells 8 shares"))

@@ -57,3 +57,14 @@ test "coins roll down only the ladders of companies that pay" {
   expect tab.count(css("[data-to=ladders] .rims")) == 1
     and tab.count(css("[data-to=bakery] .rims")) == 0
 }
+
+test "a building is gold, and a gauge is full, as far as the figures say" {
+  tab = open_game()
+  buy(tab, :ladders, 50, :bakery)
+  style = tab.attribute(css("[data-company=bakery] .gold"), "style") else ""
+  expect style.contains("inset(74.5%")
+
+  // You command $6,000 of the town's $230,000, and own 3,060 + 0.255 * 8,000.
+  expect (tab.attribute(css(".command .track span"), "style") else "").contains("width: 2.60")
+  expect (tab.attribute(css(".own .track span"), "style") else "").contains("width: 2.21")
+}
