@@ -33,7 +33,7 @@ pub live back_issues = @game.reports.filter(report => report.year < @shown_year)
 
 // The weather of each year that the player has been told about.
 pub live known_weather = @game.reports
-  .filter(report => report.year < @shown_year or (@telling?.reveals_year() else false))
+  .filter(report => report.year < @shown_year or (@telling?.knows_weather() else false))
   .map(report => report.weather)
 
 // On a narrow screen the card is under the picture, so the page scrolls to whichever has changed.

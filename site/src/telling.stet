@@ -12,6 +12,3 @@ pub fn Telling.latest(self) -> read Item { @report.items[@told - 1] }
 pub fn Telling.is_finished(self) -> Bool { @told == @report.items.size }
 
 pub fn Telling.knows_weather(self) -> Bool { @items().any(item => item.news is :weather(_)) }
-
-// Whether the player now knows what this year's weather really was.
-pub fn Telling.reveals_year(self) -> Bool { @knows_weather() and not @is_rehearsal }

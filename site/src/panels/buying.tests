@@ -11,6 +11,7 @@ test "the first screen is one press away from a second company" {
   tab.click("Buy for $21,420")
   expect yours(tab) == ["Ladder Factory", "Dairy"]
   expect tab.texts(css(".holders li")) == ["Ladder Factory 51", "Townsfolk 49"]
+  expect prospect(tab) == "You'd command it with 61 votes, and own 31%. It takes a loan of $4,200."
   pick(tab, :ladders)
   expect tab.texts(css(".owing")) == ["Loan $5,420"]
 }

@@ -89,3 +89,11 @@ test "a sale brings in the usual price" {
   expect town.cash(:company(:ladders)) == 80
   expect controller(town.register, :bakery) is none
 }
+
+test "a raid pries from the largest holder, and from nobody else" {
+  var town = town_with_rival(30)
+  give(edit town, :company(:hotel), 45, :bakery)
+  expect quote(town, :you, by_ladders(35, :bakery)).pried
+    == Pried { from: :company(:hotel), count: 10 }
+  expect quote(town, :you, by_ladders(36, :bakery)) fails Refusal.too_few(35)
+}
