@@ -22,6 +22,13 @@ spec fn say_among(register: Register, tycoon: Tycoon, company: Company, counted:
   say_among(register, tycoon, company, counted - 1) + (if is_voted { shares } else { 0 })
 }
 
+// The rule of who may deal for whom. Claims use this and not `directs`, so that a slip in the code
+// can't loosen them.
+pub spec fn answers_to(register: Register, tycoon: Tycoon, holder: Holder) -> Bool {
+  holder == :tycoon(tycoon)
+    or (holder is :company(company) and say(register, tycoon, company) >= 51)
+}
+
 // The shares in `company` that `tycoon` can vote.
 pub fn votes(register: Register, tycoon: Tycoon, company: Company) -> Int {
   claim terminates
@@ -56,11 +63,15 @@ pub fn controller(register: Register, company: Company) -> Tycoon? {
 }
 
 pub fn empire(register: Register, tycoon: Tycoon) -> List<Company> {
+  claim result == Company.all.filter(company => say(register, tycoon, company) >= 51)
+
   Company.all.filter(company => controls(register, tycoon, company))
 }
 
 // Whether `tycoon` decides what `holder` does with its money and its votes.
 pub fn directs(register: Register, tycoon: Tycoon, holder: Holder) -> Bool {
+  claim result == answers_to(register, tycoon, holder)
+
   match holder {
     :townsfolk => false
     :tycoon(person) => person == tycoon
@@ -70,6 +81,8 @@ pub fn directs(register: Register, tycoon: Tycoon, holder: Holder) -> Bool {
 
 // Everyone who deals as `tycoon` says: the tycoon in person, and then their companies.
 pub fn agents(register: Register, tycoon: Tycoon) -> List<Holder> {
+  claim every holder: Holder { result.has(holder) == answers_to(register, tycoon, holder) }
+
   all_holders.filter(holder => directs(register, tycoon, holder))
 }
 

@@ -1,6 +1,6 @@
 // Buying and selling shares.
 import ./cast { Company, Holder, Tycoon }
-import ./control { directs, empire }
+import ./control { answers_to, directs, empire, say }
 import ./register { shares_issued }
 import ./town { Town }
 
@@ -28,10 +28,19 @@ pub type Refusal =
   | no_deals_left
   | game_over
 
-// A tycoon's own shares can't be pried loose while they have a second company to lean on.
+// The rule of raids. Nobody raids their own side, and a tycoon's own shares can't be pried loose
+// while they have a second company to lean on.
+spec fn is_exposed(town: Town, raider: Tycoon, holder: Holder) -> Bool {
+  if holder == :townsfolk or answers_to(town.register, raider, holder) { return false }
+  :tycoon(owner) = holder else return true
+  Company.all.count(company => say(town.register, owner, company) >= 51) < 2
+}
+
 fn is_cornered(town: Town, tycoon: Tycoon) -> Bool { empire(town.register, tycoon).size <= 1 }
 
 fn can_be_raided(town: Town, raider: Tycoon, holder: Holder) -> Bool {
+  claim result == is_exposed(town, raider, holder)
+
   match holder {
     :townsfolk => false
     :tycoon(tycoon) => tycoon != raider and is_cornered(town, tycoon)
@@ -42,7 +51,7 @@ fn can_be_raided(town: Town, raider: Tycoon, holder: Holder) -> Bool {
 // The most that a raid could pry loose, which comes from the largest holder that's open to one.
 fn raidable(town: Town, raider: Tycoon, company: Company) -> Pried? {
   claim if result is some(pried) {
-    can_be_raided(town, raider, pried.from)
+    is_exposed(town, raider, pried.from)
       and 0 < pried.count <= min(10, town.held(pried.from, company))
   }
 
@@ -75,7 +84,7 @@ fn to_pry(town: Town, tycoon: Tycoon, deal: Deal) -> Pried? {
 pub fn buy(edit town: Town, tycoon: Tycoon, deal: Deal) -> Quote {
   spec before = old town
   claim if fails { identical(town, before) }
-  claim if succeeds { directs(before.register, tycoon, deal.holder) }
+  claim if succeeds { answers_to(before.register, tycoon, deal.holder) }
   claim if succeeds {
     town.held(deal.holder, deal.company) == before.held(deal.holder, deal.company) + deal.count
   }
@@ -88,10 +97,11 @@ pub fn buy(edit town: Town, tycoon: Tycoon, deal: Deal) -> Quote {
     holder == :townsfolk or town.held(holder, company) >= before.held(holder, company) - 10
   }
 
-  // A tycoon who has a second company loses none of their own shares.
-  claim every owner: Tycoon, company: Company {
-    town.held(:tycoon(owner), company) >= before.held(:tycoon(owner), company)
-      or is_cornered(before, owner)
+  // The buyer's own side loses no shares, and nor does a tycoon who has a second company.
+  claim every holder: Holder, company: Company {
+    if holder != :townsfolk and town.held(holder, company) < before.held(holder, company) {
+      is_exposed(before, tycoon, holder)
+    }
   }
 
   terms = quote(town, tycoon, deal)

@@ -42,6 +42,19 @@ test "you can't deal for a company that you don't control" {
   expect sell(edit town, :you, deal) fails Refusal.not_yours
 }
 
+test "fifty votes don't let you deal for a company, and fifty-one do" {
+  var town = bare_town()
+  give(edit town, :company(:ladders), 50, :dairy)
+  give(edit town, :company(:dairy), 5, :bakery)
+  deal = Deal { holder: :company(:dairy), company: :bakery, count: 1 }
+  expect buy(edit town, :you, deal) fails Refusal.not_yours
+  expect sell(edit town, :you, deal) fails Refusal.not_yours
+
+  give(edit town, :tycoon(:you), 1, :dairy)
+  expect buy(edit town, :you, deal) succeeds
+  expect sell(edit town, :you, deal) succeeds
+}
+
 test "a circle is refused, however much money there is" {
   var town = bare_town()
   give(edit town, :company(:ladders), 51, :bakery)
