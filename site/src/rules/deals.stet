@@ -1,7 +1,7 @@
 // Buying and selling shares.
 import ./cast { Company, Holder, Tycoon }
 import ./control { answers_to, directs, empire, say }
-import ./register { shares_issued }
+import ./register { Register, shares_issued }
 import ./town { Town }
 
 // Once the townsfolk have no more to sell, a raid can pry this many shares from one other holder.
@@ -62,9 +62,20 @@ fn raidable(town: Town, raider: Tycoon, company: Company) -> Pried? {
 
 // What a purchase would cost, or why it would be refused.
 pub fn quote(town: Town, tycoon: Tycoon, deal: Deal) -> Quote {
+  spec is_theirs = answers_to(town.register, tycoon, deal.holder)
+  claim (fails :not_yours) == not is_theirs
+  claim (fails :circular)
+    == (is_theirs and town.register.closes_a_circle(deal.holder, deal.company))
+
   if not directs(town.register, tycoon, deal.holder) { fail Refusal.not_yours }
   if town.register.would_be_circular(deal.holder, deal.company) { fail Refusal.circular }
-  pried = to_pry(town, tycoon, deal)
+  price_up(town, deal, to_pry(town, tycoon, deal))
+}
+
+// This is apart from `quote` since its sums could overflow, and a circle must never get this far.
+fn price_up(town: Town, deal: Deal, pried: Pried?) -> Quote {
+  proved require not town.register.closes_a_circle(deal.holder, deal.company)
+
   usual_price = town.price(deal.company)
   price = if pried is none { usual_price } else { usual_price * raid_percent / 100 }
   cost = price * deal.count
@@ -84,7 +95,25 @@ fn to_pry(town: Town, tycoon: Tycoon, deal: Deal) -> Pried? {
 pub fn buy(edit town: Town, tycoon: Tycoon, deal: Deal) -> Quote {
   spec before = old town
   claim if fails { identical(town, before) }
-  claim if succeeds { answers_to(before.register, tycoon, deal.holder) }
+
+  // A purchase is refused if the buyer isn't the tycoon's, or else if it would close a circle.
+  spec is_theirs = answers_to(before.register, tycoon, deal.holder)
+  claim (fails :not_yours) == not is_theirs
+  claim (fails :circular)
+    == (is_theirs and before.register.closes_a_circle(deal.holder, deal.company))
+
+  // The refusal does come back, since nothing can panic but a sum that's too large for an Int.
+  claim terminates
+  claim never panics except [
+    price_up,
+    Town.assets,
+    Town.price,
+    Town.credit_limit,
+    Town.pay,
+    Register.lift,
+    "deep recursion",
+  ]
+
   claim if succeeds {
     town.held(deal.holder, deal.company) == before.held(deal.holder, deal.company) + deal.count
   }
@@ -133,6 +162,10 @@ pub fn trade(
   count: Int,
   price: Int,
 ) {
+  // Every caller has to show that the register will accept the trade.
+  proved require seller != buyer and 0 <= count <= town.held(seller, company)
+  proved require not town.register.closes_a_circle(buyer, company)
+
   if count == 0 { return }
   town.register.transfer(company, seller, buyer, count) catch _ {
     panic("a trade is checked before it's made")

@@ -63,6 +63,22 @@ test "a circle is refused, however much money there is" {
   expect buy(edit town, :you, deal) fails Refusal.circular
 }
 
+test "a circle through all twelve companies is refused, even where it would take a raid" {
+  var town = bare_town()
+  for at in 1..Company.all.size {
+    give(edit town, :company(Company.all[at - 1]), 51, Company.all[at])
+  }
+
+  give(edit town, :tycoon(:vane), 49, :ladders)
+  before = copy town
+  for company in Company.all {
+    deal = Deal { holder: :company(:power), company, count: 1 }
+    expect buy(edit town, :you, deal) fails Refusal.circular
+  }
+
+  expect town == before
+}
+
 test "a raid pays half as much again for every share, and pays those that it takes them from" {
   var town = town_with_rival(51)
   expect quote(town, :you, by_ladders(49, :bakery)).price == 80

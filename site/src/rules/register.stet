@@ -43,6 +43,8 @@ pub fn Register.new() -> Register {
 }
 
 pub fn Register.held(self, holder: Holder, company: Company) -> Int {
+  claim 0 <= result <= 100
+
   @books[Int(company)].held_by(holder)
 }
 
@@ -63,13 +65,23 @@ pub fn Register.holders(self, company: Company) -> List<Holder> {
 }
 
 // Whether `upper` is `lower` itself, or is at the end of a chain of holdings that starts there.
+pub spec fn Register.is_above(self, upper: Company, lower: Company) -> Bool {
+  claim if result { @height(lower) <= @height(upper) }
+  decreases @height(upper)
+
+  upper == lower or any holder: Company {
+    @held(:company(holder), upper) > 0 and @is_above(holder, lower)
+  }
+}
+
+// The rule of circles: `holder` would own a piece of itself if it had shares in `company`.
+pub spec fn Register.closes_a_circle(self, holder: Holder, company: Company) -> Bool {
+  holder is :company(buyer) and @is_above(buyer, company)
+}
+
 pub fn Register.rests_on(self, upper: Company, lower: Company) -> Bool {
   claim terminates
-  claim result
-    == (upper == lower or any holder: Company {
-      @held(:company(holder), upper) > 0 and @rests_on(holder, lower)
-    })
-
+  claim result == @is_above(upper, lower)
   decreases @height(upper)
 
   if upper == lower { return true }
@@ -80,14 +92,16 @@ pub fn Register.rests_on(self, upper: Company, lower: Company) -> Bool {
   false
 }
 
-// Whether `holder` would own a piece of itself if it had shares in `company`.
 pub fn Register.would_be_circular(self, holder: Holder, company: Company) -> Bool {
+  claim result == @closes_a_circle(holder, company)
+
   holder is :company(buyer) and @rests_on(buyer, company)
 }
 
 pub fn Register.transfer(edit self, company: Company, from: Holder, to: Holder, count: Int) {
   require count > 0 and from != to
-  claim succeeds == (count <= old @held(from, company) and not old @would_be_circular(to, company))
+  claim never panics except [Register.lift, "deep recursion"]
+  claim succeeds == (count <= old @held(from, company) and not old @closes_a_circle(to, company))
   claim if fails { identical(self, old self) }
   claim if succeeds {
     @held(from, company) == old @held(from, company) - count
@@ -107,13 +121,13 @@ pub fn Register.transfer(edit self, company: Company, from: Holder, to: Holder, 
 
 // Raises `company`, and all that rests on it, until it's higher than `above`.
 fn Register.lift(edit self, company: Company, above: Company) {
-  require not @rests_on(above, company)
+  proved require not @is_above(above, company)
   claim identical(@books, old @books)
   claim @height(company) > @height(above)
 
   rise = max(0, @height(above) + 1 - @height(company))
   is_lifted = Company.all.map(other => @rests_on(other, company))
-  prove every other: Company { is_lifted[Int(other)] == @rests_on(other, company) }
+  prove every other: Company { is_lifted[Int(other)] == @is_above(other, company) }
   prove every holder: Company, held: Company {
     if @held(:company(holder), held) > 0 and is_lifted[Int(holder)] { is_lifted[Int(held)] }
   }
@@ -138,4 +152,13 @@ pub proof fn has_no_circles(register: Register, chain: [Company]) {
   claim chain[0] != chain[chain.size - 1]
 
   prove every i in 1..chain.size { register.height(chain[0]) < register.height(chain[i]) }
+}
+
+// The last company in a chain of holdings would close a circle by buying into the first.
+pub proof fn any_chain_counts(register: Register, chain: [Company]) {
+  require chain.size >= 1
+  require every i in 1..chain.size { register.held(:company(chain[i - 1]), chain[i]) > 0 }
+  claim register.closes_a_circle(:company(chain[chain.size - 1]), chain[0])
+
+  if chain.size > 1 { any_chain_counts(register, chain[..chain.size - 1]) }
 }
