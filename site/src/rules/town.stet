@@ -40,6 +40,15 @@ pub fn Town.dividend(self, company: Company) -> Int { @dividends[Int(company)] }
 pub fn Town.payout(self, company: Company) -> Payout { @payouts[Int(company)] }
 
 pub fn Town.pay(edit self, from: Holder, to: Holder, dollars: Int) {
+  claim identical(self, Town { ..old self, purses: @purses })
+  claim @purses.sum() == old @purses.sum()
+  claim every holder: Holder {
+    @cash(holder)
+      == (old self).cash(holder)
+        + (if holder == to { dollars } else { 0 })
+        - (if holder == from { dollars } else { 0 })
+  }
+
   @purses[from.seat()] -= dollars
   @purses[to.seat()] += dollars
 }
@@ -48,9 +57,45 @@ pub fn Town.holdings(self, holder: Holder) -> List<Company> {
   Company.all.filter(company => @held(holder, company) > 0)
 }
 
+// The rule of prices. A share is worth a hundredth of a company's works, holdings and cash, and
+// never less than a fifth of its part of the works in a fair year.
+pub spec fn share_value(town: Town, company: Company) -> Int {
+  claim result >= company.works / 500
+  decreases (town.register.room_above(company), company_count + 1)
+
+  worth = assets_among(town, company, company_count) + town.cash(:company(company))
+  max(worth / 100, company.works / 500)
+}
+
+// The value of a company's works, and of its shares in the first `counted` companies.
+spec fn assets_among(town: Town, company: Company, counted: Int) -> Int {
+  require 0 <= counted <= company_count
+  claim result >= 0
+  decreases (town.register.room_above(company), counted)
+
+  if counted == 0 { return company.works * town.weather.prices / 100 }
+  other = Company.all[counted - 1]
+  shares = town.held(:company(company), other)
+  assets_among(town, company, counted - 1)
+    + (if shares > 0 { shares * share_value(town, other) } else { 0 })
+}
+
+// The rule of loans. A company may owe half of the value of its works and its holdings, counting
+// any that it's buying, and a person may owe nothing.
+pub spec fn loan_limit(town: Town, holder: Holder, bought: Int) -> Int {
+  :company(company) = holder else return 0
+  (assets_among(town, company, company_count) + bought) / 2
+}
+
+// How far a company's loan is over its limit. It's short of cash if this is more than nothing.
+pub spec fn shortfall(town: Town, company: Company) -> Int {
+  -town.cash(:company(company)) - loan_limit(town, :company(company), 0)
+}
+
 // The value of a company's works and of the shares that it holds, which is what the bank lends on.
 pub fn Town.assets(self, company: Company) -> Int {
   claim terminates
+  claim result == assets_among(self, company, company_count)
   decreases (@register.room_above(company), 0)
 
   var total = @weather.works_value(company)
@@ -62,11 +107,11 @@ pub fn Town.assets(self, company: Company) -> Int {
   total
 }
 
-// One share is worth a hundredth of a company's assets and cash, less its loan. However deep the
-// debt, someone will still pay a little for it.
+// However deep a company's debt, someone will still pay a little for a share.
 pub fn Town.price(self, company: Company) -> Int {
   claim terminates
   claim result >= 10
+  claim result == share_value(self, company)
   decreases (@register.room_above(company), 1)
 
   worth = @assets(company) + @cash(:company(company))
@@ -76,9 +121,15 @@ pub fn Town.price(self, company: Company) -> Int {
 // The most that the bank will lend `holder`, once it has bought shares that are worth `bought`.
 // It lends nothing to people.
 pub fn Town.credit_limit(self, holder: Holder, bought: Int = 0) -> Int {
+  claim result == loan_limit(self, holder, bought)
+
   :company(company) = holder else return 0
   (@assets(company) + bought) * lending_percent / 100
 }
 
 // The cash that `holder` has or can still borrow. If this is negative, it's short of cash.
-pub fn Town.spare(self, holder: Holder) -> Int { @cash(holder) + @credit_limit(holder) }
+pub fn Town.spare(self, holder: Holder) -> Int {
+  claim if holder is :company(company) { result == -shortfall(self, company) }
+
+  @cash(holder) + @credit_limit(holder)
+}

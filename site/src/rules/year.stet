@@ -2,7 +2,7 @@
 import ./cast { Company, Holder }
 import ./distress { Sale, raise_cash }
 import ./register { shares_issued }
-import ./town { Town }
+import ./town { Town, shortfall }
 import ./weather { Weather }
 
 pub const interest_percent = 7
@@ -44,7 +44,7 @@ fn dividend(town: Town, company: Company) -> Int {
   claim result >= 0
 
   // A dividend never leaves a company short of cash.
-  claim result == 0 or result * 100 <= town.spare(:company(company))
+  claim result == 0 or result * 100 <= -shortfall(town, company)
 
   profit = town.profit(company)
   wanted = match town.payout(company) {
