@@ -2,7 +2,7 @@
 import ./cast { Company, Holder, Tycoon }
 import ./control { answers_to, directs, empire, say }
 import ./register { Register, shares_issued }
-import ./town { Town }
+import ./town { Town, loan_limit, share_value }
 
 // Once the townsfolk have no more to sell, a raid can pry this many shares from one other holder.
 pub const raid_limit = 10
@@ -48,11 +48,95 @@ fn can_be_raided(town: Town, raider: Tycoon, holder: Holder) -> Bool {
   }
 }
 
+// Whether the townsfolk have enough shares, or one holder can be raided for up to ten more.
+spec fn can_be_had(town: Town, tycoon: Tycoon, deal: Deal) -> Bool {
+  lacking = deal.count - town.held(:townsfolk, deal.company)
+  lacking <= 0
+    or (lacking <= 10 and any holder: Holder {
+      is_exposed(town, tycoon, holder) and town.held(holder, deal.company) >= lacking
+    })
+}
+
+// What each share costs. In a raid it's half as much again.
+spec fn asking_price(town: Town, deal: Deal) -> Int {
+  usual = share_value(town, deal.company)
+  if deal.count <= town.held(:townsfolk, deal.company) { usual } else { usual * 3 / 2 }
+}
+
+spec fn can_afford(town: Town, deal: Deal) -> Bool {
+  asking_price(town, deal) * deal.count
+    <= town.cash(deal.holder)
+      + loan_limit(town, deal.holder, share_value(town, deal.company) * deal.count)
+}
+
+// The rule of purchases.
+pub spec fn may_buy(town: Town, tycoon: Tycoon, deal: Deal) -> Bool {
+  answers_to(town.register, tycoon, deal.holder)
+    and not town.register.closes_a_circle(deal.holder, deal.company)
+    and can_be_had(town, tycoon, deal)
+    and can_afford(town, deal)
+}
+
+// The rule of sales.
+pub spec fn may_sell(town: Town, tycoon: Tycoon, deal: Deal) -> Bool {
+  answers_to(town.register, tycoon, deal.holder)
+    and deal.count <= town.held(deal.holder, deal.company)
+}
+
+// Shares of `company` have changed hands at `price`, and nothing else has happened.
+pub spec fn only_traded(before: Town, after: Town, company: Company, price: Int) -> Bool {
+  identical(after, Town { ..before, register: after.register, purses: after.purses })
+    and after.purses.sum() == before.purses.sum()
+    and every holder: Holder {
+      after.cash(holder)
+        == before.cash(holder)
+          + (before.held(holder, company) - after.held(holder, company)) * price
+    }
+    and every holder: Holder, other: Company {
+      other == company or after.held(holder, other) == before.held(holder, other)
+    }
+}
+
+// The seller has sold the townsfolk just those shares, at the usual price.
+pub spec fn was_sold(before: Town, after: Town, deal: Deal) -> Bool {
+  only_traded(before, after, deal.company, share_value(before, deal.company))
+    and every holder: Holder {
+      holder == :townsfolk
+        or after.held(holder, deal.company)
+          == before.held(holder, deal.company)
+            - (if holder == deal.holder { deal.count } else { 0 })
+    }
+}
+
+// The buyer has gained just those shares, at the asking price. Nobody but the townsfolk has lost
+// any, unless the townsfolk ran out, and then it's no more than ten, from someone who's open to a
+// raid.
+pub spec fn was_bought(before: Town, after: Town, tycoon: Tycoon, deal: Deal) -> Bool {
+  Deal { holder: buyer, company, count } = deal
+  only_traded(before, after, company, asking_price(before, deal))
+    and after.held(buyer, company) == before.held(buyer, company) + count
+    and every holder: Holder {
+      lost = before.held(holder, company) - after.held(holder, company)
+      holder == buyer
+        or holder == :townsfolk
+        or lost == 0
+        or (0 < lost <= 10
+          and lost == count - before.held(:townsfolk, company)
+          and is_exposed(before, tycoon, holder))
+    }
+}
+
 // The most that a raid could pry loose, which comes from the largest holder that's open to one.
 fn raidable(town: Town, raider: Tycoon, company: Company) -> Pried? {
   claim if result is some(pried) {
     is_exposed(town, raider, pried.from)
-      and 0 < pried.count <= min(10, town.held(pried.from, company))
+      and 0 < pried.count == min(10, town.held(pried.from, company))
+  }
+
+  claim every holder: Holder {
+    if is_exposed(town, raider, holder) and town.held(holder, company) > 0 {
+      result is some(pried) and town.held(holder, company) <= town.held(pried.from, company)
+    }
   }
 
   holders = town.register.holders(company).filter(holder => can_be_raided(town, raider, holder))
@@ -66,6 +150,10 @@ pub fn quote(town: Town, tycoon: Tycoon, deal: Deal) -> Quote {
   claim (fails :not_yours) == not is_theirs
   claim (fails :circular)
     == (is_theirs and town.register.closes_a_circle(deal.holder, deal.company))
+  claim succeeds == may_buy(town, tycoon, deal)
+  claim if succeeds {
+    result.price == asking_price(town, deal) and result.cost == result.price * deal.count
+  }
 
   if not directs(town.register, tycoon, deal.holder) { fail Refusal.not_yours }
   if town.register.would_be_circular(deal.holder, deal.company) { fail Refusal.circular }
@@ -94,7 +182,12 @@ fn to_pry(town: Town, tycoon: Tycoon, deal: Deal) -> Pried? {
 
 pub fn buy(edit town: Town, tycoon: Tycoon, deal: Deal) -> Quote {
   spec before = old town
+  claim succeeds == may_buy(before, tycoon, deal)
   claim if fails { identical(town, before) }
+  claim if succeeds {
+    was_bought(before, town, tycoon, deal)
+      and result.cost == before.cash(deal.holder) - town.cash(deal.holder)
+  }
 
   // A purchase is refused if the buyer isn't the tycoon's, or else if it would close a circle.
   spec is_theirs = answers_to(before.register, tycoon, deal.holder)
@@ -147,6 +240,10 @@ pub fn buy(edit town: Town, tycoon: Tycoon, deal: Deal) -> Quote {
 
 // The townsfolk will always buy, at the usual price.
 pub fn sell(edit town: Town, tycoon: Tycoon, deal: Deal) {
+  spec before = old town
+  claim succeeds == may_sell(before, tycoon, deal)
+  claim if fails { identical(town, before) } else { was_sold(before, town, deal) }
+
   if not directs(town.register, tycoon, deal.holder) { fail Refusal.not_yours }
   held = town.held(deal.holder, deal.company)
   if held < deal.count { fail Refusal.too_few(held) }
@@ -165,6 +262,13 @@ pub fn trade(
   // Every caller has to show that the register will accept the trade.
   proved require seller != buyer and 0 <= count <= town.held(seller, company)
   proved require not town.register.closes_a_circle(buyer, company)
+
+  claim only_traded(old town, town, company, price)
+  claim every holder: Holder {
+    town.held(holder, company)
+      == (old town).held(holder, company)
+        + (if holder == buyer { count } else if holder == seller { -count } else { 0 })
+  }
 
   if count == 0 { return }
   town.register.transfer(company, seller, buyer, count) catch _ {

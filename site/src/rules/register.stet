@@ -60,6 +60,7 @@ pub spec fn Register.room_above(self, company: Company) -> Int {
 
 pub fn Register.holders(self, company: Company) -> List<Holder> {
   claim every holder in result { @held(holder, company) > 0 }
+  claim every holder: Holder { result.has(holder) == (@held(holder, company) > 0) }
 
   all_holders.filter(holder => @held(holder, company) > 0)
 }
