@@ -47,6 +47,8 @@ fn grant(edit town: Town, holder: Holder, company: Company) {
 
 // The weather of each year, from the first to the last.
 pub fn write_almanac(number: Int) -> List<Weather> {
+  claim result.size == 8
+
   var dice = random.stream(number, 1), almanac = List<Weather>()
   slump_year = dice.between(earliest_slump, latest_slump)
   for year in first_year..=last_year {

@@ -1,7 +1,7 @@
 // One game: a town, eight years, and the moves that you've made.
 import ./cast { Company }
-import ./control { controls }
-import ./deals { Deal, Refusal, buy, sell }
+import ./control { answers_to, controls, say }
+import ./deals { Deal, Refusal, buy, may_buy, may_sell, sell, was_bought, was_sold }
 import ./founding { first_year, found_town, last_year, write_almanac }
 import ./report { Report }
 import ./rivals { Plan, make_plans }
@@ -20,6 +20,32 @@ pub type Game {
   pub readonly reports: List<Report> = [],
   pub readonly moves: List<Move> = [],
   almanac: List<Weather>,
+}
+  // You have made no more than two purchases since the last year ended.
+  claim 0 <= @purchases_left == 2 - purchases_this_year(@moves)
+  claim @almanac.size == 8 and @reports.size <= 8
+
+spec fn purchases_this_year(moves: [Move]) -> Int {
+  last = moves.last() else return 0
+  if last == :end_year { return 0 }
+  purchases_this_year(moves[..moves.size - 1]) + (if last is :buy(_) { 1 } else { 0 })
+}
+
+// The rule of moves.
+spec fn Game.allows(self, move: Move) -> Bool {
+  @reports.size < 8 and match move {
+    :buy(deal) => purchases_this_year(@moves) < 2 and may_buy(@town, :you, deal)
+    :sell(deal) => may_sell(@town, :you, deal)
+    :set_payout(company, _) => say(@town.register, :you, company) >= 51
+    :end_year => true
+  }
+}
+
+// One company's dividend has been set, and nothing else has happened.
+spec fn was_set(before: Town, after: Town, company: Company, payout: Payout) -> Bool {
+  identical(after, Town { ..before, payouts: after.payouts }) and every other: Company {
+    after.payout(other) == (if other == company { payout } else { before.payout(other) })
+  }
 }
 
 pub fn Game.new(number: Int) -> Game {
@@ -62,6 +88,35 @@ pub fn Game.year(self) -> Int { first_year + @reports.size }
 pub fn Game.is_over(self) -> Bool { @year() > last_year }
 
 pub fn Game.play(edit self, move: Move) {
+  spec before = old self
+  claim succeeds == before.allows(move)
+  claim if fails { identical(self, before) } else { @moves == before.moves + [move] }
+  claim if succeeds {
+    match move {
+      :buy(deal) => was_bought(before.town, @town, :you, deal)
+      :sell(deal) => was_sold(before.town, @town, deal)
+      :set_payout(company, payout) => was_set(before.town, @town, company, payout)
+      :end_year => @reports.size == before.reports.size + 1
+    }
+  }
+
+  // The rivals keep to the bids that they announced, and only the year's end moves time on.
+  claim move == :end_year or identical(self, Game {
+    ..before,
+    town: @town,
+    moves: @moves,
+    purchases_left: @purchases_left,
+  })
+
+  // If a circle is all that's wrong with a purchase, that's the reason that's given.
+  claim if move is :buy(deal) and before.town.register.closes_a_circle(deal.holder, deal.company) {
+    if before.reports.size < 8
+        and before.purchases_left > 0
+        and answers_to(before.town.register, :you, deal.holder) {
+      fails :circular
+    }
+  }
+
   if @is_over() { fail Refusal.game_over }
   match move {
     :buy(deal) => {
@@ -74,7 +129,7 @@ pub fn Game.play(edit self, move: Move) {
       if not controls(@town.register, :you, company) { fail Refusal.not_yours }
       @town.payouts[Int(company)] = payout
     }
-    :end_year => @end_year()
+    :end_year => return @end_year()
   }
 
   @moves.push(move)
@@ -82,16 +137,22 @@ pub fn Game.play(edit self, move: Move) {
 
 // The game as it would be after a move.
 pub fn Game.after(self, move: Move) -> Game {
+  claim succeeds == @allows(move)
+  claim if succeeds { result.number == @number and result.moves == @moves + [move] }
+
   var next = copy self
   next.play(move)
   next
 }
 
 fn Game.end_year(edit self) {
+  require not @is_over()
+
   report = @rehearse(@almanac[@reports.size])
   @town = report.town
   @reports.push(report)
   @purchases_left = purchases_a_year
+  @moves.push(:end_year)
   @plans = if @is_over() { [] } else { make_plans(@town) }
 }
 

@@ -27,6 +27,25 @@ test "only your own companies' dividends can be set" {
   expect game.play(:set_payout(:hatters, :strip)) fails Refusal.not_yours
 }
 
+test "a company's dividend can be set with fifty-one votes, and not with one or with fifty" {
+  for count in [1, 50] {
+    var game = Game(first_town)
+    game.play(purchase(:ladders, count, :bakery))
+    expect game.play(:set_payout(:bakery, :strip)) fails Refusal.not_yours
+  }
+
+  game = replay(first_town, [purchase(:ladders, 51, :bakery), :set_payout(:bakery, :strip)])
+  expect Company.all.filter(it => game.town.payout(it) == :strip) == [:bakery]
+}
+
+test "a circular purchase is refused, and doesn't use up a purchase" {
+  var game = Game(first_town)
+  game.play(purchase(:ladders, 51, :bakery))
+  expect game.play(purchase(:bakery, 1, :ladders)) fails Refusal.circular
+  expect game.play(purchase(:bakery, 1, :bakery)) fails Refusal.circular
+  expect game.purchases_left == 1
+}
+
 test "every town has one slump from 1924 to 1926, and a crash in 1929" (number: Int) {
   almanac = write_almanac(number)
   expect almanac.size == 8 and almanac[7] == :crash
