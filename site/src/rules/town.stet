@@ -54,6 +54,11 @@ pub fn Town.pay(edit self, from: Holder, to: Holder, dollars: Int) {
 }
 
 pub fn Town.holdings(self, holder: Holder) -> List<Company> {
+  claim every company: Company { result.has(company) == (@held(holder, company) > 0) }
+  claim every later in 0..result.size {
+    every earlier in 0..later { result[earlier].works != result[later].works }
+  }
+
   Company.all.filter(company => @held(holder, company) > 0)
 }
 
@@ -132,4 +137,47 @@ pub fn Town.spare(self, holder: Holder) -> Int {
   claim if holder is :company(company) { result == -shortfall(self, company) }
 
   @cash(holder) + @credit_limit(holder)
+}
+
+// Two towns have the same weather, and all that's higher than `floor` has the same cash and
+// holdings in both.
+pub spec fn agree_above(one: Town, other: Town, floor: Int) -> Bool {
+  one.weather == other.weather and every upper: Company {
+    if one.register.height(upper) > floor {
+      one.cash(:company(upper)) == other.cash(:company(upper)) and every held: Company {
+        one.held(:company(upper), held) == other.held(:company(upper), held)
+      }
+    }
+  }
+}
+
+// Nothing that happens lower down a ladder changes a company's price, or whether it's short of
+// cash.
+pub proof fn worth_comes_from_above(one: Town, other: Town, floor: Int) {
+  require agree_above(one, other, floor)
+  claim every upper: Company {
+    if one.register.height(upper) > floor {
+      share_value(one, upper) == share_value(other, upper)
+        and shortfall(one, upper) == shortfall(other, upper)
+    }
+  } by {
+    assets_agree(one, other, floor, upper, company_count)
+  }
+}
+
+proof fn assets_agree(one: Town, other: Town, floor: Int, company: Company, counted: Int) {
+  require agree_above(one, other, floor) and 0 <= counted <= company_count
+  claim if one.register.height(company) > floor {
+    assets_among(one, company, counted) == assets_among(other, company, counted)
+  }
+
+  decreases (one.register.room_above(company), counted)
+
+  if counted > 0 {
+    assets_agree(one, other, floor, company, counted - 1)
+    held = Company.all[counted - 1]
+    if one.held(:company(company), held) > 0 {
+      assets_agree(one, other, floor, held, company_count)
+    }
+  }
 }
