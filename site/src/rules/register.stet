@@ -60,8 +60,15 @@ pub spec fn Register.room_above(self, company: Company) -> Int {
 
 pub fn Register.holders(self, company: Company) -> List<Holder> {
   claim every holder in result { @held(holder, company) > 0 }
+  claim result.sum(holder => @held(holder, company)) == 100
+  claim every later in 0..result.size {
+    every earlier in 0..later { result[earlier] != result[later] }
+  }
+
   claim every holder: Holder { result.has(holder) == (@held(holder, company) > 0) }
 
+  proof has_a_hundred_shares(self, company)
+  prove all_holders.sum(holder => @held(holder, company)) == 100
   all_holders.filter(holder => @held(holder, company) > 0)
 }
 

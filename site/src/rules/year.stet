@@ -57,9 +57,62 @@ fn dividend(town: Town, company: Company) -> Int {
   max(0, min(wanted, town.spare(:company(company)))) / shares_issued
 }
 
+// Every share of `company` has been paid the same, out of its own purse. To a company that holds
+// them, that's profit.
+spec fn paid_dividend(before: Town, after: Town, company: Company) -> Bool {
+  per_share = after.dividend(company)
+  identical(after.register, before.register)
+    and after.purses.sum() == before.purses.sum()
+    and after.cash(:company(company)) == before.cash(:company(company)) - 100 * per_share
+    and every holder: Holder {
+      holder == :company(company)
+        or after.cash(holder) == before.cash(holder) + per_share * before.held(holder, company)
+    }
+    and every parent: Company {
+      after.profit(parent)
+        == before.profit(parent) + per_share * before.held(:company(parent), company)
+    }
+}
+
 fn pay_dividend(edit town: Town, company: Company, per_share: Int) {
+  spec before = old town
+  claim town.dividend(company) == per_share and paid_dividend(before, town, company)
+  claim town.weather == before.weather and town.payouts == before.payouts
+  claim every other: Company {
+    other == company or town.dividend(other) == before.dividend(other)
+  }
+
   town.dividends[Int(company)] = per_share
-  for holder in town.register.holders(company) {
+  holders = town.register.holders(company)
+  for at, holder in holders {
+    invariant identical(town.register, before.register)
+      and town.weather == before.weather
+      and town.payouts == before.payouts
+    invariant town.purses.sum() == before.purses.sum()
+    invariant every other: Company {
+      town.dividend(other) == (if other == company { per_share } else { before.dividend(other) })
+    }
+
+    invariant town.cash(:company(company))
+      == before.cash(:company(company))
+        - per_share * holders[..at].sum(it => before.register.held(it, company))
+    invariant every other: Holder {
+      other == :company(company)
+        or town.cash(other)
+          == before.cash(other)
+            + (if holders[..at].has(other) { per_share * before.held(other, company) } else { 0 })
+    }
+
+    invariant every parent: Company {
+      town.profit(parent)
+        == before.profit(parent)
+          + (if holders[..at].has(:company(parent)) {
+            per_share * before.held(:company(parent), company)
+          } else {
+            0
+          })
+    }
+
     dollars = per_share * town.held(holder, company)
     town.pay(:company(company), holder, dollars)
     if holder is :company(parent) { town.profits[Int(parent)] += dollars }
