@@ -187,3 +187,24 @@ proof fn proceeds_add_up(
     proceeds_add_up(before, unsold, after, holder, company, counted - 1)
   }
 }
+
+// A forced sale doesn't depend on what dividends were last paid.
+pub proof fn same_sale(one: Town, other: Town, after: Town, seller: Company, short: Int) {
+  require identical(one.register, other.register) and one.weather == other.weather
+  require one.purses.sum() == other.purses.sum()
+  require every holder: Holder { one.cash(holder) == other.cash(holder) }
+  require every company: Company { one.profit(company) == other.profit(company) }
+  require sold_to_raise(other, after, seller, short)
+  claim sold_to_raise(one, after, seller, short)
+
+  holder = Holder.company(seller)
+  worth_comes_from_above(one, other, -1)
+  prove every company: Company { fire_price(one, company) == fire_price(other, company) }
+  prove every company: Company {
+    earned(one, holder, company) == earned(other, holder, company)
+  }
+
+  prove every counted in 0..=company_count {
+    proceeds(one, after, holder, counted) == proceeds(other, after, holder, counted)
+  }
+}

@@ -153,6 +153,11 @@ pub proof fn has_a_hundred_shares(register: Register, company: Company) {
     == 100
 }
 
+pub proof fn holdings_climb(register: Register, holder: Company, held: Company) {
+  claim register.height(holder) < register.height(held)
+    or register.held(:company(holder), held) == 0
+}
+
 // Nothing can own a piece of itself, however long the chain.
 pub proof fn has_no_circles(register: Register, chain: [Company]) {
   require chain.size >= 2

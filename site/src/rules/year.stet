@@ -1,7 +1,7 @@
 // Closing the books at the end of a year.
-import ./cast { Company, Holder }
-import ./distress { Sale, raise_cash }
-import ./register { shares_issued }
+import ./cast { Company, Holder, Tycoon }
+import ./distress { Sale, raise_cash, same_sale, sold_to_raise }
+import ./register { holdings_climb, shares_issued }
 import ./town { Town, shortfall }
 import ./weather { Weather }
 
@@ -11,31 +11,178 @@ pub const interest_percent = 7
 // after it had settled up.
 pub data Settlement { company: Company, short: Int, sales: List<Sale>, town: Town }
 
-// The top of each ladder settles first, so that its dividend is in time to help the rung below.
+// The rule of a year's trade. Each company has made its profit, less 7% of its loan, and no share
+// has moved.
+spec fn has_traded(before: Town, after: Town, weather: Weather) -> Bool {
+  identical(after, Town { ..before, weather, purses: after.purses, profits: after.profits })
+    and after.purses.sum() == before.purses.sum()
+    and every tycoon: Tycoon { after.cash(:tycoon(tycoon)) == before.cash(:tycoon(tycoon)) }
+    and every company: Company { did_business(before, after, company) }
+}
+
+spec fn did_business(before: Town, after: Town, company: Company) -> Bool {
+  cash = before.cash(:company(company))
+  after.profit(company) == after.weather.trade(company) - max(0, -cash) * 7 / 100
+    and after.cash(:company(company)) == cash + after.profit(company)
+}
+
+// The rule of settling up. A company that's short of cash pays no dividend, and sells to raise what
+// it lacks. Any other sells nothing, and its dividend doesn't leave it short.
+spec fn has_settled(before: Town, after: Town, company: Company) -> Bool {
+  opaque
+  short = shortfall(before, company)
+  after.weather == before.weather
+    and after.payouts == before.payouts
+    and if short > 0 {
+      after.dividend(company) == 0
+        and after.profits == before.profits
+        and sold_to_raise(before, after, company, short)
+    } else {
+      0 <= after.dividend(company) * 100 <= -short and paid_dividend(before, after, company)
+    }
+}
+
+// The town after the first `count` settlements.
+spec fn town_after(traded: Town, settlements: [Settlement], count: Int) -> Town {
+  require 0 <= count <= settlements.size
+
+  if count == 0 { traded } else { settlements[count - 1].town }
+}
+
+// Each settlement keeps the rule, and starts from the town that the last one left.
+spec fn settled_in_turn(traded: Town, settlements: [Settlement]) -> Bool {
+  every at in 0..settlements.size {
+    has_settled(town_after(traded, settlements, at), settlements[at].town, settlements[at].company)
+  }
+}
+
+// Every company comes once, and after all those that it holds shares in.
+spec fn is_top_down(town: Town, order: [Company]) -> Bool {
+  every company: Company { order.has(company) } and every later in 0..order.size {
+    every earlier in 0..later {
+      order[earlier] != order[later] and town.held(:company(order[earlier]), order[later]) == 0
+    }
+  }
+}
+
+spec fn all_settled(traded: Town, settlements: [Settlement], closed: Town) -> Bool {
+  is_top_down(traded, settlements.map(it => it.company))
+    and settled_in_turn(traded, settlements)
+    and identical(closed, town_after(traded, settlements, settlements.size))
+}
+
+// The rule of a year's end. Every company trades, then each settles up in turn, and nothing else
+// happens.
+pub spec fn books_were_closed(before: Town, closed: Town, weather: Weather) -> Bool {
+  opaque
+  any traded: Town, settlements: List<Settlement> {
+    has_traded(before, traded, weather) and all_settled(traded, settlements, closed)
+  }
+}
+
 pub fn close_books(edit town: Town, weather: Weather) -> List<Settlement> {
+  spec before = old town
+  claim books_were_closed(before, town, weather)
+
+  do_business(edit town, weather)
+  spec traded = town
+  settlements = settle_all(edit town)
+  prove has_traded(before, traded, weather) and all_settled(traded, settlements, town)
+  settlements
+}
+
+fn do_business(edit town: Town, weather: Weather) {
+  spec before = old town
+  claim has_traded(before, town, weather)
+
   town.weather = weather
-  for company in Company.all { do_business(edit town, company) }
+  for at, company in Company.all {
+    invariant identical(town, Town {
+      ..before,
+      weather,
+      purses: town.purses,
+      profits: town.profits,
+    })
+
+    invariant town.purses.sum() == before.purses.sum()
+    invariant every tycoon: Tycoon { town.cash(:tycoon(tycoon)) == before.cash(:tycoon(tycoon)) }
+    invariant every other: Company {
+      if Int(other) < at {
+        did_business(before, town, other)
+      } else {
+        town.cash(:company(other)) == before.cash(:company(other))
+      }
+    }
+
+    interest = town.loan(:company(company)) * interest_percent / 100
+    profit = weather.trade(company) - interest
+    town.profits[Int(company)] = profit
+    town.pay(:townsfolk, :company(company), profit)
+  }
+}
+
+// The top of each ladder settles first, so that its dividend is in time to help the rung below.
+fn settling_order(town: Town) -> List<Company> {
+  claim is_top_down(town, result)
+
+  order = Company.all.sorted_by(it => -town.register.height(it))
+  prove every later in 0..Company.all.size {
+    every earlier in 0..later { Company.all[earlier] != Company.all[later] }
+  }
+
+  prove every later in 0..order.size {
+    every earlier in 0..later { order[earlier] != order[later] }
+  }
+
+  prove every later in 0..order.size {
+    every earlier in 0..later {
+      town.register.height(order[earlier]) >= town.register.height(order[later])
+    }
+  }
+
+  prove every holder: Company, held: Company {
+    town.register.height(holder) < town.register.height(held)
+      or town.held(:company(holder), held) == 0
+  }
+
+  prove every later in 0..order.size {
+    every earlier in 0..later { town.held(:company(order[earlier]), order[later]) == 0 }
+  } by {
+    holdings_climb(town.register, order[earlier], order[later])
+  }
+
+  order
+}
+
+fn settle_all(edit town: Town) -> List<Settlement> {
+  spec traded = old town
+  claim all_settled(traded, result, town)
 
   var settlements = List<Settlement>()
-  for company in Company.all.sorted_by(it => -town.register.height(it)) {
+  order = settling_order(town)
+  for at, company in order {
+    invariant settlements.map(it => it.company) == order[..at]
+    invariant settled_in_turn(traded, settlements)
+    invariant identical(town, town_after(traded, settlements, settlements.size))
+
     settlements.push(settle(edit town, company))
   }
 
   settlements
 }
 
-fn do_business(edit town: Town, company: Company) {
-  interest = town.loan(:company(company)) * interest_percent / 100
-  profit = town.weather.trade(company) - interest
-  town.profits[Int(company)] = profit
-  town.pay(:townsfolk, :company(company), profit)
-}
-
 fn settle(edit town: Town, company: Company) -> Settlement {
+  spec before = old town
+  claim has_settled(before, town, company)
+  claim result.company == company and identical(result.town, town)
+  claim result.short == max(0, shortfall(before, company))
+
   short = max(0, -town.spare(:company(company)))
   per_share = dividend(town, company)
   pay_dividend(edit town, company, per_share)
+  spec paid = town
   sales = raise_cash(edit town, company, short)
+  proof if short > 0 { same_sale(before, paid, town, company, short) }
   Settlement { company, short, sales, town }
 }
 

@@ -73,6 +73,21 @@ test "what's least profitable goes by the year that's ending, and not the one be
   expect sales.map(sale => sale.company) == [:hotel]
 }
 
+test "any company sells if it's short of cash, and no other does" {
+  debtor = each(Company.all)
+  var town = Town {}
+  held = if debtor == :bakery { Company.dairy } else { :bakery }
+  for company in Company.all {
+    if company != held { give(edit town, :company(company), 2, held) }
+  }
+
+  set_cash(edit town, debtor, -debtor.works)
+  settlements = close_books(edit town, :fair)
+  expect settlements.flat_map(it => it.sales).map(sale => (sale.seller, sale.company, sale.count))
+    == [(debtor, held, 2)]
+  expect town.held(:townsfolk, held) == 80
+}
+
 test "a company that's right at its limit sells nothing, and one dollar over sells a share" {
   // After a slump it may owe half of 4,800 + 10 * 68. It makes $60, and pays $183 of interest.
   for (loan, count) in [(2_617, 0), (2_618, 1)] {
