@@ -1,7 +1,7 @@
 // What a company does when it's short of cash.
 import ./cast { Company, Holder, company_count }
 import ./deals { trade }
-import ./town { Town, share_value, worth_comes_from_above }
+import ./town { Town, higher_than, share_value, worth_comes_from_above }
 
 // A company that has to sell gets this percentage of the usual price.
 pub const fire_sale_percent = 80
@@ -138,7 +138,7 @@ pub fn raise_cash(edit town: Town, seller: Company, short: Int) -> List<Sale> {
     }
 
     // The sales so far haven't moved the price.
-    proof worth_comes_from_above(before, town, before.register.height(seller))
+    proof worth_comes_from_above(before, town, higher_than(before, seller), company)
     sale = plan_sale(town, seller, company, missing)
     prove sale.price == fire_price(before, company)
     spec unsold = town
@@ -198,13 +198,29 @@ pub proof fn same_sale(one: Town, other: Town, after: Town, seller: Company, sho
   claim sold_to_raise(one, after, seller, short)
 
   holder = Holder.company(seller)
-  worth_comes_from_above(one, other, -1)
-  prove every company: Company { fire_price(one, company) == fire_price(other, company) }
+  prove every company: Company { fire_price(one, company) == fire_price(other, company) } by {
+    worth_comes_from_above(one, other, Company.all, company)
+  }
+
   prove every company: Company {
     earned(one, holder, company) == earned(other, holder, company)
   }
 
   prove every counted in 0..=company_count {
     proceeds(one, after, holder, counted) == proceeds(other, after, holder, counted)
+  }
+}
+
+// Money is never raised without selling something.
+pub proof fn raising_takes_a_sale(before: Town, after: Town, seller: Company, short: Int) {
+  require short > 0 and sold_to_raise(before, after, seller, short)
+  require every held: Company {
+    after.held(:company(seller), held) == before.held(:company(seller), held)
+  }
+
+  claim every held: Company { after.held(:company(seller), held) == 0 }
+
+  prove every counted in 0..=company_count {
+    proceeds(before, after, :company(seller), counted) == 0
   }
 }

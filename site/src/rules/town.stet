@@ -139,45 +139,54 @@ pub fn Town.spare(self, holder: Holder) -> Int {
   @cash(holder) + @credit_limit(holder)
 }
 
-// Two towns have the same weather, and all that's higher than `floor` has the same cash and
-// holdings in both.
-pub spec fn agree_above(one: Town, other: Town, floor: Int) -> Bool {
-  one.weather == other.weather and every upper: Company {
-    if one.register.height(upper) > floor {
-      one.cash(:company(upper)) == other.cash(:company(upper)) and every held: Company {
-        one.held(:company(upper), held) == other.held(:company(upper), held)
-      }
+// `company` has the same holdings in two towns, and they're all among `upper`.
+pub spec fn holds_alike(one: Town, other: Town, upper: [Company], company: Company) -> Bool {
+  every held: Company {
+    one.held(:company(company), held) == other.held(:company(company), held)
+      and (one.held(:company(company), held) == 0 or upper.has(held))
+  }
+}
+
+// `upper` is the top part of some ladders, and it's the same in two towns.
+pub spec fn agree_on(one: Town, other: Town, upper: [Company]) -> Bool {
+  one.weather == other.weather and every company: Company {
+    if upper.has(company) {
+      one.cash(:company(company)) == other.cash(:company(company))
+        and holds_alike(one, other, upper, company)
     }
   }
 }
 
-// Nothing that happens lower down a ladder changes a company's price, or whether it's short of
-// cash.
-pub proof fn worth_comes_from_above(one: Town, other: Town, floor: Int) {
-  require agree_above(one, other, floor)
-  claim every upper: Company {
-    if one.register.height(upper) > floor {
-      share_value(one, upper) == share_value(other, upper)
-        and shortfall(one, upper) == shortfall(other, upper)
-    }
-  } by {
-    assets_agree(one, other, floor, upper, company_count)
+pub spec fn higher_than(town: Town, company: Company) -> [Company] {
+  opaque
+
+  claim every other: Company {
+    result.has(other) == (town.register.height(other) > town.register.height(company))
   }
+
+  Company.all.filter(it => town.register.height(it) > town.register.height(company))
 }
 
-proof fn assets_agree(one: Town, other: Town, floor: Int, company: Company, counted: Int) {
-  require agree_above(one, other, floor) and 0 <= counted <= company_count
-  claim if one.register.height(company) > floor {
-    assets_among(one, company, counted) == assets_among(other, company, counted)
-  }
+// Nothing that happens lower down a ladder changes a company's price or its loan limit.
+pub proof fn worth_comes_from_above(one: Town, other: Town, upper: [Company], company: Company) {
+  require agree_on(one, other, upper) and holds_alike(one, other, upper, company)
+  claim loan_limit(one, :company(company), 0) == loan_limit(other, :company(company), 0)
+  claim if upper.has(company) { share_value(one, company) == share_value(other, company) }
 
+  assets_agree(one, other, upper, company, company_count)
+}
+
+proof fn assets_agree(one: Town, other: Town, upper: [Company], company: Company, counted: Int) {
+  require agree_on(one, other, upper) and holds_alike(one, other, upper, company)
+  require 0 <= counted <= company_count
+  claim assets_among(one, company, counted) == assets_among(other, company, counted)
   decreases (one.register.room_above(company), counted)
 
   if counted > 0 {
-    assets_agree(one, other, floor, company, counted - 1)
+    assets_agree(one, other, upper, company, counted - 1)
     held = Company.all[counted - 1]
     if one.held(:company(company), held) > 0 {
-      assets_agree(one, other, floor, held, company_count)
+      assets_agree(one, other, upper, held, company_count)
     }
   }
 }

@@ -1,8 +1,10 @@
 // Closing the books at the end of a year.
+part harm
+
 import ./cast { Company, Holder, Tycoon }
-import ./distress { Sale, raise_cash, same_sale, sold_to_raise }
+import ./distress { Sale, raise_cash, raising_takes_a_sale, same_sale, sold_to_raise }
 import ./register { holdings_climb, shares_issued }
-import ./town { Town, shortfall }
+import ./town { Town, higher_than, shortfall, worth_comes_from_above }
 import ./weather { Weather }
 
 pub const interest_percent = 7
