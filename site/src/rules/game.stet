@@ -41,6 +41,19 @@ spec fn Game.allows(self, move: Move) -> Bool {
   }
 }
 
+// One more year has been played out by the rule, in the weather that the almanac had for it.
+spec fn Game.is_a_year_after(self, before: Game) -> Bool {
+  years = before.reports.size
+  years < 8
+    and @reports.size == years + 1
+    and identical(@reports[..years], before.reports[..])
+    and @reports[years].follows(before.town, before.plans)
+    and @reports[years].weather == before.almanac[years]
+    and identical(@town, @reports[years].town)
+    and @number == before.number
+    and @almanac == before.almanac
+}
+
 // One company's dividend has been set, and nothing else has happened.
 spec fn was_set(before: Town, after: Town, company: Company, payout: Payout) -> Bool {
   identical(after, Town { ..before, payouts: after.payouts }) and every other: Company {
@@ -96,7 +109,7 @@ pub fn Game.play(edit self, move: Move) {
       :buy(deal) => was_bought(before.town, @town, :you, deal)
       :sell(deal) => was_sold(before.town, @town, deal)
       :set_payout(company, payout) => was_set(before.town, @town, company, payout)
-      :end_year => @reports.size == before.reports.size + 1
+      :end_year => @is_a_year_after(before)
     }
   }
 

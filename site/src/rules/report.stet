@@ -1,11 +1,11 @@
 // The end of a year, told as a series of news items.
 import ./cast { Company, Tycoon }
 import ./control { controller }
-import ./deals { Deal, Quote, buy }
-import ./rivals { Plan, set_other_payouts }
+import ./deals { Deal, Quote, buy, may_buy, was_bought }
+import ./rivals { Plan, only_others_chose, set_other_payouts }
 import ./town { Town }
 import ./weather { Weather }
-import ./year { Settlement, close_books }
+import ./year { Settlement, books_were_closed, close_books }
 import ./distress { Sale }
 
 pub type News =
@@ -23,25 +23,83 @@ pub data Item { news: News, losses: List<Loss>, town: Town }
 // `town` is the town as the year left it.
 pub data Report { year: Int, weather: Weather, items: List<Item> = [], town: Town }
 
-// The rivals make their bids, and then the books are closed.
-pub fn Report.new(town: Town, plans: [Plan], year: Int, weather: Weather) -> Report {
-  var report = Report { year, weather, town }
-  for plan in plans { report.carry_out(plan) }
+// A bid changes nothing, or it's the purchase that was announced, and keeps the rules that yours
+// do.
+spec fn tells_of_bid(item: Item, before: Town, plan: Plan) -> Bool {
+  opaque
+  match item.news {
+    :foiled(foiled) => foiled == plan and identical(item.town, before)
+    :bought(tycoon, deal, _) => plan == Plan { tycoon, buyer: deal.holder, company: deal.company }
+      and may_buy(before, tycoon, deal)
+      and was_bought(before, item.town, tycoon, deal)
+    else => false
+  }
+}
 
+// The town after the first `count` items.
+spec fn town_after(start: Town, items: [Item], count: Int) -> Town {
+  require 0 <= count <= items.size
+
+  if count == 0 { start } else { items[count - 1].town }
+}
+
+spec fn begins_with_bids(items: [Item], start: Town, plans: [Plan]) -> Bool {
+  items.size >= plans.size and every at in 0..plans.size {
+    tells_of_bid(items[at], town_after(start, items, at), plans[at])
+  }
+}
+
+// The rule of a year. The rivals make their bids, the other boards choose their dividends, and then
+// the books are closed.
+pub spec fn Report.follows(self, start: Town, plans: [Plan]) -> Bool {
+  opaque
+  begins_with_bids(@items, start, plans) and any ready: Town {
+    only_others_chose(town_after(start, @items, plans.size), ready)
+      and books_were_closed(ready, @town, @weather)
+  }
+}
+
+pub fn Report.new(town: Town, plans: [Plan], year: Int, weather: Weather) -> Report {
+  claim result.year == year and result.weather == weather and result.follows(town, plans)
+
+  var report = Report { year, weather, town }
+  for at, plan in plans {
+    invariant report.year == year and report.weather == weather and report.items.size == at
+    invariant begins_with_bids(report.items, town, plans[..at])
+    invariant identical(report.town, town_after(town, report.items, at))
+
+    report.carry_out(plan)
+  }
+
+  spec bids = report.items
   var closed = copy report.town
   set_other_payouts(edit closed)
+  spec ready = closed
   settlements = close_books(edit closed, weather)
   report.add(:weather(weather), Town { ..report.town, weather })
   for it in settlements {
+    invariant report.year == year and report.weather == weather
+    invariant report.items.size >= bids.size
+      and every at in 0..bids.size { identical(report.items[at], bids[at]) }
+
     if not it.sales.is_empty() { report.add(:sold(it.company, it.short, it.sales), it.town) }
   }
 
   your_dividends = Company.all.sum(it => closed.dividend(it) * closed.held(:tycoon(:you), it))
   report.add(:dividends(your_dividends), closed)
+  prove only_others_chose(town_after(town, report.items, plans.size), ready)
+    and books_were_closed(ready, report.town, weather)
   report
 }
 
 fn Report.carry_out(edit self, plan: Plan) {
+  spec before = old self
+  claim @items.size == before.items.size + 1
+    and identical(self, Report { ..before, items: @items, town: @town })
+  claim every at in 0..before.items.size { identical(@items[at], before.items[at]) }
+  claim tells_of_bid(@items[before.items.size], before.town, plan)
+    and identical(@items[before.items.size].town, @town)
+
   var town = copy @town
   deal = plan.deal(town) else return @add(:foiled(plan), town)
   terms = buy(edit town, plan.tycoon, deal) catch _ { panic("a plan's deal has been quoted") }

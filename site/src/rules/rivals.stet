@@ -1,7 +1,7 @@
 // How the two rivals play. Each announces one bid at the start of a year, and makes it at the end.
 import ./cast { Company, Holder, Tycoon }
-import ./control { controller, agents, majority, votes }
-import ./deals { Count, Deal, buy, raid_limit, quote }
+import ./control { controller, agents, majority, say, votes }
+import ./deals { Count, Deal, buy, may_buy, raid_limit, quote }
 import ./standing { commanded }
 import ./town { Payout, Town }
 
@@ -23,6 +23,10 @@ table style_of(rival: Tycoon) -> Style {
 // The deal that would carry out a plan, or none if the plan has been foiled. A rival who can't get
 // all the shares that they'd like will settle for a bare majority.
 pub fn Plan.deal(self, town: Town) -> Deal? {
+  claim if result is some(deal) {
+    deal.holder == @buyer and deal.company == @company and may_buy(town, @tycoon, deal)
+  }
+
   held = votes(town.register, @tycoon, @company)
   if held >= majority { return none }
   for aim in [style_of(@tycoon).aim, majority] {
@@ -43,6 +47,10 @@ pub fn Plan.outcome(self, town: Town) -> Town? {
 
 // Col. Grubb has heard Mrs. Vane's plan when he makes his own.
 pub fn make_plans(town: Town) -> List<Plan> {
+  // Nobody ever bids in your name, and each rival bids at most once.
+  claim every plan in result { plan.tycoon != :you }
+  claim every rival: Tycoon { result.count(plan => plan.tycoon == rival) <= 1 }
+
   var plans = List<Plan>(), expected = copy town
   for rival in [Tycoon.vane, :grubb] {
     plan = best_plan(expected, rival) else continue
@@ -54,6 +62,8 @@ pub fn make_plans(town: Town) -> List<Plan> {
 }
 
 fn best_plan(town: Town, rival: Tycoon) -> Plan? {
+  claim if result is some(plan) { plan.tycoon == rival }
+
   var best: Plan? = none, best_score = (0, 0)
   for buyer in agents(town.register, rival) {
     for company in Company.all {
@@ -77,8 +87,17 @@ fn appraise(town: Town, plan: Plan) -> (Int, Int)? {
   (gained + style.spite * harm, after.spare(plan.buyer))
 }
 
+// Only dividend policies have changed, and none of yours.
+pub spec fn only_others_chose(before: Town, after: Town) -> Bool {
+  identical(after, Town { ..before, payouts: after.payouts }) and every company: Company {
+    say(before.register, :you, company) < 51 or after.payout(company) == before.payout(company)
+  }
+}
+
 // Sets the dividend of every company but yours. Their boards pay off their loans first.
 pub fn set_other_payouts(edit town: Town) {
+  claim only_others_chose(old town, town)
+
   for company in Company.all {
     town.payouts[Int(company)] = match controller(town.register, company) {
       some(:you) => continue
