@@ -2,7 +2,7 @@
 import random
 import ./cast { Company, Holder, Tycoon }
 import ./control { majority }
-import ./town { Town }
+import ./town { Town, books_balance }
 import ./weather { Weather }
 
 pub const first_year = 1922
@@ -18,6 +18,8 @@ pub const first_town = 12
 const ladder_factory_cash = 16_000
 
 pub fn found_town(number: Int) -> Town {
+  claim books_balance(result)
+
   var dice = random.stream(number, 0), town = Town {}
   for company in Company.all {
     // A company has saved from 50% to 120% of the value of its works.

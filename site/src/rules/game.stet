@@ -5,7 +5,7 @@ import ./deals { Deal, Refusal, buy, may_buy, may_sell, sell, was_bought, was_so
 import ./founding { first_year, found_town, last_year, write_almanac }
 import ./report { Report }
 import ./rivals { Plan, make_plans }
-import ./town { Payout, Town }
+import ./town { Payout, Town, books_balance }
 import ./weather { Weather }
 
 pub const purchases_a_year = 2
@@ -24,6 +24,8 @@ pub type Game {
   // You have made no more than two purchases since the last year ended.
   claim 0 <= @purchases_left == 2 - purchases_this_year(@moves)
   claim @almanac.size == 8 and @reports.size <= 8
+  claim books_balance(@town)
+  claim every plan in @plans { plan.tycoon != :you }
 
 spec fn purchases_this_year(moves: [Move]) -> Int {
   last = moves.last() else return 0
@@ -129,6 +131,25 @@ pub fn Game.play(edit self, move: Move) {
       fails :circular
     }
   }
+
+  // No move can panic or hang, unless a sum is too large for an Int.
+  claim terminates
+  claim never panics except [
+    register.Register.lift,
+    Town.pay,
+    Town.loan,
+    Town.assets,
+    Town.price,
+    Town.credit_limit,
+    Town.spare,
+    deals.price_up,
+    distress.cents_earned,
+    year.do_business,
+    year.pay_dividend,
+    report.your_dividends,
+    prelude.Slice.sum,
+    "deep recursion",
+  ]
 
   if @is_over() { fail Refusal.game_over }
   match move {

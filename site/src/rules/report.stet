@@ -3,9 +3,9 @@ import ./cast { Company, Tycoon }
 import ./control { controller }
 import ./deals { Deal, Quote, buy, may_buy, was_bought }
 import ./rivals { Plan, only_others_chose, set_other_payouts }
-import ./town { Town }
+import ./town { Town, books_balance }
 import ./weather { Weather }
-import ./year { Settlement, books_were_closed, close_books }
+import ./year { Settlement, books_were_closed, close_books, closing_does_no_harm }
 import ./distress { Sale }
 
 pub type News =
@@ -61,12 +61,14 @@ pub spec fn Report.follows(self, start: Town, plans: [Plan]) -> Bool {
 
 pub fn Report.new(town: Town, plans: [Plan], year: Int, weather: Weather) -> Report {
   claim result.year == year and result.weather == weather and result.follows(town, plans)
+  claim if books_balance(town) { books_balance(result.town) }
 
   var report = Report { year, weather, town }
   for at, plan in plans {
     invariant report.year == year and report.weather == weather and report.items.size == at
     invariant begins_with_bids(report.items, town, plans[..at])
     invariant identical(report.town, town_after(town, report.items, at))
+    invariant if books_balance(town) { books_balance(report.town) }
 
     report.carry_out(plan)
   }
@@ -76,6 +78,7 @@ pub fn Report.new(town: Town, plans: [Plan], year: Int, weather: Weather) -> Rep
   set_other_payouts(edit closed)
   spec ready = closed
   settlements = close_books(edit closed, weather)
+  proof closing_does_no_harm(ready, closed, weather)
   report.add(:weather(weather), Town { ..report.town, weather })
   for it in settlements {
     invariant report.year == year and report.weather == weather
@@ -85,11 +88,14 @@ pub fn Report.new(town: Town, plans: [Plan], year: Int, weather: Weather) -> Rep
     if not it.sales.is_empty() { report.add(:sold(it.company, it.short, it.sales), it.town) }
   }
 
-  your_dividends = Company.all.sum(it => closed.dividend(it) * closed.held(:tycoon(:you), it))
-  report.add(:dividends(your_dividends), closed)
+  report.add(:dividends(your_dividends(closed)), closed)
   prove only_others_chose(town_after(town, report.items, plans.size), ready)
     and books_were_closed(ready, report.town, weather)
   report
+}
+
+fn your_dividends(town: Town) -> Int {
+  Company.all.sum(it => town.dividend(it) * town.held(:tycoon(:you), it))
 }
 
 fn Report.carry_out(edit self, plan: Plan) {
@@ -99,6 +105,7 @@ fn Report.carry_out(edit self, plan: Plan) {
   claim every at in 0..before.items.size { identical(@items[at], before.items[at]) }
   claim tells_of_bid(@items[before.items.size], before.town, plan)
     and identical(@items[before.items.size].town, @town)
+  claim if books_balance(before.town) { books_balance(@town) }
 
   var town = copy @town
   deal = plan.deal(town) else return @add(:foiled(plan), town)

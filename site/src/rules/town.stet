@@ -1,5 +1,5 @@
 // The town at one moment: its shares, its money, and what things are worth.
-import ./cast { Company, Holder, company_count, holder_count }
+import ./cast { Company, Holder, Tycoon, company_count, holder_count }
 import ./register { Register, shares_issued }
 import ./weather { Weather }
 
@@ -51,6 +51,11 @@ pub fn Town.pay(edit self, from: Holder, to: Holder, dollars: Int) {
 
   @purses[from.seat()] -= dollars
   @purses[to.seat()] += dollars
+}
+
+// Every dollar that someone has came from someone else, and no tycoon is in debt.
+pub spec fn books_balance(town: Town) -> Bool {
+  town.purses.sum() == 0 and every tycoon: Tycoon { town.cash(:tycoon(tycoon)) >= 0 }
 }
 
 pub fn Town.holdings(self, holder: Holder) -> List<Company> {
@@ -115,7 +120,7 @@ pub fn Town.assets(self, company: Company) -> Int {
 // However deep a company's debt, someone will still pay a little for a share.
 pub fn Town.price(self, company: Company) -> Int {
   claim terminates
-  claim result >= 10
+  claim 10 <= result <= Int.max_value() / 100
   claim result == share_value(self, company)
   decreases (@register.room_above(company), 1)
 
