@@ -1,5 +1,6 @@
 // Small towns for the tests of the rules, whose figures can be worked out by hand.
-import ./cast { Company, Holder }
+import random
+import ./cast { Company, Holder, Tycoon }
 import ./deals { Count, Deal }
 import ./game { Move }
 import ./town { Payout, Town }
@@ -17,6 +18,26 @@ pub fn give(edit town: Town, holder: Holder, count: Int, company: Company) {
 
 pub fn set_cash(edit town: Town, company: Company, dollars: Int) {
   town.purses[Holder.company(company).seat()] = dollars
+}
+
+// A town that no game would reach so soon: it has tall ladders, crossed holdings and heavy loans.
+pub fn tangled_town(seed: Int) -> Town {
+  var dice = random.new(seed), town = Town {}
+  var holders = Tycoon.all.map(tycoon => Holder.tycoon(tycoon))
+  for company in dice.sample(Company.all, 12) {
+    // Each is held only by those that came before it, so there are no circles.
+    for holder in dice.sample(holders, 3) {
+      wanted = [1, 10, 25, 26, 50, 51, 51, 61][dice.below(8)]
+      count = min(wanted, town.held(:townsfolk, company))
+      if count > 0 { give(edit town, holder, count, company) }
+    }
+
+    town.pay(:townsfolk, :company(company), dice.between(-company.works * 3 / 2, company.works))
+    town.payouts[Int(company)] = Payout.all[dice.below(4)]
+    holders.push(:company(company))
+  }
+
+  town
 }
 
 pub fn purchase(buyer: Company, count: Count, company: Company) -> Move {
