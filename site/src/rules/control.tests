@@ -1,3 +1,5 @@
+import ./samples { tangled_town }
+
 // You hold 51 shares of the Ladder Factory, and each of `holdings` says that one company holds so
 // many shares of another.
 fn with_holdings(holdings: [(Company, Int, Company)]) -> Register {
@@ -73,5 +75,33 @@ test "control and circles match slow models" (purchases: List<(Holder, Count, Co
 
   for tycoon in Tycoon.all {
     expect empire(register, tycoon) == model_empire(register, tycoon)
+  }
+}
+
+// A slow model. A dollar of `start`'s profit is paid out, and paid on, until no company has any of
+// it.
+fn model_ownership(register: Register, tycoon: Tycoon, start: Company) -> F64 {
+  var parts = Company.all.map(company => if company == start { 1.0 } else { 0.0 }), received = 0.0
+  for _ in Company.all {
+    received += Company.all.sum(
+      it => parts[Int(it)] * F64(register.held(:tycoon(tycoon), it)) / 100.0
+    )
+    parts = Company.all.map(holder => {
+      Company.all.sum(it => parts[Int(it)] * F64(register.held(:company(holder), it)) / 100.0)
+    })
+  }
+
+  received
+}
+
+test "what a tycoon owns and commands in a tangled town matches slow models" (
+  seed: Int,
+  tycoon: Tycoon,
+) {
+  register = tangled_town(seed).register
+  expect empire(register, tycoon) == model_empire(register, tycoon)
+  for company in Company.all {
+    expect (ownership(register, tycoon, company) - model_ownership(register, tycoon, company)).abs()
+      < 1e-12
   }
 }

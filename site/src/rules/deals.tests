@@ -1,5 +1,5 @@
-import ./control { controller }
-import ./samples { bare_town, give, set_cash }
+import ./control { agents, controller, controls, votes }
+import ./samples { bare_town, give, set_cash, tangled_town }
 
 fn by_ladders(count: Count, company: Company) -> Deal {
   Deal { holder: :company(:ladders), company, count }
@@ -125,4 +125,24 @@ test "a raid pries from the largest holder, and from nobody else" {
   expect quote(town, :you, by_ladders(35, :bakery)).pried
     == Pried { from: :company(:hotel), count: 10 }
   expect quote(town, :you, by_ladders(36, :bakery)) fails Refusal.too_few(35)
+}
+
+test "no purchase leaves its buyer over the loan limit, or breaks a stake of sixty-one" (
+  seed: Int,
+  tycoon: Tycoon,
+  count: Count,
+) {
+  before = tangled_town(seed)
+  for holder in agents(before.register, tycoon) {
+    for company in Company.all {
+      var town = copy before
+      _ = buy(edit town, tycoon, Deal { holder, company, count }) catch _ { continue }
+      expect town.spare(holder) >= 0
+      for other in Tycoon.all {
+        if votes(before.register, other, company) >= 61 {
+          expect controls(town.register, other, company)
+        }
+      }
+    }
+  }
 }
