@@ -121,6 +121,77 @@ test "any game keeps its books straight to the end" (number: u16, steps: List<St
   while not game.is_over() { end_year_and_check(edit game) }
 }
 
+test "undoing, going back a year and loading each give the game just as it was" (
+  number: u16,
+  steps: List<Step>,
+) {
+  set_time_limit(120s)
+  var game = Game(number), new_years: List<Game> = [Game(number)]
+  for step in steps {
+    move = move_for(game, step) else continue
+    before = copy game
+    game.play(move) catch _ { continue }
+    expect game.can_undo() == (move != :end_year)
+    if game.can_undo() { expect game.undone() == before } else { new_years.push(game) }
+  }
+
+  expect replay(number, game.moves) == game
+  for at, earlier in new_years { expect game.rewound(1922 + at) == earlier }
+}
+
+test "a rehearsal is what the year would really be, and doesn't give away when the slump is" (
+  number: u16,
+) {
+  set_time_limit(120s)
+  var game = Game(number)
+  for weather in write_almanac(number) {
+    has_slumped = game.reports.any(report => report.weather == :slump)
+    expect game.threats() == (if has_slumped { [Weather.crash] } else { [Weather.slump, :crash] })
+    rehearsal = game.rehearse(weather)
+    game.play(:end_year)
+    expect game.reports.last() == rehearsal
+  }
+
+  expect game.threats() == [] and game.plans == []
+}
+
+test "every town starts you with just over half of the Ladder Factory, and each rival with two companies" (
+  number: Int,
+) {
+  town = found_town(number)
+  expect town.holdings(:tycoon(:you)) == [:ladders] and town.held(:tycoon(:you), :ladders) == 51
+  expect Tycoon.all.map(tycoon => empire(town.register, tycoon).size) == [1, 2, 2]
+  expect Company.all.count(company => town.held(:townsfolk, company) == 49) == 5
+  for company in Company.all[1..] {
+    expect company.works / 2 <= town.cash(:company(company)) <= company.works * 6 / 5
+  }
+}
+
+test "someone who has lost every company can buy one back from their own pocket" {
+  var game = Game(first_town)
+  game.play(:set_payout(:ladders, :strip))
+  game.play(:end_year)
+  deal = Deal { holder: :tycoon(:you), company: :ladders, count: 51 }
+  game.play(:sell(deal))
+  expect empire(game.town.register, :you) == []
+  game.play(:buy(deal))
+  expect empire(game.town.register, :you) == [:ladders] and game.town.cash(:tycoon(:you)) == 8_466
+}
+
+// These figures were recorded, and not worked out. If they change, so does every game that's been
+// saved.
+test "the same moves still give the same game" {
+  won = replay(first_town, winning_moves())
+  expect Company.all.map(it => won.town.cash(:company(it)))
+    == [-15_884, 1_120, 920, 516, 2_057, 1_462, -1_818, -363, -14_772, 15_621, 6_808, -8_104]
+
+  idle = replay(4_321, List.filled(8, Move.end_year))
+  expect idle.almanac == [:fair, :boom, :slump, :fair, :boom, :boom, :boom, :crash]
+  expect Company.all.map(it => idle.town.cash(:company(it))) == [
+    18_420, 12_780, 10_900, 14_200, -4_274, -11_901, 25_100, 11_990, 2_361, 29_095, 13_214, 15_609,
+  ]
+}
+
 test "in any town, the Ladder Factory can afford to take over the Dairy" (number: Int) {
   _ = Game(number).after(purchase(:ladders, 51, :dairy))
 }
