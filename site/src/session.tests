@@ -48,6 +48,25 @@ test "a saved game is played only as far as the rules allow" {
   expect yours(tab) == ["Ladder Factory", "Bakery", "Laundry"]
 }
 
+// The text is written out, so that this fails if games that people have saved can no longer be
+// read.
+test "a saved game can't set the dividend of a company that a sale has let go" {
+  moves = [
+    `{"buy":{"holder":{"company":"ladders"},"company":"bakery","count":51}}`,
+    `{"set_payout":["bakery","nothing"]}`,
+    `{"sell":{"holder":{"company":"ladders"},"company":"bakery","count":1}}`,
+    `{"set_payout":["bakery","strip"]}`,
+    `"end_year"`,
+  ]
+
+  tab = open_game()
+  tab.store(:local, "game", `{"number":12,"moves":[` + moves.join(",") + "]}")
+  tab.reload()
+  expect yours(tab) == ["Ladder Factory"] and tab.is_visible("End 1922")
+  buy(tab, :ladders, 1, :bakery)
+  expect tab.texts(css(".dividend [aria-pressed=true]")) == ["Nothing"]
+}
+
 test "storage that's damaged or full doesn't stop the game" {
   tab = open_game()
   tab.store(:local, "game", "not a game")
