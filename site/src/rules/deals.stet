@@ -173,6 +173,8 @@ fn price_up(town: Town, deal: Deal, pried: Pried?) -> Quote {
 }
 
 fn to_pry(town: Town, tycoon: Tycoon, deal: Deal) -> Pried? {
+  claim if succeeds and result is some(pried) { 0 < pried.count <= deal.count }
+
   offered = town.held(:townsfolk, deal.company)
   if deal.count <= offered { return none }
   most = raidable(town, tycoon, deal.company) else fail Refusal.too_few(offered)
@@ -196,8 +198,10 @@ pub fn buy(edit town: Town, tycoon: Tycoon, deal: Deal) -> Quote {
     == (is_theirs and before.register.closes_a_circle(deal.holder, deal.company))
 
   // The refusal does come back, since nothing can panic but a sum that's too large for an Int.
+  // `trade` is listed only because its own claim covers it.
   claim terminates
   claim never panics except [
+    trade,
     price_up,
     Town.assets,
     Town.price,
@@ -262,7 +266,9 @@ pub fn trade(
   // Every caller has to show that the register will accept the trade.
   proved require seller != buyer and 0 <= count <= town.held(seller, company)
   proved require not town.register.closes_a_circle(buyer, company)
+  proved require 0 <= count * price <= Int.max_value()
 
+  claim never panics except [Town.pay, Register.lift, "deep recursion"]
   claim only_traded(old town, town, company, price)
   claim every holder: Holder {
     town.held(holder, company)

@@ -132,9 +132,11 @@ pub fn Game.play(edit self, move: Move) {
     }
   }
 
-  // No move can panic or hang, unless a sum is too large for an Int.
+  // No move can panic or hang, unless a sum is too large for an Int. `trade` is listed only because
+  // its own claim covers it.
   claim terminates
   claim never panics except [
+    deals.trade,
     register.Register.lift,
     Town.pay,
     Town.loan,
@@ -147,6 +149,7 @@ pub fn Game.play(edit self, move: Move) {
     year.do_business,
     year.pay_dividend,
     report.your_dividends,
+    rivals.appraise,
     prelude.Slice.sum,
     "deep recursion",
   ]
