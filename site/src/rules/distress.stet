@@ -121,7 +121,8 @@ pub fn raise_cash(edit town: Town, seller: Company, short: Int) -> List<Sale> {
     invariant sold_worst_first(before, town, holder)
     invariant town.cash(holder) == before.cash(holder) + short - missing
     invariant only_sold(before, town, holder)
-    invariant identical(town, Town { ..before, register: town.register, purses: town.purses })
+
+    // All that's been raised so far came from those sales.
     invariant short - missing == proceeds(before, town, holder, company_count)
     invariant needed_every_share(before, town, holder, short)
     invariant every later in at..order.size {
@@ -188,7 +189,7 @@ proof fn proceeds_add_up(
   }
 }
 
-// A forced sale doesn't depend on what dividends were last paid.
+// A forced sale depends only on the shares, the money, the profits and the weather.
 pub proof fn same_sale(one: Town, other: Town, after: Town, seller: Company, short: Int) {
   require identical(one.register, other.register) and one.weather == other.weather
   require one.purses.sum() == other.purses.sum()
@@ -219,8 +220,4 @@ pub proof fn raising_takes_a_sale(before: Town, after: Town, seller: Company, sh
   }
 
   claim every held: Company { after.held(:company(seller), held) == 0 }
-
-  prove every counted in 0..=company_count {
-    proceeds(before, after, :company(seller), counted) == 0
-  }
 }

@@ -37,9 +37,7 @@ pub proof fn closing_does_no_harm(before: Town, closed: Town, weather: Weather) 
     }
   } by {
     turns_do_no_harm(traded, settlements, settlements.size)
-    prove every company: Company { not was_let_off(traded, closed, company) } by {
-      prove settlements.map(it => it.company).has(company)
-    }
+    prove every company: Company { not was_let_off(traded, closed, company) }
   }
 }
 

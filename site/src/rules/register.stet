@@ -135,7 +135,6 @@ fn Register.lift(edit self, company: Company, above: Company) {
 
   rise = max(0, @height(above) + 1 - @height(company))
   is_lifted = Company.all.map(other => @rests_on(other, company))
-  prove every other: Company { is_lifted[Int(other)] == @is_above(other, company) }
   prove every holder: Company, held: Company {
     if @held(:company(holder), held) > 0 and is_lifted[Int(holder)] { is_lifted[Int(held)] }
   }

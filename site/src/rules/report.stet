@@ -68,12 +68,10 @@ pub fn Report.new(town: Town, plans: [Plan], year: Int, weather: Weather) -> Rep
     invariant report.year == year and report.weather == weather and report.items.size == at
     invariant begins_with_bids(report.items, town, plans[..at])
     invariant identical(report.town, town_after(town, report.items, at))
-    invariant if books_balance(town) { books_balance(report.town) }
 
     report.carry_out(plan)
   }
 
-  spec bids = report.items
   var closed = copy report.town
   set_other_payouts(edit closed)
   spec ready = closed
@@ -81,10 +79,6 @@ pub fn Report.new(town: Town, plans: [Plan], year: Int, weather: Weather) -> Rep
   proof closing_does_no_harm(ready, closed, weather)
   report.add(:weather(weather), Town { ..report.town, weather })
   for it in settlements {
-    invariant report.year == year and report.weather == weather
-    invariant report.items.size >= bids.size
-      and every at in 0..bids.size { identical(report.items[at], bids[at]) }
-
     if not it.sales.is_empty() { report.add(:sold(it.company, it.short, it.sales), it.town) }
   }
 

@@ -83,14 +83,10 @@ pub spec fn books_were_closed(before: Town, closed: Town, weather: Weather) -> B
 }
 
 pub fn close_books(edit town: Town, weather: Weather) -> List<Settlement> {
-  spec before = old town
-  claim books_were_closed(before, town, weather)
+  claim books_were_closed(old town, town, weather)
 
   do_business(edit town, weather)
-  spec traded = town
-  settlements = settle_all(edit town)
-  prove has_traded(before, traded, weather) and all_settled(traded, settlements, town)
-  settlements
+  settle_all(edit town)
 }
 
 fn do_business(edit town: Town, weather: Weather) {
@@ -99,15 +95,6 @@ fn do_business(edit town: Town, weather: Weather) {
 
   town.weather = weather
   for at, company in Company.all {
-    invariant identical(town, Town {
-      ..before,
-      weather,
-      purses: town.purses,
-      profits: town.profits,
-    })
-
-    invariant town.purses.sum() == before.purses.sum()
-    invariant every tycoon: Tycoon { town.cash(:tycoon(tycoon)) == before.cash(:tycoon(tycoon)) }
     invariant every other: Company {
       if Int(other) < at {
         did_business(before, town, other)
@@ -128,23 +115,9 @@ fn settling_order(town: Town) -> List<Company> {
   claim is_top_down(town, result)
 
   order = Company.all.sorted_by(it => -town.register.height(it))
-  prove every later in 0..Company.all.size {
-    every earlier in 0..later { Company.all[earlier] != Company.all[later] }
-  }
 
   prove every later in 0..order.size {
     every earlier in 0..later { order[earlier] != order[later] }
-  }
-
-  prove every later in 0..order.size {
-    every earlier in 0..later {
-      town.register.height(order[earlier]) >= town.register.height(order[later])
-    }
-  }
-
-  prove every holder: Company, held: Company {
-    town.register.height(holder) < town.register.height(held)
-      or town.held(:company(holder), held) == 0
   }
 
   prove every later in 0..order.size {
@@ -163,9 +136,10 @@ fn settle_all(edit town: Town) -> List<Settlement> {
   var settlements = List<Settlement>()
   order = settling_order(town)
   for at, company in order {
+    // Those that have had their turn kept the rule, and the town is as the last of them left it.
     invariant settlements.map(it => it.company) == order[..at]
-    invariant settled_in_turn(traded, settlements)
-    invariant identical(town, town_after(traded, settlements, settlements.size))
+      and settled_in_turn(traded, settlements)
+      and identical(town, town_after(traded, settlements, settlements.size))
 
     settlements.push(settle(edit town, company))
   }
@@ -184,6 +158,8 @@ fn settle(edit town: Town, company: Company) -> Settlement {
   pay_dividend(edit town, company, per_share)
   spec paid = town
   sales = raise_cash(edit town, company, short)
+
+  // A company that's short has paid nothing, so the sale began from the town as it was.
   proof if short > 0 { same_sale(before, paid, town, company, short) }
   Settlement { company, short, sales, town }
 }
