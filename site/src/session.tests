@@ -19,6 +19,16 @@ test "a game is still there after a reload, with its dividends and its Undo" {
   expect yours(tab) == ["Ladder Factory", "Bakery"]
 }
 
+test "a new town is another one, and is still there after a reload" {
+  tab = open_game()
+  first = tab.texts(css(".ledger tbody tr"))
+  tab.click("New town")
+  second = tab.texts(css(".ledger tbody tr"))
+  expect second.size == 12 and second != first
+  tab.reload()
+  expect tab.texts(css(".ledger tbody tr")) == second
+}
+
 test "a reload while the year is being told doesn't take the year back" {
   tab = open_game()
   tab.click("End 1922")

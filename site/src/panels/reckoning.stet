@@ -4,6 +4,7 @@ import ../rules/control { empire }
 import ../rules/game { Game }
 import ../rules/report { Report }
 import ../rules/standing { Standing }
+import ../rules/town { Town }
 import ../session
 import ../words { dollars, percent }
 
@@ -16,16 +17,22 @@ pub fn epitaph(before: Int, after: Int, is_first: Bool) -> Str {
   if is_first { "First citizen of Little Teetering" } else { "A short ladder, but a sound one" }
 }
 
+// Whether you command more than each of the rivals. A tie isn't a lead.
+fn leads(town: Town) -> Bool {
+  [Tycoon.vane, :grubb].all(
+    rival => Standing(town, rival).commanded < Standing(town, :you).commanded
+  )
+}
+
 pub view Reckoning(game: Game) {
   live yours = Standing(game.town, :you)
   live league = Tycoon.all.map(it => (it, Standing(game.town, it))).sorted_by(it => -it.1.commanded)
-  live is_first = @league[0].0 == :you and @league[1].1.commanded < @yours.commanded
   live before =
     game.reports.last().map(crash => empire(crash.before_weather().register, :you).size) else 0
 
   <article class="reckoning">
     <p class="dateline">"Town no. {game.number}, New Year's Day 1930"</p>
-    <h2>{epitaph(@before, @yours.empire.size, @is_first)}</h2>
+    <h2>{epitaph(@before, @yours.empire.size, leads(game.town))}</h2>
     <p class="summary">
       "You went into the crash with {@before.with_noun("company", "companies")}, and came out with "
       "{@yours.empire.size}. You command {percent(@yours.commanded_part())} of the town and own "

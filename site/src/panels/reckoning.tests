@@ -1,5 +1,5 @@
 import test_tabs { css }
-import ../rules/samples { winning_moves }
+import ../rules/samples { bare_town, give, winning_moves }
 import ../steps { buy, end_year, make_move, open_game, yours }
 
 test "each ending has its words" {
@@ -9,6 +9,16 @@ test "each ending has its words" {
   expect epitaph(12, 11, true) == "Shaken, but standing"
   expect epitaph(7, 7, true) == "First citizen of Little Teetering"
   expect epitaph(2, 2, false) == "A short ladder, but a sound one"
+}
+
+test "you're first only if you command more than each rival" {
+  // The Ladder Factory and the Bakery together have as much in works as the Pickle Works.
+  var town = bare_town()
+  give(edit town, :company(:ladders), 51, :bakery)
+  give(edit town, :tycoon(:vane), 51, :hatters)
+  expect leads(town)
+  give(edit town, :tycoon(:grubb), 51, :pickles)
+  expect not leads(town)
 }
 
 test "the whole town can be won with the page's own controls" with test_tabs {

@@ -14,6 +14,20 @@ test "spare shares can be sold without losing control" {
   expect tab.is_visible("1 purchase left")
 }
 
+test "what's spare counts the votes of all your companies, and not just the seller's" {
+  tab = open_game()
+  buy(tab, :ladders, 51, :bakery)
+  buy(tab, :bakery, 25, :laundry)
+  end_year(tab)
+  buy(tab, :ladders, 40, :laundry)
+  expect tab.texts(css(".ledger tbody tr:nth-child(3) :is(td, th)"))[7] == "65"
+  tab.click("Sell shares")
+  choose(tab, "Seller", :company(:bakery))
+  tab.click("Spare: 14")
+  tab.click(css("#sell"))
+  expect yours(tab) == ["Ladder Factory", "Bakery", "Laundry"]
+}
+
 test "a sale warns of all that would fall with it, and can be undone" {
   tab = open_game()
   buy(tab, :ladders, 51, :bakery)
