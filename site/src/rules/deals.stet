@@ -109,8 +109,8 @@ pub spec fn was_sold(before: Town, after: Town, deal: Deal) -> Bool {
 }
 
 // The buyer has gained just those shares, at the asking price. Nobody but the townsfolk has lost
-// any, unless the townsfolk ran out, and then it's no more than ten, from someone who's open to a
-// raid.
+// any, unless the townsfolk ran out, and then it's no more than ten, from one holder who's open to
+// a raid.
 pub spec fn was_bought(before: Town, after: Town, tycoon: Tycoon, deal: Deal) -> Bool {
   Deal { holder: buyer, company, count } = deal
   only_traded(before, after, company, asking_price(before, deal))
@@ -121,6 +121,7 @@ pub spec fn was_bought(before: Town, after: Town, tycoon: Tycoon, deal: Deal) ->
         or holder == :townsfolk
         or lost == 0
         or (0 < lost <= 10
+          and after.held(:townsfolk, company) == 0
           and lost == count - before.held(:townsfolk, company)
           and is_exposed(before, tycoon, holder))
     }
