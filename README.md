@@ -28,29 +28,51 @@ been tried only in Chromium.
 
 ## The rules, and what's proved
 
-The rules are in site/src/rules/, which has no vars or views. The proofs are about calls that
-return, and don't rule out a panic.
+The rules are in site/src/rules/, which has no vars or views. Most are written twice: as code, and
+as a `spec fn` that the code is proved to match. Only `Game.play` changes a game, and its claims
+carry these rules to every move, whether it comes from the page or from a saved game.
 
 | Proved | Where |
 |-|-|
 | Each company has exactly a hundred shares, and nobody holds fewer than none. | register.stet |
-| No company ever owns a piece of itself, through a chain of any length. The register refuses a transfer only if it would make such a circle, or the seller lacks the shares. | register.stet |
+| No company ever owns a piece of itself, through a chain of any length. | register.stet |
 | A tycoon controls a company just when they and the companies that they control hold at least fifty-one of its shares. Two tycoons never both do. | control.stet |
-| A company that's raising cash sells no share of a holding while any is left of a less profitable one. It goes on until it has the cash or has nothing left, and if it needs nothing it sells nothing. | distress.stet |
-| A refused purchase changes nothing. One that's made gives the buyer just the shares that were asked for, leaves the town's total of money as it was, and takes no more than ten shares from anyone but the townsfolk. | deals.stet |
-| The dividend that's chosen is never more than the company has or can borrow. | year.stet |
+| A share costs a hundredth of the company's works, holdings and cash, less its loan, down to a floor. A company's loan limit is half of its works and holdings. | town.stet |
+| A purchase is accepted just when the buyer is the tycoon or a company that they control, it makes no circle, the shares can be had, and the buyer has or can borrow the price. It moves just those shares, and pays each seller for theirs. | deals.stet |
+| A raid costs half as much again, and takes at most ten shares from one holder. It never takes them from the raider's own side, or from a tycoon who has two companies. | deals.stet |
+| A sale is accepted just when the seller is the tycoon or a company that they control, and has the shares. It moves just those, at the usual price. | deals.stet |
+| You can set a company's dividend just when you control it, and that changes nothing else. You get two purchases a year, for eight years. A refused move changes nothing. | game.stet |
+| A circular purchase comes back as a refusal. The circle is given as the reason, unless the buyer isn't yours, you have no purchases left, or the game is over. | game.stet |
+| A year's end is the rivals' bids, and then the closing of the books. A bid does nothing, or is a lawful purchase by the announced buyer in the announced company. The other boards don't touch the dividend of a company that you still control. | report.stet |
+| Each company trades, pays 7% on its loan, and then settles up once, after all those that it holds. If it's short of cash at its turn, it pays no dividend and makes a forced sale. If it isn't, it sells nothing, and its dividend pays every share alike and doesn't leave it short. | year.stet |
+| A forced sale takes no share of a holding while any is left of a less profitable one, or of a smaller company that ties. It fetches four fifths of the price, and stops just when the shortfall is raised or nothing is left. | distress.stet |
+| Closing the books takes no money or shares from a tycoon's own name. It leaves no company over its limit with something to sell, and nothing sold. | harm.stet |
+| In every game, no money is made or lost, and no tycoon is in debt. | game.stet |
+| Every move ends, and none panics, apart from the cases below. | game.stet |
+
+Where the proofs stop:
+
+- **Overflow is checked at run time.** The claim about panics leaves out the functions that add up
+  dollars or heights, which `Game.play` lists, so it wouldn't notice a new panic in one of those. It
+  also leaves out the depth of the stack. The other claims are about calls that return.
+- **Only a move is proved not to panic.** Founding a town, going back a year and the page aren't.
+- **The claims read the same tables as the code,** for each company's works and each weather's prices
+  and margins, and the same getters, such as `Town.held` and `Town.cash`.
 
 These are only tested:
 
-- Prices, profits, interest, loan limits and the paying of dividends. So whether a company is short
-  of cash, by how much, and what each holding earned are tested, and the order of sale is proved.
-- That a fair purchase is accepted, what it costs, and the limit of two a year.
-- Which tycoons are open to a raid, how much of a company you own, and how the rivals play.
-- All that the page shows, and saving. Page tests read the figures and the drawing back against
-  answers that were worked out separately, and one plays a whole winning game.
+- How much each dividend policy pays, which policy the other boards choose, and the weather's numbers.
+- That the Gazette's news matches what happened: who sold what, who lost control, and your dividends.
+- How much of a company you own, which holder a raid picks, and that a stake of 61 survives a raid.
+- Which bids the rivals choose, that they go through unless they're foiled, and the warnings of them.
+- How a town is founded, and which years are bad.
+- That undo, going back a year and loading give the game as it was.
+- All that the page shows, and that its controls make the moves that they name. Page tests read the
+  figures and the drawing back against answers that were worked out separately, and one plays a whole
+  winning game.
 
-Control and circles are also compared with slow models, and generated games check that no money or
-shares go missing.
+Control, ownership, circles and the closing of the books are also compared with slow models, on
+generated holdings. One test pins two whole games, to show up a change that would alter saved ones.
 
 ## What was decided where the brief is silent
 
@@ -58,8 +80,9 @@ shares go missing.
   that tie, the smaller company is sold first. Only as many shares are sold as are needed.
 - A company is short of cash when its loan is over the bank's limit at the end of a year. The
   shortfall is worked out once, and any that's left when all its holdings are gone stays on the
-  loan. Nobody goes bankrupt, and a share is never worth less than a fifth of its part of the works
-  in a fair year.
+  loan. Selling lowers the limit too, so a company that has raised its shortfall can still start the
+  next year over it. Nobody goes bankrupt, and a share is never worth less than a fifth of its part
+  of the works in a fair year.
 - Even one share makes a circle, whether or not it would give control.
 - The town is measured by its companies' works, so that cash and holdings aren't counted twice.
 - A player who loses every company may play on with the money in their pocket.
