@@ -1,4 +1,4 @@
-import test_tabs { css }
+import test_tabs { css, wait }
 import ../rules/samples { bare_town, give, winning_moves }
 import ../steps { buy, end_year, make_move, open_game, yours }
 
@@ -88,4 +88,37 @@ test "the reckoning counts what you had on either side of the crash" with test_t
   expect tab.texts(css(".reckoning h2")) == ["The ladder came down"]
   expect tab.texts(css(".summary"))[0]
     .starts_with("You went into the crash with 12 companies, and came out with 1.")
+}
+
+test "leaving asks first while the crash is still being told" with test_tabs {
+  tab = open_game()
+  for _ in 0..7 { end_year(tab) }
+  tab.click("End 1929")
+  tab.click("New town")
+  expect tab.is_visible("Leave this town?")
+  tab.click("Cancel")
+  expect tab.texts(css(".gazette .dateline span"))[0] == "31 December 1929"
+}
+
+test "one Enter too many at the end of a game doesn't erase it" with test_tabs {
+  tab = open_game()
+  for _ in 0..7 { end_year(tab) }
+  tab.focus("End 1929")
+
+  // The first three end the year, skip ahead and open the reckoning.
+  for _ in 0..5 {
+    tab.press("enter")
+    wait(1s)
+  }
+
+  expect tab.texts(css(".reckoning .dateline")) == ["Town no. 12, New Year's Day 1930"]
+}
+
+test "starting a finished game again asks first, as going back to 1922 does" with test_tabs {
+  tab = open_game()
+  for _ in 0..8 { end_year(tab) }
+  tab.click("This town again")
+  expect tab.is_visible("Cancel")
+  tab.click("Cancel")
+  expect tab.texts(css(".reckoning .dateline")) == ["Town no. 12, New Year's Day 1930"]
 }
