@@ -15,6 +15,11 @@ import ./rules/outlook { Outlook }
 import ./session
 import ./telling { Telling }
 
+// Apart from Undo, nothing drops a move or leaves a town unless the player has said yes.
+claim before session.start(_) { dialog.confirm returned true }
+claim before session.rewind(_) { dialog.confirm returned true }
+claim never uses Storage.set except [session.play, session.undo, session.start, session.rewind]
+
 view Page() {
   var lens = Lens.command
   live town = session.shown_town
