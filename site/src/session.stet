@@ -1,6 +1,7 @@
 // The game that's being played, and what the player is looking at.
 import json { Json }
 import storage
+import widgets/dialog
 import ./rules/cast { Company }
 import ./rules/founding { first_town }
 import ./rules/game { Game, Move, replay }
@@ -87,11 +88,40 @@ fn resume(game: Game) {
   @telling = none
 }
 
-pub fn rewind(year: Int) { resume(@game.rewound(year)) }
+pub type FreshStart = back_to(year: Int) | this_town | another_town
 
-pub fn start(number: Int) {
+// Each of these loses something for good, so the player is asked first.
+pub action start_over(choice: FreshStart) {
+  skip if running
+
+  (question, detail, accept) = question_for(choice)
+  if not await dialog.confirm(question, detail: detail, accept: accept) { return }
+  match choice {
+    :back_to(year) => rewind(year)
+    :this_town => start(@game.number)
+    :another_town => start(100 + Random.below(9_900))
+  }
+}
+
+fn question_for(choice: FreshStart) -> (Text, Text, Text) {
+  match choice {
+    :back_to(year) => (
+      "Go back to the start of {year}?",
+      "Every move that you've made since then will be forgotten.",
+      "Go back",
+    )
+    :this_town => ("Start this town again?", "This game will be lost.", "Start again")
+    :another_town => (
+      "Leave this town?",
+      "This game will be lost. The next town has other savings, and other years.",
+      "Leave town",
+    )
+  }
+}
+
+fn rewind(year: Int) { resume(@game.rewound(year)) }
+
+fn start(number: Int) {
   resume(Game(number))
   @selected = first_pick
 }
-
-pub fn start_elsewhere() { start(100 + Random.below(9_900)) }

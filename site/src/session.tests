@@ -23,6 +23,7 @@ test "a new town is another one, and is still there after a reload" {
   tab = open_game()
   first = tab.texts(css(".ledger tbody tr"))
   tab.click("New town")
+  tab.click("Leave town")
   second = tab.texts(css(".ledger tbody tr"))
   expect second.size == 12 and second != first
   tab.reload()

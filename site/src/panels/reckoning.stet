@@ -51,8 +51,10 @@ pub view Reckoning(game: Game) {
     <p class="hint">"To try again from partway through, press a year at the top of the page."</p>
   </article>
   <footer class="desk-actions">
-    <button on.click={session.start(game.number)}>"This town again"</button>
-    <button id="end-year" class="ink" on.click={session.start_elsewhere()}>"Another town"</button>
+    <button on.click={session.start_over(:this_town)}>"This town again"</button>
+    <button id="end-year" class="ink" on.click={session.start_over(:another_town)}>
+      "Another town"
+    </button>
   </footer>
 }
 

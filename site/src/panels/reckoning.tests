@@ -38,6 +38,7 @@ test "the whole town can be won with the page's own controls" with test_tabs {
   )
 
   tab.click("This town again")
+  tab.click("Start again")
   expect yours(tab) == ["Ladder Factory"] and tab.is_visible("End 1922")
 }
 
@@ -47,6 +48,7 @@ test "someone who does nothing loses the Ladder Factory, and can still play to t
   for _ in 0..8 { end_year(tab) }
   expect tab.texts(css(".reckoning h2")) == ["Nothing to lean on"]
   tab.click("Another town")
+  tab.click("Leave town")
   expect yours(tab) == ["Ladder Factory"] and tab.is_visible("End 1922")
 }
 
