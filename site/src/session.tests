@@ -86,3 +86,17 @@ test "storage that's damaged or full doesn't stop the game" {
   buy(tab, :ladders, 51, :bakery)
   expect yours(tab) == ["Ladder Factory", "Bakery"]
 }
+
+test "going back in one tab doesn't erase a game that another tab began while it was asking" {
+  (one, other) = (open_game(), open_game())
+  end_year(one)
+  one.click("Go back to 1922")
+  wait(1s)
+  other.click("New town")
+  other.click("Leave town")
+  end_year(other)
+  wait(1s)
+  if one.is_visible("Go back") { one.click("Go back") }
+  wait(1s)
+  expect other.is_visible("End 1923")
+}
