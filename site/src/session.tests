@@ -100,3 +100,27 @@ test "going back in one tab doesn't erase a game that another tab began while it
   wait(1s)
   expect other.is_visible("End 1923")
 }
+
+test "a yes counts only for the game that it was asked about" {
+  (button, yes) = each(
+    ("Go back to 1922", "Go back"),
+    ("New town", "Leave town"),
+    ("This town again", "Start again"),
+    ("Another town", "Leave town"),
+  )
+
+  asked = SavedGame { moves: List.filled(8, Move.end_year) }
+  meanwhile = each(
+    asked,
+    SavedGame { ..asked, number: 345 },
+    SavedGame { moves: [:end_year, :set_payout(:ladders, :strip)] },
+  )
+
+  tab = open_game()
+  tab.store(:local, "game", json.encode(asked))
+  tab.click(button)
+  tab.store(:local, "game", json.encode(meanwhile))
+  wait(1s)
+  if tab.is_visible(yes) { tab.click(yes) }
+  expect (tab.stored(:local, "game") == json.encode(meanwhile)) == (meanwhile != asked)
+}
