@@ -20,7 +20,7 @@ const first_pick = Company.dairy
 data SavedGame { number: Int = first_town, moves: List<Move> = [] }
 SavedGame is Json
 
-live saved = storage.slot("game", SavedGame {}, on.outside_change: @telling = none)
+live saved = storage.slot("game", SavedGame {}, on.outside_change: follow_other_tab())
 pub live game = replay(@saved.value.number, @saved.value.moves)
 pub var selected = first_pick
 pub live outlook = Outlook(@game)
@@ -36,6 +36,12 @@ pub live back_issues = @game.reports.filter(report => report.year < @shown_year)
 pub live known_weather = @game.reports
   .filter(report => report.year < @shown_year or (@telling?.knows_weather() else false))
   .map(report => report.weather)
+
+// A report that's being told, or a question that's open, was about the game as it used to be.
+fn follow_other_tab() {
+  @telling = none
+  start_over.stop()
+}
 
 // On a narrow screen the card is under the picture, so the page scrolls to whichever has changed.
 pub fn select(company: Company) {
