@@ -77,3 +77,16 @@ test "with only one company, even your own shares are in danger, until you get a
   buy(tab, :ladders, 61, :bakery)
   expect tab.count(css(".notice .alarm")) == 0
 }
+
+test "if one bid would leave you open to the next, you're told to keep a second company" {
+  tab = open_game()
+  for _ in 0..2 { end_year(tab) }
+  buy(tab, :ladders, 51, :bakery)
+  buy(tab, :ladders, 51, :dairy)
+  end_year(tab)
+  expect yours(tab) == ["Ladder Factory", "Bakery"]
+  expect tab.texts(css(".notice .alarm")) == [
+    "Thicken your stake, or you'll lose the Bakery.",
+    "Keep a second company, or you'll lose the Ladder Factory.",
+  ]
+}
