@@ -1,4 +1,10 @@
+import random
 import test_tabs { becomes_true, css, wait }
+import ../rules/control { agents, directs, empire }
+import ../rules/deals { Deal }
+import ../rules/game { Game }
+import ../rules/report { Report }
+import ../rules/town { Town }
 import ../steps { buy, end_year, open_game, pick, stories, yours }
 
 with test_tabs
@@ -89,4 +95,62 @@ test "if one bid would leave you open to the next, you're told to keep a second 
     "Thicken your stake, or you'll lose the Bakery.",
     "Keep a second company, or you'll lose the Ladder Factory.",
   ]
+}
+
+// Whether the last of these bids would take a company from you.
+fn last_bid_hurts(town: Town, bids: [Bid]) -> Bool {
+  report = Report(town, bids.map(bid => bid.plan), 1925, :fair)
+  report.items[bids.size - 1].losses.any(loss => loss.tycoon == :you)
+}
+
+// The town with ten more shares of `company` on your side, or as many as there are.
+fn thickened(town: Town, company: Company) -> Town {
+  var after = copy town
+  for _ in 0..10 {
+    from = after.register.holders(company).last_where(it => not directs(town.register, :you, it))
+    after.register.transfer(company, from else break, :tycoon(:you), 1)
+  }
+
+  after
+}
+
+// Checks the advice about each bid that would hurt you, and returns the first word of each.
+fn check_advice(game: Game) -> List<Text> {
+  (town, bids) = (game.town, Outlook(game).bids)
+  companies = empire(town.register, :you).size
+  var verbs = List<Text>()
+  for at, bid in bids {
+    if not last_bid_hurts(town, bids[..at + 1]) { continue }
+    advice = prospects(bid).cut(',').0
+    match advice {
+      "Get a second company" => expect companies == 1
+      "Keep a second company" => expect companies > 1 and not last_bid_hurts(town, [bid])
+      "Thicken your stake" =>
+        expect not last_bid_hurts(thickened(town, bid.plan.company), bids[..at + 1])
+      else => panic("a bid that would hurt you comes with no advice")
+    }
+
+    verbs.push(advice.cut(' ').0)
+  }
+
+  verbs
+}
+
+test "in games of bare majorities, each warning's advice fits the town as it stands" {
+  set_time_limit(120s)
+  var verbs = Set<Text>()
+  for number in 0..60 {
+    var dice = random.new(number), game = Game(number)
+    while not game.is_over() {
+      for company in dice.sample(Company.all, 2) {
+        holder = dice.sample(agents(game.town.register, :you), 1)[0]
+        game.play(:buy(Deal { holder, company, count: 51 })) catch _ { continue }
+      }
+
+      for verb in check_advice(game) { _ = verbs.add(verb) }
+      game.play(:end_year)
+    }
+  }
+
+  expect verbs.size == 3
 }
