@@ -48,7 +48,7 @@ fn prospects(bid: Bid) -> Text {
   }
 
   remedy = if terms.pried?.from == Holder.tycoon(:you) {
-    "Get a second company"
+    if bid.you_have_second { "Keep a second company" } else { "Get a second company" }
   } else {
     "Thicken your stake"
   }

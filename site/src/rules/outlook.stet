@@ -7,8 +7,9 @@ import ./report { Item, News, Report }
 import ./rivals { Plan }
 import ./weather { Weather }
 
-// A rival's plan, and what would come of it.
-pub data Bid { plan: Plan, outcome: Item }
+// A rival's plan, and what would come of it. `you_have_second` is whether you have a second company
+// now, though an earlier bid may take it before this one is made.
+pub data Bid { plan: Plan, outcome: Item, you_have_second: Bool }
 
 // A bad year, and how many of the companies that you have now would still be yours after it.
 pub data Trial { key weather: Weather, report: Report, kept: Int, at_stake: Int }
@@ -23,6 +24,7 @@ pub fn Outlook.new(game: Game) -> Outlook {
   bids = List.filled_by(game.plans.size, at => Bid {
     plan: game.plans[at],
     outcome: first.report.items[at],
+    you_have_second: first.at_stake > 1,
   })
 
   Outlook { bids, trials }

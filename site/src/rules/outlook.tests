@@ -6,7 +6,8 @@ import ./samples { bare_town, purchase }
 test "only your own losses are blamed on a bid" {
   plan = Plan { tycoon: :vane, buyer: :company(:hatters), company: :power }
   losses = [Loss { tycoon: :grubb, company: :hotel }, Loss { tycoon: :you, company: :power }]
-  bid = Bid { plan, outcome: Item { news: :foiled(plan), losses, town: bare_town() } }
+  outcome = Item { news: :foiled(plan), losses, town: bare_town() }
+  bid = Bid { plan, outcome, you_have_second: false }
   expect bid.your_losses() == [:power]
 }
 
