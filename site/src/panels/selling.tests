@@ -64,3 +64,16 @@ test "the seller that you choose is the one that sells" {
   tab.click(css("#sell"))
   expect tab.texts(css(".holders li")) == ["Ladder Factory 30", "Townsfolk 70"]
 }
+
+test "a tab that hears of an undo and a new purchase together offers the new holder's shares" {
+  tab = open_game()
+  buy(tab, :ladders, 51, :bakery)
+  buy(tab, :bakery, 5, :dairy)
+  tab.click("Sell shares")
+  saved = tab.stored(:local, "game") else panic("the game is saved")
+  tab.store(:local, "game", saved.replace(`{"company":"bakery"}`, `{"company":"ladders"}`))
+  expect tab.texts(css("#holder option")) == ["Ladder Factory, with 5 shares"]
+  expect prospect(tab) == "A sale doesn't use up a purchase."
+  tab.click("Sell for $420")
+  expect tab.texts(css(".holders li")) == ["Ladder Factory 4", "Townsfolk 96"]
+}
