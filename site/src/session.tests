@@ -1,6 +1,7 @@
 import test_tabs { css, wait }
 import ./rules/deals { Deal }
-import ./steps { buy, end_year, open_game, pick, yours }
+import ./rules/samples { purchase }
+import ./steps { buy, choose, end_year, open_game, pick, yours }
 
 with test_tabs
 
@@ -123,4 +124,28 @@ test "a yes counts only for the game that it was asked about" {
   wait(1s)
   if tab.is_visible(yes) { tab.click(yes) }
   expect (tab.stored(:local, "game") == json.encode(meanwhile)) == (meanwhile != asked)
+}
+
+test "whatever game another tab leaves, the forms show just what a newly opened tab's would" {
+  side = each("Buy shares", "Sell shares")
+  bakery = purchase(:ladders, 51, :bakery)
+  first = SavedGame { moves: [bakery, purchase(:bakery, 5, :dairy)] }
+  second = each(
+    SavedGame { ..first, number: 345 },
+    SavedGame { moves: [bakery] },
+    SavedGame { moves: [bakery, :end_year] },
+    SavedGame { moves: [bakery, purchase(:ladders, 7, :dairy)] },
+    SavedGame { moves: [purchase(:ladders, 20, :dairy), purchase(:ladders, 20, :dairy)] },
+  )
+
+  tab = open_game()
+  tab.store(:local, "game", json.encode(first))
+  tab.click(side)
+  choose(tab, if side == "Buy shares" { "Buyer" } else { "Seller" }, :company(:bakery))
+  tab.type("Shares", "3")
+  tab.store(:local, "game", json.encode(second))
+
+  fresh = open_game()
+  fresh.click(side)
+  expect tab.texts(css(".forms")) == fresh.texts(css(".forms"))
 }
