@@ -44,7 +44,7 @@ view Forms(game: Game) {
   var side = Side.buy
 
   // A form starts afresh whenever shares may have moved, but not when a dividend is set.
-  live round = game.moves.count(move => move is not :set_payout(_, _))
+  live round = (game.number, game.moves.filter(move => move is not :set_payout(_, _)))
 
   <div class="forms">
     <tabs.Tabs
