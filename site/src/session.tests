@@ -149,3 +149,15 @@ test "whatever game another tab leaves, the forms show just what a newly opened 
   fresh.click(side)
   expect tab.texts(css(".forms")) == fresh.texts(css(".forms"))
 }
+
+test "starting a town again keeps to that town, and not the first" {
+  tab = open_game()
+  tab.store(:local, "game", json.encode(SavedGame {
+    number: 345,
+    moves: List.filled(8, Move.end_year),
+  }))
+
+  tab.click("This town again")
+  tab.click("Start again")
+  expect tab.stored(:local, "game") == json.encode(SavedGame { number: 345 })
+}
