@@ -24,14 +24,15 @@ pub data Item { news: News, losses: List<Loss>, town: Town }
 pub data Report { year: Int, weather: Weather, items: List<Item> = [], town: Town }
 
 // A bid changes nothing, or it's the purchase that was announced, and keeps the rules that yours
-// do.
+// do. The news gives what it really cost.
 spec fn tells_of_bid(item: Item, before: Town, plan: Plan) -> Bool {
   opaque
   match item.news {
     :foiled(foiled) => foiled == plan and identical(item.town, before)
-    :bought(tycoon, deal, _) => plan == Plan { tycoon, buyer: deal.holder, company: deal.company }
-      and may_buy(before, tycoon, deal)
+    :bought(tycoon, deal, terms) => may_buy(before, tycoon, deal)
+      and plan == Plan { tycoon, buyer: deal.holder, company: deal.company }
       and was_bought(before, item.town, tycoon, deal)
+      and terms.cost == before.cash(deal.holder) - item.town.cash(deal.holder)
     else => false
   }
 }
