@@ -13,6 +13,18 @@ been tried only in Chromium.
     stet test           # runs the tests, some of them in Chromium
     stet release        # writes the site to site/dist
 
+## Open questions for the owner
+
+- **Should a forced sale go on until the loan is within its limit?** Today the shortfall is worked
+  out once. Selling lowers the limit too, so the seller nearly always ends the year still over it:
+  in 1,500 games of random play, 97% of those that had something left to sell did. So a ladder can
+  stand through the crash while it's over its limit. Going on would take nearly three times as many
+  shares, make the game harder, and change saved games.
+- **Should there be a way back to the first town?** It's the only one that's known to be winnable,
+  and once it's been left, only clearing the browser's storage brings it back.
+- **Should a building open its books after the game is over?** Today the reckoning keeps the desk,
+  so a press only highlights the building. The ledger still has its figures.
+
 ## How to play
 
 - **Press a building** to see its books, buy or sell its shares, or set its dividend if it's yours.
@@ -22,7 +34,9 @@ been tried only in Chromium.
 - **Watch the rivals.** Each announces a bid under the picture, and makes it when you end the year.
 - **Shake the ladder** to rehearse a slump or the crash. It changes nothing.
 - **Undo** takes back this year's moves, and a past year at the top of the page takes you back to
-  it. The game is saved in the browser. The first town can be won outright, and others may not be.
+  it. The page asks before it goes back, starts a town again or leaves one.
+- **The game is saved in the browser,** and every tab plays the same one. A move in another tab
+  withdraws a question that's open. The first town can be won outright, and others may not be.
 
 "How to play", on the page, has the rules for prices, loans, dividends and raids.
 
@@ -39,16 +53,17 @@ carry these rules to every move, whether it comes from the page or from a saved 
 | A tycoon controls a company just when they and the companies that they control hold at least fifty-one of its shares. Two tycoons never both do. | control.stet |
 | A share costs a hundredth of the company's works, holdings and cash, less its loan, down to a floor. A company's loan limit is half of its works and holdings. | town.stet |
 | A purchase is accepted just when the buyer is the tycoon or a company that they control, it makes no circle, the shares can be had, and the buyer has or can borrow the price. It moves just those shares, and pays each seller for theirs. | deals.stet |
-| A raid costs half as much again, and takes at most ten shares from one holder. It never takes them from the raider's own side, or from a tycoon who has two companies. | deals.stet |
+| In a raid, every share costs half as much again. Once the townsfolk's are gone, it takes at most ten more, from one holder who isn't on the raider's side. A tycoon who has two companies loses none in their own name, though their companies can. | deals.stet |
 | A sale is accepted just when the seller is the tycoon or a company that they control, and has the shares. It moves just those, at the usual price. | deals.stet |
 | You can set a company's dividend just when you control it, and that changes nothing else. You get two purchases a year, for eight years. A refused move changes nothing. | game.stet |
 | A circular purchase comes back as a refusal. The circle is given as the reason, unless the buyer isn't yours, you have no purchases left, or the game is over. | game.stet |
-| A year's end is the rivals' bids, and then the closing of the books. A bid does nothing, or is a lawful purchase by the announced buyer in the announced company. The other boards don't touch the dividend of a company that you still control. | report.stet |
+| A year's end is the rivals' bids, and then the closing of the books. A bid does nothing, or is a lawful purchase by the announced buyer in the announced company, at the cost that the news gives. The other boards don't touch the dividend of a company that you still control. | report.stet |
 | Each company trades, pays 7% on its loan, and then settles up once, after all those that it holds. If it's short of cash at its turn, it pays no dividend and makes a forced sale. If it isn't, it sells nothing, and its dividend pays every share alike and doesn't leave it short. | year.stet |
 | A forced sale takes no share of a holding while any is left of a less profitable one, or of a smaller company that ties. It fetches four fifths of the price, and stops just when the shortfall is raised or nothing is left. | distress.stet |
-| Closing the books takes no money or shares from a tycoon's own name. It leaves no company over its limit with something to sell, and nothing sold. | harm.stet |
-| In every game, no money is made or lost, and no tycoon is in debt. | game.stet |
+| Closing the books takes no money or shares from a tycoon's own name. A company may end the year over its limit, but only if it has sold something or has nothing to sell. | harm.stet |
+| In every game, each dollar that someone gains comes from someone else, and no tycoon is in debt. The townsfolk are also the bank and the customers, and their money never runs out. | game.stet |
 | Every move ends, and none panics, apart from the cases below. | game.stet |
+| The page goes back a year, starts a town again or leaves one only after you've said yes. Only those, a move and Undo write the saved game. | ../app.stet |
 
 Where the proofs stop:
 
@@ -62,11 +77,13 @@ Where the proofs stop:
 These are only tested:
 
 - How much each dividend policy pays, which policy the other boards choose, and the weather's numbers.
-- That the Gazette's news matches what happened: who sold what, who lost control, and your dividends.
+- The rest of the Gazette's news: who was raided, who sold what, who lost control, and your dividends.
 - How much of a company you own, which holder a raid picks, and that a stake of 61 survives a raid.
 - Which bids the rivals choose, that they go through unless they're foiled, and the warnings of them.
 - How a town is founded, and which years are bad.
-- That undo, going back a year and loading give the game as it was.
+- That a move keeps the earlier ones in the saved game, and that undo, going back a year and loading
+  give the game as it was.
+- That a tab follows another's moves, and that a yes counts only for the game that it was asked about.
 - All that the page shows, and that its controls make the moves that they name. Page tests read the
   figures and the drawing back against answers that were worked out separately, and one plays a whole
   winning game.
@@ -80,9 +97,8 @@ generated holdings. One test pins two whole games, to show up a change that woul
   that tie, the smaller company is sold first. Only as many shares are sold as are needed.
 - A company is short of cash when its loan is over the bank's limit at the end of a year. The
   shortfall is worked out once, and any that's left when all its holdings are gone stays on the
-  loan. Selling lowers the limit too, so a company that has raised its shortfall can still start the
-  next year over it. Nobody goes bankrupt, and a share is never worth less than a fifth of its part
-  of the works in a fair year.
+  loan. Nobody goes bankrupt, and a share is never worth less than a fifth of its part of the works
+  in a fair year.
 - Even one share makes a circle, whether or not it would give control.
 - The town is measured by its companies' works, so that cash and holdings aren't counted twice.
 - A player who loses every company may play on with the money in their pocket.
@@ -91,7 +107,8 @@ generated holdings. One test pins two whole games, to show up a change that woul
 
 In site/src/, session.stet holds the state, picture/ draws the diagram, and panels/ has the rest of
 the page. A saved game is a town's number and a list of moves, which are played again on loading.
-So a change to the rules or their numbers changes saved games too.
+So a change to the rules or their numbers changes saved games too. If one of a game's moves is no
+longer allowed, the game stops there without a word, and the next move drops the rest.
 
 The page uses Stet's look, data table, dialogs, tabs, tooltips and icons. It leaves these:
 
