@@ -13,30 +13,25 @@ been tried only in Chromium.
     stet test           # runs the tests, some of them in Chromium
     stet release        # writes the site to site/dist
 
-## Open questions for the owner
-
-- **Should a forced sale go on until the loan is within its limit?** Today the shortfall is worked
-  out once. Selling lowers the limit too, so the seller nearly always ends the year still over it:
-  in 1,500 games of random play, 97% of those that had something left to sell did. So a ladder can
-  stand through the crash while it's over its limit. Going on would take nearly three times as many
-  shares, make the game harder, and change saved games.
-- **Should there be a way back to the first town?** It's the only one that's known to be winnable,
-  and once it's been left, only clearing the browser's storage brings it back.
-- **Should a building open its books after the game is over?** Today the reckoning keeps the desk,
-  so a press only highlights the building. The ledger still has its figures.
-
 ## How to play
 
 - **Press a building** to see its books, buy or sell its shares, or set its dividend if it's yours.
   You get two purchases a year, and the form says what each would do before you make it.
 - **Red is what you command, and gold is what you own.** Press "You own" to shrink every building to
   your part of it. A ladder sways more as its loans near their limit.
+- **A loan that's over its limit** is noted on the company's card, whoever controls it: by how much,
+  and, until the game is over, that the bank will look again at the year's end.
 - **Watch the rivals.** Each announces a bid under the picture, and makes it when you end the year.
 - **Shake the ladder** to rehearse a slump or the crash. It changes nothing.
 - **Undo** takes back this year's moves, and a past year at the top of the page takes you back to
   it. The page asks before it goes back, starts a town again or leaves one.
 - **The game is saved in the browser,** and every tab plays the same one. A move in another tab
-  withdraws a question that's open. The first town can be won outright, and others may not be.
+  withdraws a question that's open.
+- **The first town, no. 12, can be won outright,** and others may not be. In any other town, the top
+  of the page and the reckoning offer a way back to it, which asks first and starts 1922 afresh.
+- **When the game is over,** the reckoning always shows first. Press a building, or its name in the
+  ledger, to see its card as it stands on New Year's Day 1930, with no moves and no warnings. "Back
+  to the reckoning" then has the focus, so one click or Enter brings the reckoning back.
 
 "How to play", on the page, has the rules for prices, loans, dividends and raids.
 
@@ -96,12 +91,16 @@ generated holdings. One test pins two whole games, to show up a change that woul
 - A holding's profit is its shares' part of what that company made in the year that's ending. Of two
   that tie, the smaller company is sold first. Only as many shares are sold as are needed.
 - A company is short of cash when its loan is over the bank's limit at the end of a year. The
-  shortfall is worked out once, and any that's left when all its holdings are gone stays on the
-  loan. Nobody goes bankrupt, and a share is never worth less than a fifth of its part of the works
-  in a fair year.
+  shortfall is worked out once a year, and any that's left when all its holdings are gone stays on
+  the loan. Selling lowers the limit too, and if the loan is still over it, the bank waits until the
+  next year's end. Nobody goes bankrupt, and a share is never worth less than a fifth of its part of
+  the works in a fair year.
 - Even one share makes a circle, whether or not it would give control.
 - The town is measured by its companies' works, so that cash and holdings aren't counted twice.
 - A player who loses every company may play on with the money in their pocket.
+- Every sign in the street is whole. On a phone, the picture grows taller for a tall ladder, so that
+  at 390 px the signs' lettering is at least 8 px, and at rest no sign covers another or a share
+  count. A town that's more than five buildings wide shrinks to fit.
 
 ## The code
 
