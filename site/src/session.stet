@@ -94,7 +94,7 @@ fn resume(game: Game) {
   @telling = none
 }
 
-pub type FreshStart = back_to(year: Int) | this_town | another_town
+pub type FreshStart = back_to(year: Int) | this_town | another_town | first_town
 
 // Each of these loses something for good, so the player is asked first.
 pub action start_over(choice: FreshStart) {
@@ -106,6 +106,7 @@ pub action start_over(choice: FreshStart) {
     :back_to(year) => rewind(year)
     :this_town => start(@game.number)
     :another_town => start(100 + Random.below(9_900))
+    :first_town => start(first_town)
   }
 }
 
@@ -120,6 +121,11 @@ fn question_for(choice: FreshStart) -> (Text, Text, Text) {
     :another_town => (
       "Leave this town?",
       "This game will be lost. The next town has other savings, and other years.",
+      "Leave town",
+    )
+    :first_town => (
+      "Leave for the first town?",
+      "This game will be lost. The first town, no. {first_town}, can be won outright.",
       "Leave town",
     )
   }

@@ -1,7 +1,7 @@
-import test_tabs { css, wait }
+import test_tabs { BrowserTab, css, wait }
 import ./rules/deals { Deal }
 import ./rules/samples { purchase }
-import ./steps { buy, choose, end_year, open_game, pick, yours }
+import ./steps { buy, choose, end_year, open_at_rest, open_game, pick, yours }
 
 with test_tabs
 
@@ -160,4 +160,64 @@ test "starting a town again keeps to that town, and not the first" {
   tab.click("This town again")
   tab.click("Start again")
   expect tab.stored(:local, "game") == json.encode(SavedGame { number: 345 })
+}
+
+const first_town_button = "Go to the first town It can be won outright"
+
+fn expect_first_morning(tab: BrowserTab) {
+  expect tab.stored(:local, "game") == `{"number":12,"moves":[]}`
+  expect tab.is_visible("End 1922") and tab.is_visible("2 purchases left")
+  pick(tab, :ladders)
+  expect tab.texts(css(".books dd"))[3] == "$16,000"
+  pick(tab, :power)
+  expect tab.texts(css(".books dd"))[0] == "$640"
+}
+
+test "the first town can be chosen from another, and the page asks first" {
+  tab = open_game()
+  tab.click("New town")
+  tab.click("Leave town")
+  end_year(tab)
+  before = (tab.stored(:local, "game"), tab.screen())
+  tab.click(first_town_button)
+  expect tab.is_visible("This game will be lost. The first town, no. 12, can be won outright.")
+  tab.click("Cancel")
+  expect (tab.stored(:local, "game"), tab.screen()) == before
+
+  tab.click(first_town_button)
+  tab.click("Leave town")
+  expect_first_morning(tab)
+  tab.reload()
+  expect_first_morning(tab)
+}
+
+test "on a phone, the first town can be chosen at the reckoning" {
+  button = each(first_town_button, "Play the first town")
+  finished = json.encode(SavedGame { number: 345, moves: List.filled(8, Move.end_year) })
+  tab = open_at_rest(390, 800)
+  tab.store(:local, "game", finished)
+  expect tab.is_visible("Play the first town, no. 12. It can be won outright.")
+  expect not tab.overflows_horizontally(css("html"))
+  tab.click(button)
+  expect tab.is_visible("Leave for the first town?") and tab.stored(:local, "game") == finished
+  tab.click("Leave town")
+  expect_first_morning(tab)
+}
+
+test "the first town isn't offered to someone who's in it" {
+  tab = open_game()
+  expect not tab.is_visible(first_town_button)
+  tab.store(:local, "game", json.encode(SavedGame { moves: List.filled(8, Move.end_year) }))
+  expect tab.is_visible("This town again") and not tab.is_visible("Play the first town")
+}
+
+test "a yes to the first town doesn't erase a game that another tab has moved on" {
+  meanwhile = json.encode(SavedGame { number: 345, moves: [:end_year] })
+  tab = open_game()
+  tab.store(:local, "game", json.encode(SavedGame { number: 345 }))
+  tab.click(first_town_button)
+  expect tab.is_visible("Leave town")
+  tab.store(:local, "game", meanwhile)
+  wait(1s)
+  expect not tab.is_visible("Leave town") and tab.stored(:local, "game") == meanwhile
 }

@@ -1,5 +1,5 @@
 // Steps that the page tests share.
-import test_tabs { BrowserTab, css, open_tab }
+import test_tabs { BrowserTab, css, open_blank_tab, open_tab }
 import ./rules/cast { Company, Holder }
 import ./rules/deals { Deal }
 import ./rules/game { Move }
@@ -35,6 +35,15 @@ pub fn stories(tab: BrowserTab) -> List<Text> { tab.texts(css(".gazette li")) }
 pub fn open_game() -> BrowserTab {
   tab = open_tab("/")
   tab.set_frame_rate(1)
+  tab
+}
+
+// Opens the page in a window of this size, with reduced motion, so that everything is in its place.
+pub fn open_at_rest(width: Int, height: Int) -> BrowserTab {
+  tab = open_blank_tab()
+  tab.resize(width, height)
+  tab.set_reduced_motion(true)
+  tab.visit("/")
   tab
 }
 

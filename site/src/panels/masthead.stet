@@ -1,4 +1,5 @@
 // The bar along the top of the page.
+import ../rules/founding { first_town }
 import ../session
 import ./help { Help }
 import ./timeline { Timeline }
@@ -13,6 +14,11 @@ pub view Masthead() {
       this_year={session.shown_year}
       on.rewind={session.start_over(:back_to(value))}
     />
+    if session.game.number != first_town {
+      <button class="first-town" on.click={session.start_over(:first_town)}>
+        "Go to the first town " <small>"It can be won outright"</small>
+      </button>
+    }
     <nav aria-label="Game">
       <button on.click={@shows_help = true}>"How to play"</button>
       <button on.click={session.start_over(:another_town)}>"New town"</button>

@@ -1,6 +1,7 @@
 // The end of the game: whether the ladder stood, and how it got there.
 import ../rules/cast { Tycoon, company_count }
 import ../rules/control { empire }
+import ../rules/founding { first_town }
 import ../rules/game { Game }
 import ../rules/report { Report }
 import ../rules/standing { Standing }
@@ -49,6 +50,12 @@ pub view Reckoning(game: Game) {
       }
     </ol>
     <p class="hint">"To try again from partway through, press a year at the top of the page."</p>
+    if game.number != first_town {
+      <p>
+        <button class="link" on.click={session.start_over(:first_town)}>"Play the first town"</button>
+        ", no. {first_town}. It can be won outright."
+      </p>
+    }
   </article>
   <footer class="desk-actions">
     <button on.click={session.start_over(:this_town)}>"This town again"</button>
