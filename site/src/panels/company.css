@@ -18,6 +18,7 @@ dt { color: var(--faint-ink); font-size: .75rem; font-weight: 400 }
 dd { margin: 0; font-weight: 700; line-height: 1.15; font-variant-numeric: tabular-nums }
 .owing dd { color: var(--alarm) }
 .your-part dd { color: var(--dark-gold) }
+.over-limit { margin: 0; color: var(--alarm); font-size: .85rem; line-height: 1.3 }
 
 .holdings { padding-top: 10px; border-top: 1px solid var(--rule); font-size: .88rem }
 h3 { margin: 0 0 2px; font-size: 1rem }

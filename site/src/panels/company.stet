@@ -19,6 +19,15 @@ table allegiance(master: Tycoon?) -> Str {
   none         => "Independent"
 }
 
+// How far a company's loan is over its limit, if it is.
+fn excess_loan(town: Town, company: Company) -> Int? {
+  spec over = town.loan(:company(company)) - town.credit_limit(:company(company))
+  claim if over > 0 { result == over } else { result is none }
+
+  spare = town.spare(:company(company))
+  if spare < 0 { -spare } else { none }
+}
+
 pub view CompanyCard(town: Town, company: Company, children: view()) {
   live master = controller(town.register, company)
 
@@ -30,6 +39,12 @@ pub view CompanyCard(town: Town, company: Company, children: view()) {
     </header>
     <div><Shareholders town={town} company={company}/></div>
     <Books town={town} company={company}/>
+    if excess_loan(town, company) is some(excess) {
+      <p class="over-limit">
+        <b>"Its loan is {dollars(excess)} over its limit."</b>
+        " The bank will look again at the year's end."
+      </p>
+    }
     children()
     <Holdings town={town} company={company}/>
   </article>

@@ -62,7 +62,9 @@ pub view Help(on.close) {
       <Rule title="Bad years">
         "A slump between {earliest_slump} and {latest_slump} cuts works to {Weather.slump.prices}% of their worth, and the crash to "
         "{Weather.crash.prices}%. A company that's then over its loan limit is short of cash. It sells its least "
-        "profitable holding first, at {fire_sale_percent}% of the price, and all that stood on it may fall."
+        "profitable holding first, at {fire_sale_percent}% of the price, and all that stood on it may fall. "
+        "It sells just enough to raise its shortfall. Selling lowers its limit too, and if it's still "
+        "over, the bank waits until the next year's end."
       </Rule>
     </dl>
     <p class="advice">

@@ -21,3 +21,12 @@ test "the rules open and close, and leave a half-filled form alone" {
   tab.press("escape")
   expect tab.count(css(".help dt")) == 0 and tab.value("Shares") == "7"
 }
+
+test "the rules say where a forced sale stops" {
+  tab = open_game()
+  tab.click("How to play")
+  expect tab.texts(css(".help dd"))[5].ends_with(
+    "It sells just enough to raise its shortfall. Selling lowers its limit too, and if it's still "
+      + "over, the bank waits until the next year's end."
+  )
+}
