@@ -1,6 +1,6 @@
 import widgets/dialog
 import widgets/tooltips
-import ./panels/desk { Dealing }
+import ./panels/desk { ClosedBooks, Dealing }
 import ./panels/gazette { Gazette }
 import ./panels/headlines { bulletin }
 import ./panels/help { Coach }
@@ -56,6 +56,8 @@ view Page() {
       <aside id="desk" class="desk" aria-label="Your desk">
         if session.telling is some(telling) {
           <Gazette telling={telling}/>
+        } else if session.shows_closed_books {
+          <ClosedBooks game={session.game}/>
         } else if session.game.is_over() {
           <Reckoning game={session.game}/>
         } else {

@@ -25,6 +25,10 @@ pub live game = replay(@saved.value.number, @saved.value.moves)
 pub var selected = first_pick
 pub live outlook = Outlook(@game)
 
+// Whether the selected company's card has taken the reckoning's place, in a game that's over.
+pub var shows_closed_books = false
+tested claim if @shows_closed_books { @game.is_over() and @telling is none }
+
 // While a year is being told, the game has already moved on to the next.
 pub var telling: Telling? = none
 pub live shown_town = if @telling is some(telling) { telling.latest().town } else { @game.town }
@@ -37,15 +41,30 @@ pub live known_weather = @game.reports
   .filter(report => report.year < @shown_year or (@telling?.knows_weather() else false))
   .map(report => report.weather)
 
-// A report that's being told, or a question that's open, was about the game as it used to be.
+// A report that's being told, or books or a question that are open, were about the game as it used
+// to be.
 fn follow_other_tab() {
   @telling = none
+  @shows_closed_books = false
   start_over.stop()
 }
 
 // On a narrow screen the card is under the picture, so the page scrolls to whichever has changed.
 pub fn select(company: Company) {
+  claim never uses Storage.set
+
   @selected = company
+  if @game.is_over() and @telling is none {
+    @shows_closed_books = true
+    Window.focus("close-books")
+  }
+
+  Window.scroll_into_view("desk")
+}
+
+pub fn close_books() {
+  @shows_closed_books = false
+  Window.focus("reckoning")
   Window.scroll_into_view("desk")
 }
 
@@ -92,6 +111,7 @@ pub fn go_on() {
 fn resume(game: Game) {
   @saved.set(SavedGame { number: game.number, moves: game.moves })
   @telling = none
+  @shows_closed_books = false
 }
 
 pub type FreshStart = back_to(year: Int) | this_town | another_town | first_town

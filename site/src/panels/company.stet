@@ -28,7 +28,8 @@ fn excess_loan(town: Town, company: Company) -> Int? {
   if spare < 0 { -spare } else { none }
 }
 
-pub view CompanyCard(town: Town, company: Company, children: view()) {
+// Once the game is over, the card says nothing of a year to come.
+pub view CompanyCard(town: Town, company: Company, is_over: Bool, children: view()) {
   live master = controller(town.register, company)
 
   <article class="company-card camp-{@master?.name else "none"}">
@@ -42,11 +43,11 @@ pub view CompanyCard(town: Town, company: Company, children: view()) {
     if excess_loan(town, company) is some(excess) {
       <p class="over-limit">
         <b>"Its loan is {dollars(excess)} over its limit."</b>
-        " The bank will look again at the year's end."
+        if not is_over { " The bank will look again at the year's end." }
       </p>
     }
     children()
-    <Holdings town={town} company={company}/>
+    <Holdings town={town} company={company} is_over={is_over}/>
   </article>
 }
 
@@ -70,7 +71,7 @@ view Books(town: Town, company: Company) {
   </dl>
 }
 
-view Holdings(town: Town, company: Company) {
+view Holdings(town: Town, company: Company, is_over: Bool) {
   live order = selling_order(town, :company(company))
 
   if not @order.is_empty() {
@@ -84,7 +85,7 @@ view Holdings(town: Town, company: Company) {
           </li>
         }
       </ol>
-      <small>"Short of cash, it sells whichever earned it least that year."</small>
+      if not is_over { <small>"Short of cash, it sells whichever earned it least that year."</small> }
     </section>
   }
 }

@@ -3,6 +3,9 @@
 
 .purchases { margin: 0 auto 0 0; font-size: .88rem }
 
+.dateline { margin: 0 0 4px; color: var(--faint-ink); font-size: .85rem }
+#close-books { flex: 1 }
+
 .peril {
   margin: 0;
   padding: 5px 9px;

@@ -19,7 +19,7 @@ pub view Dealing(game: Game) {
   live company = session.selected
 
   <div class="papers">
-    <CompanyCard town={game.town} company={@company}>
+    <CompanyCard town={game.town} company={@company} is_over={false}>
       if session.outlook.forced_sale(@company) is some((weather, news)) {
         <p class="peril"><b>"In {bad_year(weather)}: "</b>{story(news)}</p>
       }
@@ -37,6 +37,21 @@ pub view Dealing(game: Game) {
     <p class="purchases">"{game.purchases_left.with_noun("purchase", "purchases")} left"</p>
     <button disabled={not game.can_undo()} on.click={session.undo()}>"Undo"</button>
     <button id="end-year" class="ink" on.click={session.close_year()}>"End {game.year()}"</button>
+  </footer>
+}
+
+// A company's card once the game is over, when there are no moves to make.
+pub view ClosedBooks(game: Game) {
+  claim never uses Storage.set
+
+  <div class="papers">
+    <p class="dateline">"New Year's Day {game.year()}"</p>
+    <CompanyCard town={game.town} company={session.selected} is_over={true}/>
+  </div>
+  <footer class="desk-actions">
+    <button id="close-books" class="ink" on.click={session.close_books()}>
+      "Back to the reckoning"
+    </button>
   </footer>
 }
 

@@ -1,5 +1,5 @@
-import test_tabs { css }
-import ../steps { buy, open_game, pick, yours }
+import test_tabs { BrowserTab, css, wait }
+import ../steps { buy, end_year, open_at_rest, open_game, pick, yours }
 
 with test_tabs
 
@@ -33,4 +33,86 @@ test "a company with fifty votes isn't yours to deal for or set a dividend in, a
   expect tab.texts(css(".allegiance")) == ["Yours"] and tab.count(css(".dividend")) == 1
   expect tab.texts(css("#holder option"))
     == ["You, with $0", "Ladder Factory, with $7,432", "Bakery, with $8,800"]
+}
+
+// The Ladder Factory bought 90 shares of the Dairy, and then `years` went by.
+fn dairy_game(years: Int) -> Text {
+  purchase = `{"buy":{"holder":{"company":"ladders"},"company":"dairy","count":90}}`
+  `{"number":12,"moves":[` + purchase + `,"end_year"`.repeat(years) + "]}"
+}
+
+fn shows_reckoning(tab: BrowserTab) -> Bool {
+  tab.is_visible(css(".reckoning")) and not tab.is_visible(css(".company-card"))
+}
+
+fn desk_controls(tab: BrowserTab) -> List<Text> {
+  tab.texts(css("#desk :is(button, input, select, a)"))
+}
+
+test "once the game is over, a building or the ledger opens a card that offers no move" {
+  tab = open_game()
+  tab.store(:local, "game", dairy_game(3))
+  for _ in 0..5 { end_year(tab) }
+  expect shows_reckoning(tab)
+
+  pick(tab, :dairy)
+  expect tab.texts(css(".holders li")) == ["Ladder Factory 77", "Townsfolk 23"]
+  books = tab.texts(css(".books dd"))
+  expect [books[0], books[3], books[5]] == ["$419", "$28,900", "39%"]
+  expect desk_controls(tab) == ["Back to the reckoning"]
+
+  tab.click(css(".ledger tbody button", text: "Ladder Factory"))
+  expect tab.texts(css(".holdings li"))[0].starts_with("77 of the Dairy")
+  expect tab.texts(css(".books dd"))[3..5] == ["$19,296", "$18,081"]
+  expect tab.texts(css(".over-limit")) == ["Its loan is $1,215 over its limit."]
+  expect desk_controls(tab) == ["Back to the reckoning"]
+  expect tab.count(css(".peril, .holdings small")) == 0
+
+  tab.click("Back to the reckoning")
+  expect shows_reckoning(tab) and tab.stored(:local, "game") == dairy_game(8)
+}
+
+test "from the keyboard, one press opens the books and one brings the reckoning back" {
+  target = each(css("[data-company=dairy]"), css(".ledger tbody button", text: "Dairy"))
+  key = each("enter", "space")
+  tab = open_at_rest(1280, 800)
+  tab.store(:local, "game", dairy_game(8))
+  tab.press_in(target, key)
+  wait(1s)
+  expect tab.texts(css(".company-card h2")) == ["Dairy"]
+  tab.press(key)
+  expect shows_reckoning(tab) and tab.is_focused(css(".reckoning"))
+}
+
+test "the reckoning shows first after a reload, and after 1929 is played again" {
+  tab = open_game()
+  tab.store(:local, "game", dairy_game(8))
+  pick(tab, :dairy)
+  tab.reload()
+  expect shows_reckoning(tab)
+
+  pick(tab, :dairy)
+  tab.click("Go back to 1929")
+  tab.click("Go back")
+  end_year(tab)
+  expect shows_reckoning(tab)
+}
+
+test "a building that's pressed during the news of the crash doesn't displace the reckoning" {
+  tab = open_game()
+  tab.store(:local, "game", dairy_game(7))
+  tab.click("End 1929")
+  pick(tab, :dairy)
+  tab.click("Skip ahead")
+  pick(tab, :ladders)
+  tab.click("The reckoning")
+  expect shows_reckoning(tab)
+}
+
+test "a game that another tab has finished shows its reckoning, though a card was open" {
+  tab = open_game()
+  tab.store(:local, "game", dairy_game(each(7, 8)))
+  pick(tab, :dairy)
+  tab.store(:local, "game", dairy_game(8).replace("90", "89"))
+  expect shows_reckoning(tab)
 }

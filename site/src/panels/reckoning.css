@@ -1,4 +1,5 @@
 .reckoning { display: grid; align-content: start; gap: 12px; padding: 18px 20px; overflow-y: auto }
+.reckoning:focus { outline: none }
 p, h2, figure, ol { margin: 0 }
 h2 { font-size: 2rem; line-height: 1.05; text-wrap: balance }
 .dateline, .hint { color: var(--faint-ink); font-size: .85rem }

@@ -31,7 +31,7 @@ pub view Reckoning(game: Game) {
   live before =
     game.reports.last().map(crash => empire(crash.before_weather().register, :you).size) else 0
 
-  <article class="reckoning">
+  <article id="reckoning" class="reckoning" tabindex="-1">
     <p class="dateline">"Town no. {game.number}, New Year's Day 1930"</p>
     <h2>{epitaph(@before, @yours.empire.size, leads(game.town))}</h2>
     <p class="summary">
@@ -49,10 +49,15 @@ pub view Reckoning(game: Game) {
         </li>
       }
     </ol>
-    <p class="hint">"To try again from partway through, press a year at the top of the page."</p>
+    <p class="hint">
+      "Press a building to see its books. "
+      "To try again from partway through, press a year at the top of the page."
+    </p>
     if game.number != first_town {
       <p>
-        <button class="link" on.click={session.start_over(:first_town)}>"Play the first town"</button>
+        <button class="link" on.click={session.start_over(:first_town)}>
+          "Play the first town"
+        </button>
         ", no. {first_town}. It can be won outright."
       </p>
     }

@@ -77,7 +77,7 @@ pub view Stage(
           tabindex="0"
           aria-pressed={company == selected}
           on.click={on.select(company)}
-          on.keydown.enter={on.select(company)}
+          on.keydown.enter.prevent={on.select(company)}
           on.keydown.space.prevent={on.select(company)}
           transform={placement(@bodies[Holder.company(company).seat()])}
         >
