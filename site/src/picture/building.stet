@@ -4,6 +4,7 @@ import ../rules/control { controller, ownership }
 import ../rules/town { Town }
 import ../words { dollars, owns, percent }
 import ./art { art_of, bulk }
+import ./layout { frontage }
 import ./lens { Lens }
 
 pub view Building(town: Town, company: Company, lens: Lens, has_side_sign: Bool) {
@@ -18,6 +19,9 @@ pub view Building(town: Town, company: Company, lens: Lens, has_side_sign: Bool)
   } else {
     "{dollars(town.price(company))} a share"
   }
+
+  // In the street, a sign and its border keep within their lot.
+  live sign_width = if @master is none { frontage - 2.0 } else { 94.0 }
 
   <g
     class="building"
@@ -41,7 +45,7 @@ pub view Building(town: Town, company: Company, lens: Lens, has_side_sign: Bool)
     </g>
     <rect class="plank" x="-34" width="68" height="4" rx="2"/>
     <g class="sign">
-      <rect x="-47" y="4" width="94" height="31" rx="3"/>
+      <rect x={-@sign_width / 2.0} y="4" width={@sign_width} height="31" rx="3"/>
       <text class="name" y="18">{company.title}</text>
       <text class="caption" y="30.5">{@caption}</text>
     </g>

@@ -15,6 +15,9 @@ pub table Frame | width: F64 | height: F64 | ground: F64 | rows: Int | slot: F64
 // A sign hangs beside its building if there's room, and otherwise under it.
 pub fn Frame.has_side_signs(self) -> Bool { self != :tall }
 
+// How wide a lot is, in the units that its building is drawn in.
+pub const frontage = 86.0
+
 const street_depth = 94.0
 pub const tycoon_height = 40.0
 const name_width = 100.0
@@ -44,7 +47,7 @@ pub fn Frame.lot(self, company: Company) -> Spot {
   Spot {
     x: (F64(Int(company) % lots_per_row) + 0.5) * lot_width,
     y: @curb(Int(company) / lots_per_row),
-    scale: lot_width / 86.0,
+    scale: lot_width / frontage,
   }
 }
 

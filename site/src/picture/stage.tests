@@ -1,5 +1,5 @@
-import test_tabs { BrowserTab, css, open_blank_tab, open_tab, wait }
-import ../steps { buy, open_game }
+import test_tabs { BoundingBox, BrowserTab, css, open_blank_tab, open_tab, wait }
+import ../steps { buy, open_at_rest, open_game, pick }
 
 with test_tabs
 
@@ -67,4 +67,39 @@ test "a building is gold, and a gauge is full, as far as the figures say" {
   // You command $6,000 of the town's $230,000, and own 3,060 + 0.255 * 8,000.
   expect (tab.attribute(css(".command .track span"), "style") else "").contains("width: 2.60")
   expect (tab.attribute(css(".own .track span"), "style") else "").contains("width: 2.21")
+}
+
+fn is_inside(inner: BoundingBox, outer: BoundingBox) -> Bool {
+  outer.x <= inner.x
+    and inner.x + inner.width <= outer.x + outer.width
+    and outer.y <= inner.y
+    and inner.y + inner.height <= outer.y + outer.height
+}
+
+// Every sign is inside the picture, holds its lettering, and is clear of the others.
+fn expect_whole_signs(tab: BrowserTab) {
+  picture = tab.bounding_box(css("#stage"))
+  signs = tab.bounding_boxes(css(".sign rect"))
+  lines = tab.bounding_boxes(css(".sign text"))
+  expect signs.size == 12 and lines.size == 24
+  for at, sign in signs {
+    expect is_inside(sign, picture)
+    expect is_inside(lines[2 * at], sign) and is_inside(lines[2 * at + 1], sign)
+    expect signs.count(other => other.overlaps(sign)) == 1
+  }
+}
+
+test "every sign in the street is whole, even at either end" {
+  (width, height) = each((1280, 800), (1366, 720), (900, 800), (390, 800))
+  tab = open_at_rest(width, height)
+  pick(tab, :power)
+  expect_whole_signs(tab)
+
+  // Selling one share puts the Ladder Factory, which has the longest name, on the first lot.
+  pick(tab, :ladders)
+  tab.click("Sell shares")
+  tab.type("Shares", "1")
+  tab.click(css("#sell"))
+  expect tab.is_visible(css("[data-company=ladders].camp-none"))
+  expect_whole_signs(tab)
 }
