@@ -9,11 +9,14 @@ import ../rules/town { Town }
 pub table Frame | width: F64 | height: F64 | ground: F64 | rows: Int | slot: F64 | rung: F64 {
   low           | 1160.0     | 620.0       | 512.0       | 1         | 170.0     | 66.0
   wide          | 1080.0     | 670.0       | 563.0       | 1         | 170.0     | 66.0
-  tall          | 510.0      | 790.0       | 592.0       | 2         | 98.0      | 98.0
+  tall          | 510.0      | 790.0       | 592.0       | 2         | 98.0      | 110.0
 }
 
 // A sign hangs beside its building if there's room, and otherwise under it.
 pub fn Frame.has_side_signs(self) -> Bool { self != :tall }
+
+// A phone's frame is too narrow to shrink a town much, so it makes what room it can.
+fn Frame.makes_room(self) -> Bool { self == :tall }
 
 // How wide a lot is, in the units that its building is drawn in.
 pub const frontage = 86.0
@@ -21,9 +24,11 @@ pub const frontage = 86.0
 const street_depth = 94.0
 pub const tycoon_height = 40.0
 const name_width = 100.0
+const elbow_room = 20.0
 const top_margin = 16.0
 const largest_scale = 1.35
 const longest_rung = 150.0
+const left_to_right = [Tycoon.vane, :you, :grubb]
 
 // The middle of the foot of a building or a tycoon, and how large it's drawn.
 pub data Spot { x: F64 = 0.0, y: F64 = 0.0, scale: F64 = 1.0 }
@@ -31,8 +36,9 @@ pub data Spot { x: F64 = 0.0, y: F64 = 0.0, scale: F64 = 1.0 }
 // A company's place on `master`'s ladder, where it stands on `support`. The lowest is at level 1.
 pub data Rung { key company: Company, master: Tycoon, support: Holder, level: Int }
 
-// `spots` has a place for each holder, by their seat.
-pub data Layout { rungs: List<Rung>, spots: List<Spot> }
+// `spots` has a place for each holder, by their seat. The picture runs from `top` down to `bottom`,
+// and `top` is negative if it has grown above the frame.
+pub data Layout { rungs: List<Rung>, spots: List<Spot>, top: F64, bottom: F64 }
 
 pub fn Layout.rung(self, company: Company) -> Rung? {
   @rungs.first_where(it => it.company == company)
@@ -54,24 +60,70 @@ pub fn Frame.lot(self, company: Company) -> Spot {
 pub fn Layout.new(town: Town, frame: Frame) -> Layout {
   rungs = Company.all.filter_map(company => rung_of(town, company))
   levels = F64(rungs.map(it => it.level).max() else 1)
-  slots = Tycoon.all.sum(tycoon => breadth(rungs, :tycoon(tycoon)))
-  rise = min(longest_rung, (frame.ground - tycoon_height - top_margin) / (levels + 0.15))
-  step = frame.width / (slots + 0.4)
+  is_crowded = frame.makes_room()
+    and frame.step(Tycoon.all.sum(tycoon => breadth(rungs, :tycoon(tycoon)))) < frame.slot
+  step = frame.step(Tycoon.all.sum(tycoon => slots_for(rungs, tycoon, is_crowded)))
+
+  // The picture grows until the buildings are full size, or as large as its width allows.
+  sky = frame.ground - tycoon_height - top_margin
+  needed = (levels + 0.15) * frame.rung * min(1.0, step / frame.slot)
+  growth = if frame.makes_room() and needed > sky { (needed - sky).ceil() } else { 0.0 }
+  rise = min(longest_rung, (sky + growth) / (levels + 0.15))
   scale = min(largest_scale, min(rise / frame.rung, step / frame.slot))
 
-  var layout = Layout { rungs, spots: List.filled(holder_count, Spot {}) }
+  var layout = Layout {
+    rungs,
+    spots: List.filled(holder_count, Spot {}),
+    top: 0.0 - growth,
+    bottom: frame.height - (if growth > 0.0 { empty_street(rungs, frame) } else { 0.0 }),
+  }
+
   for company in Company.all {
     layout.spots[Holder.company(company).seat()] = frame.lot(company)
   }
 
   // Signs hang to the right, so the ladders stand left of their slots' middles.
   var left = 0.2 * step - (if frame.has_side_signs() { 44.0 * scale } else { 0.0 })
-  for tycoon in [Tycoon.vane, :you, :grubb] {
-    layout.place(:tycoon(tycoon), left, Grid { frame, step, rise, scale })
-    left += breadth(rungs, :tycoon(tycoon)) * step
+  for tycoon in left_to_right {
+    slots = slots_for(rungs, tycoon, is_crowded)
+    layout.place(:tycoon(tycoon), left, slots, Grid { frame, step, rise, scale })
+    left += slots * step
   }
 
+  if is_crowded { layout.part_the_tycoons(frame) }
   layout
+}
+
+// How far apart the slots are, if there are this many.
+fn Frame.step(self, slots: F64) -> F64 { @width / (slots + 0.4) }
+
+// In a crowded picture, a tycoon who holds nothing up gives their slot to the others.
+fn slots_for(rungs: [Rung], tycoon: Tycoon, is_crowded: Bool) -> F64 {
+  if is_crowded and not rungs.any(it => it.master == tycoon) { return 0.0 }
+  breadth(rungs, :tycoon(tycoon))
+}
+
+// Moves the tycoons just far enough for each one's name to be whole.
+fn Layout.part_the_tycoons(edit self, frame: Frame) {
+  var least = elbow_room, most = frame.width - name_width
+  for tycoon in left_to_right {
+    edit spot = @spots[Holder.tycoon(tycoon).seat()]
+    spot.x = max(spot.x, least)
+    least = spot.x + name_width + elbow_room
+  }
+
+  for tycoon in reverse left_to_right {
+    edit spot = @spots[Holder.tycoon(tycoon).seat()]
+    spot.x = min(spot.x, most)
+    most = spot.x - name_width - elbow_room
+  }
+}
+
+// How much of the bottom of the frame is rows of the street in which nothing stands.
+fn empty_street(rungs: [Rung], frame: Frame) -> F64 {
+  in_street = Company.all.filter(company => not rungs.any(it => it.company == company))
+  lowest = in_street.map(company => frame.lot(company).y).max() else frame.curb(-1)
+  frame.curb(frame.rows - 1) - lowest
 }
 
 // A company stands on whichever of its master's holders has the most shares in it.
@@ -98,10 +150,10 @@ fn breadth(rungs: [Rung], holder: Holder) -> F64 {
 
 data Grid { frame: Frame, step: F64, rise: F64, scale: F64 }
 
-// Places `holder`, and all that stands on it, in the slots that begin at `left`.
+// Places `holder`, and all that stands on it, in the `slots` slots that begin at `left`.
 // allow(may-not-terminate): Each rung is a level above its support.
-fn Layout.place(edit self, holder: Holder, left: F64, grid: Grid) {
-  middle = left + breadth(@rungs, holder) * grid.step / 2.0
+fn Layout.place(edit self, holder: Holder, left: F64, slots: F64, grid: Grid) {
+  middle = left + slots * grid.step / 2.0
   @spots[holder.seat()] = if holder is :company(company) and @rung(company) is some(rung) {
     grid.spot(middle, rung.level)
   } else {
@@ -110,8 +162,9 @@ fn Layout.place(edit self, holder: Holder, left: F64, grid: Grid) {
 
   var next = left
   for rung in @rungs.filter(it => it.support == holder) {
-    @place(:company(rung.company), next, grid)
-    next += breadth(@rungs, :company(rung.company)) * grid.step
+    its_slots = breadth(@rungs, :company(rung.company))
+    @place(:company(rung.company), next, its_slots, grid)
+    next += its_slots * grid.step
   }
 }
 

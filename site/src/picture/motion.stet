@@ -40,7 +40,7 @@ pub fn blown(layout: Layout, frame: Frame, sways: [F64], seconds: F64) -> List<B
   var targets = at_rest(layout)
   for rung in layout.rungs {
     edit target = targets[Holder.company(rung.company).seat()]
-    height = (frame.ground - target.spot.y) / frame.ground
+    height = (frame.ground - target.spot.y) / (frame.ground - layout.top)
 
     // A wave runs up each ladder, and the three ladders keep different time.
     tempo = 1.25 + 0.17 * F64(Int(rung.master))

@@ -48,7 +48,7 @@ pub view Stage(
 
   <div id="stage" class="stage {@sky.name} {mood.name}">
     <svg
-      viewBox="0 0 {@frame.width} {@frame.height}"
+      viewBox="0 {@layout.top} {@frame.width} {@layout.bottom - @layout.top}"
       preserveAspectRatio="xMidYMax meet"
       role="group"
       aria-label="Who controls what"

@@ -1,5 +1,6 @@
 import test_tabs { BoundingBox, BrowserTab, css, open_blank_tab, open_tab, wait }
-import ../steps { buy, open_at_rest, open_game, pick }
+import ../rules/samples { winning_moves }
+import ../steps { buy, make_move, open_at_rest, open_game, pick }
 
 with test_tabs
 
@@ -102,4 +103,35 @@ test "every sign in the street is whole, even at either end" {
   tab.click(css("#sell"))
   expect tab.is_visible(css("[data-company=ladders].camp-none"))
   expect_whole_signs(tab)
+}
+
+fn expect_readable(tab: BrowserTab) {
+  expect_whole_signs(tab)
+  signs = tab.bounding_boxes(css(".sign rect"))
+  counts = tab.bounding_boxes(css(".tag text"))
+  for sign in signs {
+    // A sign is 31 units high, and its smaller lettering is 11.
+    expect sign.height * 11.0 / 31.0 >= 8.0
+    expect not counts.any(count => count.overlaps(sign))
+  }
+
+  expect counts.all(count => counts.count(other => other.overlaps(count)) == 1)
+  expect tab.texts(css(".figure text")) == ["You", "Mrs. Vane", "Col. Grubb"]
+  picture = tab.bounding_box(css("#stage"))
+  figures = tab.bounding_boxes(css(".figure"))
+  for figure in figures {
+    expect is_inside(figure, picture) and not signs.any(sign => sign.overlaps(figure))
+    expect figures.count(other => other.overlaps(figure)) == 1
+  }
+}
+
+test "on a phone, every year of the winning game can be read without pinching" {
+  set_time_limit(180s)
+  tab = open_at_rest(390, 800)
+  for move in winning_moves() {
+    if move == :end_year { expect_readable(tab) }
+    make_move(tab, move)
+  }
+
+  expect_readable(tab)
 }
