@@ -32,3 +32,6 @@ svg { display: block; width: 100%; height: 100%; overflow: visible; user-select:
 .company:focus-visible { filter: drop-shadow(0 0 1px #fff) drop-shadow(0 0 4px #0b57d0) }
 
 @media (max-width: 1040px) { .stage { scroll-margin: 80px 0 140px } }
+
+/* A picture that has grown takes the scoreboard's part of the screen, so the news still shows. */
+.stage.grown { scroll-margin-top: 0 }

@@ -46,7 +46,7 @@ pub view Stage(
     }
   }
 
-  <div id="stage" class="stage {@sky.name} {mood.name}">
+  <div id="stage" class="stage {@sky.name} {mood.name}" class.grown={@layout.top < 0.0}>
     <svg
       viewBox="0 {@layout.top} {@frame.width} {@layout.bottom - @layout.top}"
       preserveAspectRatio="xMidYMax meet"

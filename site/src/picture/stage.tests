@@ -128,10 +128,25 @@ fn expect_readable(tab: BrowserTab) {
 test "on a phone, every year of the winning game can be read without pinching" {
   set_time_limit(180s)
   tab = open_at_rest(390, 800)
-  for move in winning_moves() {
+  moves = winning_moves()
+  for move in moves[..moves.size - 1] {
     if move == :end_year { expect_readable(tab) }
     make_move(tab, move)
   }
 
   expect_readable(tab)
+
+  // From the top of the page, ending the year shows the whole ladder and the news under it.
+  tab.hover("How to play")
+  tab.click("End 1929")
+  wait(1s)
+  screen = BoundingBox {
+    x: 0.0,
+    y: -1.0,
+    width: 390.0,
+    height: tab.bounding_box(css(".desk-actions")).y + 2.0,
+  }
+
+  expect is_inside(tab.bounding_box(css("#stage")), screen)
+  expect is_inside(tab.bounding_box(css(".ticker")), screen)
 }
