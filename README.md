@@ -59,6 +59,8 @@ carry these rules to every move, whether it comes from the page or from a saved 
 | In every game, each dollar that someone gains comes from someone else, and no tycoon is in debt. The townsfolk are also the bank and the customers, and their money never runs out. | game.stet |
 | Every move ends, and none panics, apart from the cases below. | game.stet |
 | The page goes back a year, starts a town again or leaves one only after you've said yes. Only those, a move and Undo write the saved game. | ../app.stet |
+| Selecting a company doesn't write the saved game, and nor does anything on a finished game's card. | ../session.stet, ../panels/desk.stet |
+| The figure that a card is given for a loan over its limit is the loan less the limit, and there's none at or under the limit. | ../panels/company.stet |
 
 Where the proofs stop:
 
@@ -79,6 +81,8 @@ These are only tested:
 - That a move keeps the earlier ones in the saved game, and that undo, going back a year and loading
   give the game as it was.
 - That a tab follows another's moves, and that a yes counts only for the game that it was asked about.
+- That the reckoning shows first, and that the first town's buttons lead to no. 12.
+- That signs are whole and readable, which is measured in Chromium with the fonts that it has.
 - All that the page shows, and that its controls make the moves that they name. Page tests read the
   figures and the drawing back against answers that were worked out separately, and one plays a whole
   winning game.
