@@ -85,7 +85,9 @@ view Holdings(town: Town, company: Company, is_over: Bool) {
           </li>
         }
       </ol>
-      if not is_over { <small>"Short of cash, it sells whichever earned it least that year."</small> }
+      if not is_over {
+        <small>"Short of cash, it sells whichever earned it least that year."</small>
+      }
     </section>
   }
 }
