@@ -17,6 +17,8 @@ been tried only in Chromium.
 
 - **Press a building** to see its books, buy or sell its shares, or set its dividend if it's yours.
   You get two purchases a year, and the form says what each would do before you make it.
+- **Prop up one company with another's money.** The card of a company that you control has "Borrow"
+  and "Repay", and the rules are under "IOUs" below.
 - **Red is what you command, and gold is what you own.** Press "You own" to shrink every building to
   your part of it. A ladder sways more as its loans near their limit.
 - **A loan that's over its limit** is noted on the company's card, whoever controls it: by how much,
@@ -33,7 +35,36 @@ been tried only in Chromium.
   ledger, to see its card as it stands on New Year's Day 1930, with no moves and no warnings. "Back
   to the reckoning" then has the focus, so one click or Enter brings the reckoning back.
 
-"How to play", on the page, has the rules for prices, loans, dividends and raids.
+"How to play", on the page, has the rules for prices, loans, dividends, raids and IOUs.
+
+## IOUs
+
+A "loan" is always the bank's. What one of your companies borrows from you or from another is an IOU.
+
+- **Lending.** You, or a company that you control, can lend to another company that you control,
+  anywhere on the ladder. Rivals never lend. The amount is whole dollars, from $1 up to the lender's
+  cash, and it takes one of the year's two purchases. The money pays off the borrower's loan first.
+  Lending again adds to the same IOU, and a company can't lend to one that it owes.
+- **What it's worth.** In a share's price it counts in full for the lender and against the borrower,
+  with the same floor. It's no part of a loan or a limit. It has no votes, makes no circle and is
+  never sold, and a lender that's short of cash can't call it in.
+- **Repaying.** A borrower that you control can repay any part at any time, if it has the money or
+  can borrow it within its limit. That takes no purchase.
+- **The year's end.** After the bids, trade and the bank's interest, and before any company settles
+  up, each IOU pays its lender 5%, rounded down, however new it is. That counts in both companies'
+  profits. Then, if its lender or its borrower is a company that you don't control, it's called, and
+  the borrower pays all of it. The Gazette reports each call.
+- **A call can force a sale,** since the borrower's loan covers what it lacks, even beyond its limit.
+  Control that's lost in a forced sale brings the call at the next year's end, unless you've won it
+  back. IOUs that stand after 1929 stay on the cards.
+- **A company that still owes an IOU when it settles up pays no dividend.** Its setting is kept.
+
+These always hold:
+
+- Lending or repaying moves just that amount between the two, and changes no share price, loan limit
+  or vote.
+- No IOU shrinks or vanishes unless its lender is paid every dollar of the difference.
+- A game with no IOUs plays out exactly as it did before there were any.
 
 ## The rules, and what's proved
 
@@ -105,6 +136,7 @@ generated holdings. One test pins two whole games, to show up a change that woul
 - Every sign in the street is whole. On a phone, the picture grows taller for a tall ladder, so that
   at 390 px the signs' lettering is at least 8 px, and at rest no sign covers another or a share
   count. A town that's more than five buildings wide shrinks to fit.
+- At rest, no sign covers a red warning triangle.
 
 ## The code
 
