@@ -1,3 +1,4 @@
+import random
 import ./cast { Holder, Tycoon, all_holders }
 import ./control { agents, empire, ownership, votes }
 import ./deals { Count }
@@ -194,4 +195,38 @@ test "the same moves still give the same game" {
 
 test "in any town, the Ladder Factory can afford to take over the Dairy" (number: Int) {
   _ = Game(number).after(purchase(:ladders, 51, :dairy))
+}
+
+// Plays a game of random moves, none of which lends, and boils down every year of it to one number.
+fn fingerprint(number: Int) -> Int {
+  var dice = random.new(number), game = Game(number), digest = 0
+  while not game.is_over() {
+    (who, company) = (u8(dice.below(12)), Company.all[dice.below(12)])
+    step = match dice.below(8) {
+      0 => Step.wait
+      1 => Step.pay(company, Payout.all[dice.below(4)])
+      2 => Step.drop(who, 3)
+      else => Step.take_over(who, company)
+    }
+
+    game.play(move_for(game, step) else continue) catch _ { continue }
+  }
+
+  for report in game.reports {
+    for item in report.items {
+      for it in Company.all {
+        town = item.town
+        figures = [town.cash(:company(it)), town.price(it), town.profit(it), town.dividend(it)]
+        for figure in figures { digest = (digest * 31 + figure).floor_mod(1_000_000_007) }
+      }
+    }
+  }
+
+  digest
+}
+
+// This was recorded before companies could lend.
+test "forty games with no IOUs play out as they always did" {
+  set_time_limit(120s)
+  expect List.filled_by(40, number => fingerprint(number)).sum() == 18_715_675_174
 }
