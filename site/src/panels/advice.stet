@@ -44,5 +44,7 @@ pub fn explain(refusal: Refusal, deal: Deal) -> Text {
       "Even with all that the bank will lend, {the(buyer)} is {dollars(missing)} short."
     :no_deals_left => "You've made both of this year's purchases. End the year to make more."
     :game_over => "The game is over."
+    :lends_to_itself | :owes_borrower | :more_than_cash | :more_than_owed | :beyond_limit =>
+      panic("only an IOU is refused for that")
   }
 }

@@ -25,6 +25,11 @@ pub type Refusal =
   | circular
   | too_few(available: Int)
   | too_dear(missing: Int)
+  | lends_to_itself
+  | owes_borrower
+  | more_than_cash
+  | more_than_owed
+  | beyond_limit
   | no_deals_left
   | game_over
 
@@ -207,6 +212,7 @@ pub fn buy(edit town: Town, tycoon: Tycoon, deal: Deal) -> Quote {
     Town.assets,
     Town.price,
     Town.credit_limit,
+    ious.Ious.balance,
     Town.pay,
     Register.lift,
     "deep recursion",

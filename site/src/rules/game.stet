@@ -3,6 +3,8 @@ import ./cast { Company }
 import ./control { answers_to, controls, say }
 import ./deals { Deal, Refusal, buy, may_buy, may_sell, sell, was_bought, was_sold }
 import ./founding { first_year, found_town, last_year, write_almanac }
+import ./ious { Iou }
+import ./lending { lend, may_lend, may_repay, only_lent, repay }
 import ./report { Report }
 import ./rivals { Plan, make_plans }
 import ./town { Payout, Town, books_balance }
@@ -10,7 +12,13 @@ import ./weather { Weather }
 
 pub const purchases_a_year = 2
 
-pub type Move = buy(Deal) | sell(Deal) | set_payout(Company, Payout) | end_year
+pub type Move =
+  | buy(Deal)
+  | sell(Deal)
+  | set_payout(Company, Payout)
+  | end_year
+  | lend(Iou)
+  | repay(Iou)
 
 pub type Game {
   pub readonly number: Int,
@@ -21,7 +29,7 @@ pub type Game {
   pub readonly moves: List<Move> = [],
   almanac: List<Weather>,
 }
-  // You have made no more than two purchases since the last year ended.
+  // You have made no more than two purchases since the last year ended, and lending takes one.
   claim 0 <= @purchases_left == 2 - purchases_this_year(@moves)
   claim @almanac.size == 8 and @reports.size <= 8
   claim books_balance(@town)
@@ -30,7 +38,7 @@ pub type Game {
 spec fn purchases_this_year(moves: [Move]) -> Int {
   last = moves.last() else return 0
   if last == :end_year { return 0 }
-  purchases_this_year(moves[..moves.size - 1]) + (if last is :buy(_) { 1 } else { 0 })
+  purchases_this_year(moves[..moves.size - 1]) + (if last is :buy(_) | :lend(_) { 1 } else { 0 })
 }
 
 // The rule of moves.
@@ -40,6 +48,8 @@ spec fn Game.allows(self, move: Move) -> Bool {
     :sell(deal) => may_sell(@town, :you, deal)
     :set_payout(company, _) => say(@town.register, :you, company) >= 51
     :end_year => true
+    :lend(iou) => purchases_this_year(@moves) < 2 and may_lend(@town, iou)
+    :repay(iou) => may_repay(@town, iou)
   }
 }
 
@@ -112,6 +122,8 @@ pub fn Game.play(edit self, move: Move) {
       :sell(deal) => was_sold(before.town, @town, deal)
       :set_payout(company, payout) => was_set(before.town, @town, company, payout)
       :end_year => @is_a_year_after(before)
+      :lend(iou) => only_lent(before.town, @town, iou, iou.amount)
+      :repay(iou) => only_lent(before.town, @town, iou, -iou.amount)
     }
   }
 
@@ -144,6 +156,8 @@ pub fn Game.play(edit self, move: Move) {
     Town.price,
     Town.credit_limit,
     Town.spare,
+    ious.Ious.add,
+    ious.Ious.balance,
     deals.price_up,
     distress.cents_earned,
     year.do_business,
@@ -167,6 +181,12 @@ pub fn Game.play(edit self, move: Move) {
       @town.payouts[Int(company)] = payout
     }
     :end_year => return @end_year()
+    :lend(iou) => {
+      if @purchases_left == 0 { fail Refusal.no_deals_left }
+      lend(edit @town, iou)
+      @purchases_left -= 1
+    }
+    :repay(iou) => repay(edit @town, iou)
   }
 
   @moves.push(move)

@@ -3,6 +3,7 @@ import random
 import ./cast { Company, Holder, Tycoon }
 import ./deals { Count, Deal }
 import ./game { Move }
+import ./ious { Amount, Iou }
 import ./town { Payout, Town }
 
 // Nobody has any money, and you hold 51 shares of the Ladder Factory.
@@ -42,6 +43,14 @@ pub fn tangled_town(seed: Int) -> Town {
 
 pub fn purchase(buyer: Company, count: Count, company: Company) -> Move {
   :buy(Deal { holder: :company(buyer), company, count })
+}
+
+pub fn lends(lender: Company, amount: Amount, borrower: Company) -> Move {
+  :lend(Iou { lender: :company(lender), borrower, amount })
+}
+
+pub fn repays(borrower: Company, amount: Amount, lender: Company) -> Move {
+  :repay(Iou { lender: :company(lender), borrower, amount })
 }
 
 fn set_payouts(payout: Payout, companies: [Company]) -> List<Move> {

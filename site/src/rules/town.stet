@@ -1,5 +1,6 @@
 // The town at one moment: its shares, its money, and what things are worth.
 import ./cast { Company, Holder, Tycoon, company_count, holder_count }
+import ./ious { Ious }
 import ./register { Register, shares_issued }
 import ./weather { Weather }
 
@@ -15,11 +16,12 @@ pub table Payout | title: Str {
   strip          | "Strip it"
 }
 
-// `purses` has each holder's money by their seat, and a company's is negative while it's in debt.
+// `purses` has each holder's money by their seat, and a company's is negative while it has a loan.
 // `weather`, `profits` and `dividends` are those of the last year that ended.
 pub data Town {
   register: Register = Register(),
   purses: [Int; holder_count] = [0; holder_count],
+  ious: Ious = Ious(),
   profits: [Int; company_count] = [0; company_count],
   dividends: [Int; company_count] = [0; company_count],
   payouts: [Payout; company_count] = [Payout.half; company_count],
@@ -67,13 +69,18 @@ pub fn Town.holdings(self, holder: Holder) -> List<Company> {
   Company.all.filter(company => @held(holder, company) > 0)
 }
 
-// The rule of prices. A share is worth a hundredth of a company's works, holdings and cash, and
+// A holder's cash and what it's owed, less its loan and what it owes.
+pub spec fn funds(town: Town, holder: Holder) -> Int {
+  town.cash(holder) + town.ious.worth_to(holder)
+}
+
+// The rule of prices. A share is worth a hundredth of a company's works, holdings and funds, and
 // never less than a fifth of its part of the works in a fair year.
 pub spec fn share_value(town: Town, company: Company) -> Int {
   claim result >= company.works / 500
   decreases (town.register.room_above(company), company_count + 1)
 
-  worth = assets_among(town, company, company_count) + town.cash(:company(company))
+  worth = assets_among(town, company, company_count) + funds(town, :company(company))
   max(worth / 100, company.works / 500)
 }
 
@@ -124,7 +131,7 @@ pub fn Town.price(self, company: Company) -> Int {
   claim result == share_value(self, company)
   decreases (@register.room_above(company), 1)
 
-  worth = @assets(company) + @cash(:company(company))
+  worth = @assets(company) + @cash(:company(company)) + @ious.balance(:company(company))
   max(worth, company.works / 5) / shares_issued
 }
 
@@ -152,11 +159,11 @@ pub spec fn holds_alike(one: Town, other: Town, upper: [Company], company: Compa
   }
 }
 
-// `upper` is the top part of some ladders, and it's the same in two towns.
+// `upper` is the top part of some ladders, and it's worth the same in two towns.
 pub spec fn agree_on(one: Town, other: Town, upper: [Company]) -> Bool {
   one.weather == other.weather and every company: Company {
     if upper.has(company) {
-      one.cash(:company(company)) == other.cash(:company(company))
+      funds(one, :company(company)) == funds(other, :company(company))
         and holds_alike(one, other, upper, company)
     }
   }
