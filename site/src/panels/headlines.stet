@@ -17,6 +17,7 @@ pub fn story(news: News) -> Text {
     :bought(tycoon, deal, terms) => purchase_story(tycoon, deal, terms)
     :foiled(plan) => "{plan.tycoon.title}'s bid for the {plan.company.title} is foiled."
     :weather(weather) => "Works are now valued at {weather.prices}% of their fair worth."
+    :called(iou) => "An IOU of {dollars(iou.amount)} is called, and the {iou.borrower.title} repays {the(iou.lender)}."
     :sold(seller, short, sales) => {
       lots = sales.map(sale => "{shares(sale.count)} of the {sale.company.title}")
       "The {seller.title} is {dollars(short)} short, and sells {lots.join(", then ")}."

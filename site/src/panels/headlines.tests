@@ -1,5 +1,6 @@
 import ../rules/deals { Pried }
 import ../rules/distress { Sale }
+import ../rules/ious { Iou }
 
 test "a forced sale lists its lots in the order that they went" {
   sales = [
@@ -9,6 +10,14 @@ test "a forced sale lists its lots in the order that they went" {
 
   expect story(:sold(:ladders, 449, sales))
     == "The Ladder Factory is $449 short, and sells 2 shares of the Grand Hotel, then 1 share of the Bakery."
+}
+
+test "a call gives both names and the amount" {
+  iou = Iou { lender: :company(:dairy), borrower: :ladders, amount: 10_000 }
+  expect story(:called(iou))
+    == "An IOU of $10,000 is called, and the Ladder Factory repays the Dairy."
+  expect story(:called(Iou { ..iou, lender: :tycoon(:you) }))
+    == "An IOU of $10,000 is called, and the Ladder Factory repays you."
 }
 
 test "a rival's raid in person says who was pried loose" {

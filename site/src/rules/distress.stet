@@ -189,10 +189,10 @@ proof fn proceeds_add_up(
   }
 }
 
-// A forced sale depends only on the shares, the money, the profits and the weather.
+// A forced sale depends only on the shares, the money, the IOUs, the profits and the weather.
 pub proof fn same_sale(one: Town, other: Town, after: Town, seller: Company, short: Int) {
   require identical(one.register, other.register) and one.weather == other.weather
-  require one.purses.sum() == other.purses.sum()
+  require one.purses.sum() == other.purses.sum() and identical(one.ious, other.ious)
   require every holder: Holder { one.cash(holder) == other.cash(holder) }
   require every company: Company { one.profit(company) == other.profit(company) }
   require sold_to_raise(other, after, seller, short)

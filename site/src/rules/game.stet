@@ -160,6 +160,7 @@ pub fn Game.play(edit self, move: Move) {
     ious.Ious.balance,
     deals.price_up,
     distress.cents_earned,
+    lending.pay_interest,
     year.do_business,
     year.pay_dividend,
     report.your_dividends,

@@ -3,6 +3,7 @@ import ./cast { Holder, Tycoon, all_holders }
 import ./control { agents, empire, ownership, votes }
 import ./deals { Count }
 import ./founding { first_town }
+import ./ious { Amount }
 import ./samples { purchase, winning_moves }
 
 test "the whole of the first town can be won, and kept through the crash" {
@@ -60,6 +61,8 @@ type Step =
   | drop(u8, Count)
   | pay(Company, Payout)
   | wait
+  | prop_up(u8, u8, Count)
+  | pay_off(u8, Count)
 
 fn move_for(game: Game, step: Step) -> Move? {
   register = game.town.register
@@ -77,6 +80,21 @@ fn move_for(game: Game, step: Step) -> Move? {
     }
     :pay(company, payout) => Move.set_payout(company, payout)
     :wait => Move.end_year
+    :prop_up(who, whom, percent) => {
+      lender = yours[Int(who) % yours.size]
+      :company(borrower) = yours[Int(whom) % yours.size] else return none
+      Move.lend(Iou {
+        lender,
+        borrower,
+        amount: try Amount.of(game.town.cash(lender) * percent / 100),
+      })
+    }
+    :pay_off(which, percent) => {
+      ious = game.town.ious.all
+      if ious.is_empty() { return none }
+      iou = ious[Int(which) % ious.size]
+      Move.repay(Iou { ..iou, amount: try Amount.of(iou.amount * percent / 100) })
+    }
   }
 }
 

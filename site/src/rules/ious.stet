@@ -34,6 +34,12 @@ pub fn Ious.owed(self, lender: Holder, borrower: Company) -> Int {
   @all.first_where(it => it.is_between(lender, borrower))?.amount else 0
 }
 
+pub fn Ious.is_debtor(self, company: Company) -> Bool {
+  claim result == any lender: Holder { @owed(lender, company) > 0 }
+
+  @all.any(iou => iou.borrower == company)
+}
+
 // What `holder` is owed, less what it owes.
 pub spec fn Ious.worth_to(self, holder: Holder) -> Int {
   @all.sum(iou => iou.counted_for(holder, iou.amount))

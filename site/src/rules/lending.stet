@@ -1,9 +1,12 @@
-// Lending to one of your companies, and repaying.
+// Lending to one of your companies, repaying, and what comes of IOUs at a year's end.
 import ./cast { Company, Holder, Tycoon }
 import ./control { answers_to, controls, directs, say }
 import ./deals { Refusal }
 import ./ious { Iou }
-import ./town { Town, loan_limit, share_value, worth_comes_from_above }
+import ./town { Town, funds, loan_limit, share_value, worth_comes_from_above }
+
+// An IOU pays its lender this percentage a year.
+pub const iou_percent = 5
 
 // The rule of lending.
 pub spec fn may_lend(town: Town, iou: Iou) -> Bool {
@@ -89,4 +92,76 @@ pub proof fn lending_does_no_harm(
   }
 
   worth_comes_from_above(before, after, Company.all, company)
+}
+
+// The interest that `holder` gets on some IOUs, less what it pays.
+spec fn net_interest(ious: [Iou], holder: Holder) -> Int {
+  ious.sum(iou => iou.counted_for(holder, iou.amount * 5 / 100))
+}
+
+// The rule of interest. Each of `ious` has paid its lender 5%, rounded down, which counts in both
+// companies' profits.
+pub spec fn paid_interest(before: Town, after: Town, ious: [Iou]) -> Bool {
+  identical(after, Town { ..before, purses: after.purses, profits: after.profits })
+    and after.purses.sum() == before.purses.sum()
+    and every holder: Holder {
+      after.cash(holder) == before.cash(holder) + net_interest(ious, holder)
+    }
+    and every company: Company {
+      after.profit(company) == before.profit(company) + net_interest(ious, :company(company))
+    }
+}
+
+pub fn pay_interest(edit town: Town) {
+  spec before = old town
+  claim paid_interest(before, town, before.ious.all)
+
+  for at, iou in copy town.ious.all {
+    invariant paid_interest(before, town, before.ious.all[..at])
+
+    interest = iou.amount * iou_percent / 100
+    town.pay(:company(iou.borrower), iou.lender, interest)
+    town.profits[Int(iou.borrower)] -= interest
+    if iou.lender is :company(lender) { town.profits[Int(lender)] += interest }
+  }
+}
+
+// An IOU that was called, and the town just after it had been paid.
+pub data Call { iou: Iou, town: Town }
+
+// The lender or the borrower is a company that you don't control.
+pub spec fn is_due(town: Town, lender: Holder, borrower: Company) -> Bool {
+  say(town.register, :you, borrower) < 51
+    or (lender is :company(company) and say(town.register, :you, company) < 51)
+}
+
+// The rule of calls. Each IOU that's due is gone, and the rest are as they were. Everyone's cash
+// has changed by just what they're no longer owed, less what they no longer owe.
+pub spec fn were_called(before: Town, after: Town) -> Bool {
+  only_repaid(before, after) and every lender: Holder, borrower: Company {
+    after.ious.owed(lender, borrower)
+      == (if is_due(before, lender, borrower) { 0 } else { before.ious.owed(lender, borrower) })
+  }
+}
+
+spec fn only_repaid(before: Town, after: Town) -> Bool {
+  identical(after, Town { ..before, purses: after.purses, ious: after.ious })
+    and after.purses.sum() == before.purses.sum()
+    and every holder: Holder { funds(after, holder) == funds(before, holder) }
+}
+
+pub fn call_ious(edit town: Town) -> List<Call> {
+  spec before = old town
+  claim were_called(before, town)
+
+  var calls = List<Call>()
+  for iou in copy town.ious.all {
+    has_lost_lender = iou.lender is :company(lender) and not controls(town.register, :you, lender)
+    if has_lost_lender or not controls(town.register, :you, iou.borrower) {
+      pay_back(edit town, iou)
+      calls.push(Call { iou, town })
+    }
+  }
+
+  calls
 }

@@ -2,16 +2,18 @@
 import ./cast { Company, Tycoon }
 import ./control { controller }
 import ./deals { Deal, Quote, buy, may_buy, was_bought }
+import ./ious { Iou }
 import ./rivals { Plan, only_others_chose, set_other_payouts }
 import ./town { Town, books_balance }
 import ./weather { Weather }
-import ./year { Settlement, books_were_closed, close_books, closing_does_no_harm }
+import ./year { Closing, books_were_closed, close_books, closing_does_no_harm }
 import ./distress { Sale }
 
 pub type News =
   | bought(tycoon: Tycoon, deal: Deal, terms: Quote)
   | foiled(Plan)
   | weather(Weather)
+  | called(Iou)
   | sold(seller: Company, short: Int, sales: List<Sale>)
   | dividends(to_you: Int)
 
@@ -76,9 +78,10 @@ pub fn Report.new(town: Town, plans: [Plan], year: Int, weather: Weather) -> Rep
   var closed = copy report.town
   set_other_payouts(edit closed)
   spec ready = closed
-  settlements = close_books(edit closed, weather)
+  Closing { calls, settlements } = close_books(edit closed, weather)
   proof closing_does_no_harm(ready, closed, weather)
   report.add(:weather(weather), Town { ..report.town, weather })
+  for it in calls { report.add(:called(it.iou), it.town) }
   for it in settlements {
     if not it.sales.is_empty() { report.add(:sold(it.company, it.short, it.sales), it.town) }
   }

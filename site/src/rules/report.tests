@@ -1,7 +1,8 @@
 import ./cast { Holder, all_holders }
 import ./control { controls }
+import ./ious { Iou }
 import ./rivals { make_plans }
-import ./samples { tangled_town }
+import ./samples { indebted_town, tangled_town }
 import ./town { Payout }
 
 // A slow model of a year's end, written from the rules on the page. It sells one share at a time.
@@ -9,8 +10,10 @@ data Model {
   weather: Weather,
   shares: Map<(Holder, Company), Int> = Map(),
   cash: Map<Holder, Int> = Map(),
+  owed: Map<(Holder, Company), Int> = Map(),
   profits: Map<Company, Int> = Map(),
   dividends: Map<Company, Int> = Map(),
+  calls: List<(Holder, Company, Int)> = [],
   sales: List<(Company, Int, List<(Company, Int, Int)>)> = [],
 }
 
@@ -24,14 +27,34 @@ fn Model.assets(self, company: Company) -> Int {
 }
 
 fn Model.price(self, company: Company) -> Int {
-  max((@assets(company) + @cash[:company(company)]) / 100, company.works / 500)
+  lent = Company.all.sum(borrower => @owed[(:company(company), borrower)])
+  worth = @assets(company) + @cash[:company(company)] + lent - @debts(company)
+  max(worth / 100, company.works / 500)
+}
+
+fn Model.debts(self, company: Company) -> Int {
+  all_holders.sum(lender => @owed[(lender, company)])
+}
+
+fn Model.serve(edit self, lender: Holder, borrower: Company, is_called: Bool) {
+  owed = copy @owed[(lender, borrower)]
+  interest = owed / 20
+  @profits[borrower] -= interest
+  if lender is :company(company) { @profits[company] += interest }
+  due = interest + (if is_called { owed } else { 0 })
+  @cash[:company(borrower)] -= due
+  @cash[lender] += due
+  if is_called and owed > 0 {
+    @owed[(lender, borrower)] = 0
+    @calls.push((lender, borrower, owed))
+  }
 }
 
 fn Model.settle(edit self, company: Company, payout: Payout) {
   (purse, profit) = (Holder.company(company), @profits[company])
   spare = @cash[purse] + @assets(company) / 2
   wanted = [0, profit / 2, profit, max(profit, @cash[purse])][Int(payout)]
-  per_share = max(0, min(wanted, spare)) / 100
+  per_share = if @debts(company) > 0 { 0 } else { max(0, min(wanted, spare)) / 100 }
   @dividends[company] = per_share
   @cash[purse] -= 100 * per_share
   for holder in all_holders {
@@ -63,7 +86,10 @@ fn model_year(town: Town, weather: Weather) -> Model {
   var model = Model { weather }
   for holder in all_holders {
     model.cash[holder] = town.cash(holder)
-    for company in Company.all { model.shares[(holder, company)] = town.held(holder, company) }
+    for company in Company.all {
+      model.shares[(holder, company)] = town.held(holder, company)
+      model.owed[(holder, company)] = town.ious.owed(holder, company)
+    }
   }
 
   // Steady, ordinary and fickle trades, in a boom, a fair year, a slump and the crash.
@@ -74,6 +100,14 @@ fn model_year(town: Town, weather: Weather) -> Model {
     model.profits[company] = profit
     model.cash[:company(company)] += profit
     model.cash[:townsfolk] -= profit
+  }
+
+  yours = [Holder.tycoon(:you)]
+    + Company.all.filter(it => controls(town.register, :you, it)).map(it => Holder.company(it))
+  for lender in all_holders {
+    for borrower in Company.all {
+      model.serve(lender, borrower, not yours.has(lender) or not yours.has(:company(borrower)))
+    }
   }
 
   // A company settles once all that it holds have.
@@ -95,6 +129,7 @@ fn expect_same(town: Town, model: Model) {
     expect town.cash(holder) == model.cash[holder]
     for company in Company.all {
       expect town.held(holder, company) == model.shares[(holder, company)]
+      expect town.ious.owed(holder, company) == model.owed[(holder, company)]
     }
   }
 
@@ -106,7 +141,7 @@ fn expect_same(town: Town, model: Model) {
 }
 
 test "a year's end, and the news of it, match a slow model" (seed: Int, weather: Weather) {
-  town = tangled_town(seed)
+  town = each(tangled_town(seed), indebted_town(seed))
   report = Report(town, [], 1925, weather)
   model = model_year(town, weather)
   expect_same(report.town, model)
@@ -117,9 +152,31 @@ test "a year's end, and the news of it, match a slow model" (seed: Int, weather:
   })
 
   expect sales.sorted_by(it => Int(it.0)) == model.sales.sorted_by(it => Int(it.0))
-  expect report.items.size == sales.size + 2 and report.items[0].news == :weather(weather)
-  expect report.items.last()?.news
-    == News.dividends(model.cash[:tycoon(:you)] - town.cash(:tycoon(:you)))
+  for at, item in report.items[1..1 + model.calls.size] {
+    :called(iou) = item.news else panic("the calls come straight after the weather")
+    expect model.calls.has((iou.lender, iou.borrower, iou.amount))
+    expect item.town.ious.owed(iou.lender, iou.borrower) == 0
+    expect item.town.ious.all.size == town.ious.all.size - at - 1
+  }
+
+  expect report.items.size == model.calls.size + sales.size + 2
+  expect report.items[0].news == :weather(weather)
+  you = Holder.tycoon(:you)
+  from_ious = Company.all.sum(it => town.ious.owed(you, it) * 21 / 20 - model.owed[(you, it)])
+  expect report.items.last()?.news == News.dividends(model.cash[you] - town.cash(you) - from_ious)
+}
+
+test "in the indebted towns, some IOUs are called and some stand, both yours and a company's" {
+  var kinds = Set<(Bool, Bool)>()
+  for seed in 0..20 {
+    town = indebted_town(seed)
+    after = Report(town, [], 1925, :fair).town
+    for iou in town.ious.all {
+      _ = kinds.add((iou.lender is :company(_), after.ious.all.has(iou)))
+    }
+  }
+
+  expect kinds.size == 4
 }
 
 test "in the tangled towns, every company is sometimes made to sell several holdings" {
@@ -137,7 +194,7 @@ test "each item shows the shares that it says were dealt, and who lost control b
   seed: Int,
   weather: Weather,
 ) {
-  var before = tangled_town(seed)
+  var before = each(tangled_town(seed), indebted_town(seed))
   report = Report(before, make_plans(before), 1925, weather)
   for item in report.items {
     for company in Company.all {

@@ -1,6 +1,7 @@
 // Small towns for the tests of the rules, whose figures can be worked out by hand.
 import random
 import ./cast { Company, Holder, Tycoon }
+import ./control { agents }
 import ./deals { Count, Deal }
 import ./game { Move }
 import ./ious { Amount, Iou }
@@ -36,6 +37,23 @@ pub fn tangled_town(seed: Int) -> Town {
     town.pay(:townsfolk, :company(company), dice.between(-company.works * 3 / 2, company.works))
     town.payouts[Int(company)] = Payout.all[dice.below(4)]
     holders.push(:company(company))
+  }
+
+  town
+}
+
+// A tangled town with up to sixteen IOUs, which is as many as a game can have. Most are between
+// holders that are yours, if there are any.
+pub fn indebted_town(seed: Int) -> Town {
+  var dice = random.stream(seed, 1), town = tangled_town(seed)
+  yours = agents(town.register, :you)
+  holders = yours + yours + yours + Company.all.map(it => Holder.company(it))
+  for _ in 0..16 {
+    (lender, debtor) = (holders[dice.below(holders.size)], holders[dice.below(holders.size)])
+    :company(borrower) = debtor else continue
+    if lender == debtor { continue }
+    if lender is :company(it) and town.ious.owed(debtor, it) > 0 { continue }
+    town.ious.add(Iou { lender, borrower, amount: dice.between(1, 20_000) })
   }
 
   town

@@ -3,6 +3,7 @@ part harm
 
 import ./cast { Company, Holder, Tycoon }
 import ./distress { Sale, raise_cash, raising_takes_a_sale, same_sale, sold_to_raise }
+import ./lending { Call, call_ious, paid_interest, pay_interest, were_called }
 import ./register { holdings_climb, shares_issued }
 import ./town { Town, higher_than, shortfall, worth_comes_from_above }
 import ./weather { Weather }
@@ -12,6 +13,8 @@ pub const interest_percent = 7
 // How the year ended for one company. `short` is what it had to raise, and `town` is the town just
 // after it had settled up.
 pub data Settlement { company: Company, short: Int, sales: List<Sale>, town: Town }
+
+pub data Closing { calls: List<Call>, settlements: List<Settlement> }
 
 // The rule of a year's trade. Each company has made its profit, less 7% of its loan, and no share
 // has moved.
@@ -29,12 +32,15 @@ spec fn did_business(before: Town, after: Town, company: Company) -> Bool {
 }
 
 // The rule of settling up. A company that's short of cash pays no dividend, and sells to raise what
-// it lacks. Any other sells nothing, and its dividend doesn't leave it short.
+// it lacks. Any other sells nothing, and its dividend doesn't leave it short. One that
+// owes an IOU pays none.
 spec fn has_settled(before: Town, after: Town, company: Company) -> Bool {
   opaque
   short = shortfall(before, company)
   after.weather == before.weather
     and after.payouts == before.payouts
+    and identical(after.ious, before.ious)
+    and (after.dividend(company) == 0 or not before.ious.is_debtor(company))
     and if short > 0 {
       after.dividend(company) == 0
         and after.profits == before.profits
@@ -73,20 +79,25 @@ spec fn all_settled(traded: Town, settlements: [Settlement], closed: Town) -> Bo
     and identical(closed, town_after(traded, settlements, settlements.size))
 }
 
-// The rule of a year's end. Every company trades, then each settles up in turn, and nothing else
-// happens.
+// The rule of a year's end. Every company trades, the IOUs pay interest, those that are due are
+// called, each company settles up in turn, and nothing else happens.
 pub spec fn books_were_closed(before: Town, closed: Town, weather: Weather) -> Bool {
   opaque
-  any traded: Town, settlements: List<Settlement> {
-    has_traded(before, traded, weather) and all_settled(traded, settlements, closed)
+  any traded: Town, paid: Town, called: Town, settlements: List<Settlement> {
+    has_traded(before, traded, weather)
+      and paid_interest(traded, paid, traded.ious.all)
+      and were_called(paid, called)
+      and all_settled(called, settlements, closed)
   }
 }
 
-pub fn close_books(edit town: Town, weather: Weather) -> List<Settlement> {
+pub fn close_books(edit town: Town, weather: Weather) -> Closing {
   claim books_were_closed(old town, town, weather)
 
   do_business(edit town, weather)
-  settle_all(edit town)
+  pay_interest(edit town)
+  calls = call_ious(edit town)
+  Closing { calls, settlements: settle_all(edit town) }
 }
 
 fn do_business(edit town: Town, weather: Weather) {
@@ -170,7 +181,9 @@ fn dividend(town: Town, company: Company) -> Int {
 
   // A dividend never leaves a company short of cash.
   claim result == 0 or result * 100 <= -shortfall(town, company)
+  claim result == 0 or not town.ious.is_debtor(company)
 
+  if town.ious.is_debtor(company) { return 0 }
   profit = town.profit(company)
   wanted = match town.payout(company) {
     :nothing => 0
@@ -187,6 +200,7 @@ fn dividend(town: Town, company: Company) -> Int {
 spec fn paid_dividend(before: Town, after: Town, company: Company) -> Bool {
   per_share = after.dividend(company)
   identical(after.register, before.register)
+    and identical(after.ious, before.ious)
     and after.purses.sum() == before.purses.sum()
     and after.cash(:company(company)) == before.cash(:company(company)) - 100 * per_share
     and every holder: Holder {
@@ -211,6 +225,7 @@ fn pay_dividend(edit town: Town, company: Company, per_share: Int) {
   holders = town.register.holders(company)
   for at, holder in holders {
     invariant identical(town.register, before.register)
+      and identical(town.ious, before.ious)
       and town.weather == before.weather
       and town.payouts == before.payouts
     invariant town.purses.sum() == before.purses.sum()

@@ -42,7 +42,7 @@ test "interest comes out of profit, and a loss pays no dividend" {
 test "a crash breaks a ladder that was built on loans" {
   var town = ladder_of_two()
   set_cash(edit town, :ladders, -6_000)
-  sales = close_books(edit town, :crash).flat_map(it => it.sales)
+  sales = close_books(edit town, :crash).settlements.flat_map(it => it.sales)
 
   // The Dairy pays $3 a share, and is then worth $133 a share. The Ladder Factory owes
   // 6,000 + 420 + 360 - 153, and may only owe half of 3,900 + 51 * 133.
@@ -69,7 +69,7 @@ test "what's least profitable goes by the year that's ending, and not the one be
   expect selling_order(town, :company(:ladders)) == [:bakery, :hotel]
 
   set_cash(edit town, :ladders, -3_000)
-  sales = close_books(edit town, :crash).flat_map(it => it.sales)
+  sales = close_books(edit town, :crash).settlements.flat_map(it => it.sales)
   expect sales.map(sale => sale.company) == [:hotel]
 }
 
@@ -82,7 +82,7 @@ test "any company sells if it's short of cash, and no other does" {
   }
 
   set_cash(edit town, debtor, -debtor.works)
-  settlements = close_books(edit town, :fair)
+  settlements = close_books(edit town, :fair).settlements
   expect settlements.flat_map(it => it.sales).map(sale => (sale.seller, sale.company, sale.count))
     == [(debtor, held, 2)]
   expect town.held(:townsfolk, held) == 80
@@ -95,6 +95,7 @@ test "a company that's right at its limit sells nothing, and one dollar over sel
     give(edit town, :company(:ladders), 10, :bakery)
     town.payouts.fill(:nothing)
     set_cash(edit town, :ladders, -loan)
-    expect close_books(edit town, :slump).sum(it => it.sales.sum(sale => sale.count)) == count
+    expect close_books(edit town, :slump).settlements.sum(it => it.sales.sum(sale => sale.count))
+      == count
   }
 }
