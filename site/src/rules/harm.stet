@@ -25,19 +25,44 @@ pub spec fn was_let_off(before: Town, after: Town, company: Company) -> Bool {
     }
 }
 
+// No IOU has been made, and each stands whole or is gone. None is gone while both sides are yours,
+// and a tycoon has had every dollar of any that is.
+pub spec fn kept_faith(before: Town, after: Town) -> Bool {
+  every lender: Holder, borrower: Company {
+    owed = after.ious.owed(lender, borrower)
+    is_yours = answers_to(before.register, :you, lender)
+      and answers_to(before.register, :you, :company(borrower))
+    owed == before.ious.owed(lender, borrower) or (owed == 0 and not is_yours)
+  }
+    and every tycoon: Tycoon {
+      funds(after, :tycoon(tycoon)) >= funds(before, :tycoon(tycoon))
+    }
+}
+
 pub proof fn closing_does_no_harm(before: Town, closed: Town, weather: Weather) {
   require books_were_closed(before, closed, weather)
-  claim did_no_harm(before, closed)
+  claim did_no_harm(before, closed) and kept_faith(before, closed)
   claim every company: Company { not was_let_off(before, closed, company) }
 
-  prove every traded: Town, settlements: List<Settlement> {
-    if has_traded(before, traded, weather) and all_settled(traded, settlements, closed) {
+  prove every traded: Town, paid: Town, called: Town, settlements: List<Settlement> {
+    if has_traded(before, traded, weather)
+        and paid_interest(traded, paid, traded.ious.all)
+        and were_called(paid, called)
+        and all_settled(called, settlements, closed) {
       did_no_harm(before, closed)
+        and kept_faith(before, closed)
         and every company: Company { not was_let_off(before, closed, company) }
     }
   } by {
-    turns_do_no_harm(traded, settlements, settlements.size)
-    prove every company: Company { not was_let_off(traded, closed, company) }
+    prove every tycoon: Tycoon {
+      called.cash(:tycoon(tycoon)) >= traded.cash(:tycoon(tycoon))
+        and funds(called, :tycoon(tycoon)) >= funds(traded, :tycoon(tycoon))
+    } by {
+      tycoons_only_gain(traded, paid, called, tycoon)
+    }
+
+    turns_do_no_harm(called, settlements, settlements.size)
+    prove every company: Company { not was_let_off(called, closed, company) }
   }
 }
 
@@ -48,7 +73,7 @@ proof fn turns_do_no_harm(traded: Town, settlements: [Settlement], count: Int) {
   require is_top_down(traded, order) and settled_in_turn(traded, settlements)
 
   spec after = town_after(traded, settlements, count)
-  claim did_no_harm(traded, after)
+  claim did_no_harm(traded, after) and identical(after.ious, traded.ious)
   claim every done in 0..count { not was_let_off(traded, after, order[done]) }
 
   if count == 0 { return }
@@ -63,6 +88,7 @@ proof fn turns_do_no_harm(traded: Town, settlements: [Settlement], count: Int) {
 proof fn settling_does_no_harm(before: Town, after: Town, company: Company) {
   require has_settled(before, after, company)
   claim did_no_harm(before, after) and not was_let_off(before, after, company)
+  claim identical(after.ious, before.ious)
 
   short = shortfall(before, company)
   if short <= 0 {

@@ -135,18 +135,31 @@ pub spec fn is_due(town: Town, lender: Holder, borrower: Company) -> Bool {
     or (lender is :company(company) and say(town.register, :you, company) < 51)
 }
 
-// The rule of calls. Each IOU that's due is gone, and the rest are as they were. Everyone's cash
-// has changed by just what they're no longer owed, less what they no longer owe.
+// The rule of calls. Each IOU that's due is gone, and the rest are as they were.
 pub spec fn were_called(before: Town, after: Town) -> Bool {
-  only_repaid(before, after) and every lender: Holder, borrower: Company {
+  paid_if_due(before, after, before.ious.all) and every lender: Holder, borrower: Company {
     after.ious.owed(lender, borrower)
       == (if is_due(before, lender, borrower) { 0 } else { before.ious.owed(lender, borrower) })
   }
 }
 
-spec fn only_repaid(before: Town, after: Town) -> Bool {
+// What `holder` is owed on those of `ious` that are due, less what it owes on them.
+spec fn net_due(town: Town, ious: [Iou], holder: Holder) -> Int {
+  ious.sum(iou => if is_due(town, iou.lender, iou.borrower) {
+    iou.counted_for(holder, iou.amount)
+  } else {
+    0
+  })
+}
+
+// Every dollar of each of `ious` that's due has gone from its borrower to its lender. Counting what
+// they owe and are owed, that has left nobody richer or poorer.
+spec fn paid_if_due(before: Town, after: Town, ious: [Iou]) -> Bool {
   identical(after, Town { ..before, purses: after.purses, ious: after.ious })
     and after.purses.sum() == before.purses.sum()
+    and every holder: Holder {
+      after.cash(holder) == before.cash(holder) + net_due(before, ious, holder)
+    }
     and every holder: Holder { funds(after, holder) == funds(before, holder) }
 }
 
@@ -155,7 +168,15 @@ pub fn call_ious(edit town: Town) -> List<Call> {
   claim were_called(before, town)
 
   var calls = List<Call>()
-  for iou in copy town.ious.all {
+  for at, iou in copy town.ious.all {
+    invariant paid_if_due(before, town, before.ious.all[..at])
+    invariant every lender: Holder, borrower: Company {
+      is_gone = is_due(before, lender, borrower)
+        and before.ious.all[..at].any(it => it.is_between(lender, borrower))
+      town.ious.owed(lender, borrower)
+        == (if is_gone { 0 } else { before.ious.owed(lender, borrower) })
+    }
+
     has_lost_lender = iou.lender is :company(lender) and not controls(town.register, :you, lender)
     if has_lost_lender or not controls(town.register, :you, iou.borrower) {
       pay_back(edit town, iou)
@@ -164,4 +185,11 @@ pub fn call_ious(edit town: Town) -> List<Call> {
   }
 
   calls
+}
+
+// Interest and calls take nothing from a tycoon, who can only be a lender.
+pub proof fn tycoons_only_gain(before: Town, paid: Town, called: Town, tycoon: Tycoon) {
+  require paid_interest(before, paid, before.ious.all) and were_called(paid, called)
+  claim called.cash(:tycoon(tycoon)) >= before.cash(:tycoon(tycoon))
+  claim funds(called, :tycoon(tycoon)) >= funds(before, :tycoon(tycoon))
 }

@@ -1,6 +1,5 @@
 import ./cast { Holder, all_holders }
 import ./control { controls }
-import ./ious { Iou }
 import ./rivals { make_plans }
 import ./samples { indebted_town, tangled_town }
 import ./town { Payout }

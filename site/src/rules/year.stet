@@ -3,9 +3,10 @@ part harm
 
 import ./cast { Company, Holder, Tycoon }
 import ./distress { Sale, raise_cash, raising_takes_a_sale, same_sale, sold_to_raise }
-import ./lending { Call, call_ious, paid_interest, pay_interest, were_called }
+import ./control { answers_to }
+import ./lending { Call, call_ious, paid_interest, pay_interest, tycoons_only_gain, were_called }
 import ./register { holdings_climb, shares_issued }
-import ./town { Town, higher_than, shortfall, worth_comes_from_above }
+import ./town { Town, funds, higher_than, shortfall, worth_comes_from_above }
 import ./weather { Weather }
 
 pub const interest_percent = 7
