@@ -16,6 +16,8 @@
   --dark-gold: #946200;
   --yours: #c8402a;
   --alarm: #b3121f;
+  --iou: #1a4fa0;
+  --iou-paper: #e4edfa;
 }
 
 h2, h3 { font-family: var(--font-heading); font-weight: 700 }

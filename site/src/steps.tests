@@ -1,4 +1,5 @@
 // Steps that the page tests share.
+import json { Json }
 import test_tabs { BrowserTab, css, open_blank_tab, open_tab }
 import ./rules/cast { Company, Holder }
 import ./rules/deals { Deal }
@@ -36,6 +37,14 @@ pub fn open_game() -> BrowserTab {
   tab = open_tab("/")
   tab.set_frame_rate(1)
   tab
+}
+
+data Loaded { number: Int, moves: List<Move> }
+Loaded is Json
+
+// Gives the page a game in the first town, as another tab would.
+pub fn load(tab: BrowserTab, moves: [Move]) {
+  tab.store(:local, "game", json.encode(Loaded { number: 12, moves }))
 }
 
 // Opens the page in a window of this size, with reduced motion, so that everything is in its place.

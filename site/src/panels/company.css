@@ -20,6 +20,15 @@ dd { margin: 0; font-weight: 700; line-height: 1.15; font-variant-numeric: tabul
 .your-part dd { color: var(--dark-gold) }
 .over-limit { margin: 0; color: var(--alarm); font-size: .85rem; line-height: 1.3 }
 
+.ious {
+  margin: 0;
+  padding: 4px 9px;
+  border-left: 3px solid var(--iou);
+  background: var(--iou-paper);
+  font-size: .88rem;
+}
+.ious b { color: var(--iou); font-variant-numeric: tabular-nums }
+
 .holdings { padding-top: 10px; border-top: 1px solid var(--rule); font-size: .88rem }
 h3 { margin: 0 0 2px; font-size: 1rem }
 ol { margin: 0; padding: 0 }

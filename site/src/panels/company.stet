@@ -3,7 +3,7 @@ import ../rules/cast { Company, Temper, Tycoon }
 import ../rules/control { controller, ownership }
 import ../rules/distress { cents_earned, selling_order }
 import ../rules/town { Town }
-import ../words { dollars, percent }
+import ../words { dollars, percent, the }
 import ./shareholders { Shareholders }
 
 table describe(temper: Temper) -> Str {
@@ -46,6 +46,7 @@ pub view CompanyCard(town: Town, company: Company, is_over: Bool, children: view
         if not is_over { " The bank will look again at the year's end." }
       </p>
     }
+    <Debts town={town} company={company}/>
     children()
     <Holdings town={town} company={company} is_over={is_over}/>
   </article>
@@ -69,6 +70,29 @@ view Books(town: Town, company: Company) {
       <dt>"You own"</dt><dd>{percent(ownership(town.register, :you, company))}</dd>
     </div>
   </dl>
+}
+
+// What the company owes, and then what it's owed.
+view Debts(town: Town, company: Company) {
+  live ious =
+    town.ious.all.filter(it => it.involves(company)).sorted_by(it => it.borrower != company)
+
+  if not @ious.is_empty() {
+    <ul class="ious" aria-label="IOUs">
+      for iou in @ious key (iou.lender.seat(), iou.borrower) {
+        <li>
+          <span>
+            if iou.borrower == company {
+              "It owes {the(iou.lender)} "
+            } else {
+              "The {iou.borrower.title} owes it "
+            }
+          </span>
+          <b>{dollars(iou.amount)}</b>
+        </li>
+      }
+    </ul>
+  }
 }
 
 view Holdings(town: Town, company: Company, is_over: Bool) {

@@ -1,6 +1,8 @@
 import test_tabs { css }
-import ../rules/samples { bare_town, set_cash }
-import ../steps { buy, end_year, open_game, pick, stories }
+import ../rules/game { Move }
+import ../rules/ious { Iou }
+import ../rules/samples { bare_town, lends, purchase, set_cash }
+import ../steps { buy, end_year, load, open_game, pick, stories }
 
 test "a loan that's exactly at its limit isn't over it, and one of a dollar more is" {
   var town = bare_town()
@@ -42,4 +44,48 @@ test "the card says so for a company that isn't yours, too" with test_tabs {
   expect tab.texts(css(".allegiance")) == ["Independent"]
   expect tab.texts(css(".over-limit"))
     == ["Its loan is $1,110 over its limit. The bank will look again at the year's end."]
+}
+
+test "both cards list an IOU, and the borrower's says why it won't pay" with test_tabs {
+  tab = open_game()
+  load(tab, [purchase(:ladders, 51, :dairy), lends(:dairy, 10_000, :ladders), :end_year])
+  expect tab.texts(css(".ious li")) == ["The Ladder Factory owes it $10,000"]
+  expect tab.texts(css(".books dd"))[..5] == ["$432", "$20,000", "$2,300", "$13,200", "$10,000"]
+  expect tab.texts(css(".dividend small")) == ["Half of its profit goes to its shareholders."]
+  pick(tab, :ladders)
+  expect tab.texts(css(".ious li")) == ["It owes the Dairy $10,000"]
+  expect tab.texts(css(".books dd"))[..4] == ["$233", "$6,000", "$721", "$5,301"]
+  expect tab.texts(css(".dividend small"))
+    == ["It pays no dividend while it owes an IOU. Its setting is kept."]
+  expect tab.texts(css(".dividend [aria-pressed=true]")) == ["Half"]
+}
+
+test "both cards warn of a call, and the Gazette reports it" with test_tabs {
+  news = "An IOU of $10,000 is called, and the Ladder Factory repays the Dairy."
+  tab = open_game()
+  load(tab, [purchase(:ladders, 51, :dairy), lends(:dairy, 10_000, :ladders)])
+  expect tab.count(css(".call")) == 0
+  end_year(tab)
+  for company in [Company.hotel, :dairy, :ladders] {
+    pick(tab, company)
+    expect tab.texts(css(".call"))
+      == (if company == :hotel { [] } else { ["At the year's end: {news}"] })
+  }
+
+  tab.click("End 1923")
+  tab.click("Skip ahead")
+  expect stories(tab).has(news)
+  tab.click("On to 1924")
+  expect tab.count(css(".ious, .call")) == 0 and tab.texts(css(".owing")) == ["Loan $2,866"]
+}
+
+test "a card lists debts first, and keeps the IOUs that stand after 1929" with test_tabs {
+  tab = open_game()
+  start = [purchase(:ladders, 90, :dairy), :end_year, :end_year]
+  yours = Move.lend(Iou { lender: :tycoon(:you), borrower: :dairy, amount: 51 })
+  load(tab, start + [lends(:dairy, 9_000, :ladders), yours] + List.filled(6, Move.end_year))
+  pick(tab, :dairy)
+  expect tab.is_visible("New Year's Day 1930")
+  expect tab.texts(css(".ious li")) == ["It owes you $51", "The Ladder Factory owes it $9,000"]
+  expect tab.count(css(".call, .dividend")) == 0
 }

@@ -6,7 +6,7 @@
 .dateline { margin: 0 0 4px; color: var(--faint-ink); font-size: .85rem }
 #close-books { flex: 1 }
 
-.peril {
+.peril, .call {
   margin: 0;
   padding: 5px 9px;
   border-radius: 4px;

@@ -20,6 +20,9 @@ pub view Dealing(game: Game) {
 
   <div class="papers">
     <CompanyCard town={game.town} company={@company} is_over={false}>
+      for iou in session.outlook.calls().filter(it => it.involves(@company)) key (iou.lender.seat(), iou.borrower) {
+        <p class="call"><b>"At the year's end: "</b>{story(:called(iou))}</p>
+      }
       if session.outlook.forced_sale(@company) is some((weather, news)) {
         <p class="peril"><b>"In {bad_year(weather)}: "</b>{story(news)}</p>
       }

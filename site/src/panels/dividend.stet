@@ -25,6 +25,12 @@ pub view DividendPicker(town: Town, company: Company, on.choose: Payout) {
         </button>
       }
     </div>
-    <small>{describe(@chosen)}</small>
+    <small>
+      if town.ious.is_debtor(company) {
+        "It pays no dividend while it owes an IOU. Its setting is kept."
+      } else {
+        {describe(@chosen)}
+      }
+    </small>
   </div>
 }

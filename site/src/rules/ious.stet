@@ -10,6 +10,10 @@ pub fn Iou.is_between(self, lender: Holder, borrower: Company) -> Bool {
   @lender == lender and @borrower == borrower
 }
 
+pub fn Iou.involves(self, company: Company) -> Bool {
+  @borrower == company or @lender == :company(company)
+}
+
 // `dollars` count for an IOU's lender, and against its borrower.
 pub spec fn Iou.counted_for(self, holder: Holder, dollars: Int) -> Int {
   (if holder == @lender { dollars } else { 0 })

@@ -3,6 +3,7 @@
 import ./cast { Company, Tycoon }
 import ./control { controls, empire }
 import ./game { Game }
+import ./ious { Iou }
 import ./report { Item, News, Report }
 import ./rivals { Plan }
 import ./weather { Weather }
@@ -48,6 +49,12 @@ pub fn Outlook.bidders(self, company: Company) -> List<Tycoon> {
   @bids
     .filter(bid => bid.plan.company == company and not bid.is_foiled())
     .map(bid => bid.plan.tycoon)
+}
+
+// The IOUs that will be called this year. That's settled by the bids, whatever the weather.
+pub fn Outlook.calls(self) -> List<Iou> {
+  trial = @trials.first() else return []
+  trial.report.items.filter_map(item => if item.news is :called(iou) { iou } else { none })
 }
 
 // The first of the coming bad years that would force `company` to sell, and the news of it.
