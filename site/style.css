@@ -28,7 +28,7 @@ h2, h3 { font-family: var(--font-heading); font-weight: 700 }
 .camp-grubb { --camp: #1f7470 }
 .camp-none { --camp: #cdc2a9 }
 
-/* The forms for buying and for selling. */
+/* The forms for buying, selling, borrowing and repaying. */
 .deal { display: grid; grid-template-columns: minmax(0, 1fr); gap: 8px }
 .deal > * { margin: 0 }
 .deal .primary { width: 100%; font-size: 1rem }

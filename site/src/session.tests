@@ -1,6 +1,6 @@
 import test_tabs { BrowserTab, css, wait }
 import ./rules/deals { Deal }
-import ./rules/samples { purchase }
+import ./rules/samples { lends, purchase }
 import ./steps { buy, choose, end_year, open_at_rest, open_game, pick, yours }
 
 with test_tabs
@@ -147,6 +147,32 @@ test "whatever game another tab leaves, the forms show just what a newly opened 
 
   fresh = open_game()
   fresh.click(side)
+  expect tab.texts(css(".forms")) == fresh.texts(css(".forms"))
+}
+
+test "the forms for IOUs follow whatever game another tab leaves, too" {
+  side = each("Borrow", "Repay")
+  dairy = purchase(:ladders, 51, :dairy)
+  second = each(
+    SavedGame {},
+    SavedGame { moves: [dairy] },
+    SavedGame { moves: [dairy, lends(:dairy, 700, :ladders)] },
+  )
+
+  tab = open_game()
+  tab.store(:local, "game", json.encode(SavedGame {
+    moves: [
+      purchase(:ladders, 51, :bakery), :end_year, purchase(:bakery, 51, :dairy),
+      lends(:ladders, 9, :dairy),
+    ],
+  }))
+
+  tab.click(css("[role=tab]", text: side))
+  tab.type("Dollars", "3")
+  tab.store(:local, "game", json.encode(second))
+
+  fresh = open_game()
+  if not second.moves.is_empty() { fresh.click(css("[role=tab]", text: side)) }
   expect tab.texts(css(".forms")) == fresh.texts(css(".forms"))
 }
 

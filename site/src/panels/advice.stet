@@ -2,9 +2,12 @@
 import ../rules/cast { Company, Holder }
 import ../rules/control { agents, majority, votes }
 import ../rules/deals { Count, Deal, Refusal, quote }
+import ../rules/ious { Amount, Iou }
 import ../rules/rivals { safe_majority }
 import ../rules/town { Town }
 import ../words { dollars, shares, the }
+
+const no_purchases_left = "You've made both of this year's purchases. End the year to make more."
 
 // How many more shares would bring your votes up to `aim`.
 pub fn shares_to_reach(town: Town, company: Company, aim: Int) -> Count? {
@@ -42,9 +45,54 @@ pub fn explain(refusal: Refusal, deal: Deal) -> Text {
       "You're {dollars(missing)} short, and the bank lends only to companies."
     :too_dear(missing) =>
       "Even with all that the bank will lend, {the(buyer)} is {dollars(missing)} short."
-    :no_deals_left => "You've made both of this year's purchases. End the year to make more."
+    :no_deals_left => no_purchases_left
     :game_over => "The game is over."
     :lends_to_itself | :owes_borrower | :more_than_cash | :more_than_owed | :beyond_limit =>
       panic("only an IOU is refused for that")
+  }
+}
+
+pub fn means(town: Town, holder: Holder) -> Text {
+  loan = town.loan(holder)
+  if loan > 0 { "owing {dollars(loan)}" } else { "with {dollars(town.cash(holder))}" }
+}
+
+// Of those that may lend to `borrower`, the one with the most cash.
+pub fn suggested_lender(town: Town, borrower: Company) -> Holder {
+  lenders = agents(town.register, :you).filter(holder => {
+    :company(it) = holder else return true
+    it != borrower and town.ious.owed(:company(borrower), it) == 0
+  })
+
+  lenders.max_by(it => town.cash(it)) else :tycoon(:you)
+}
+
+// Enough to pay off the borrower's loan, or else a round sum, as far as the lender's cash goes.
+pub fn suggested_amount(town: Town, lender: Holder, borrower: Company) -> Amount {
+  wanted = Amount.of(town.loan(:company(borrower))) else 1_000
+  Amount.of(min(wanted, town.cash(lender))) else wanted
+}
+
+pub fn most_to_repay(town: Town, lender: Holder, borrower: Company) -> Amount? {
+  Amount.of(min(town.ious.owed(lender, borrower), town.spare(:company(borrower))))
+}
+
+pub fn explain_iou(refusal: Refusal, town: Town, iou: Iou) -> Text {
+  (lender, borrower) = (iou.lender, iou.borrower.title)
+  (cash, spare) = (town.cash(lender), town.spare(:company(iou.borrower)))
+  match refusal {
+    :not_yours => "You have to control both sides."
+    :lends_to_itself => "Refused: a company can't lend to itself."
+    :owes_borrower => "Refused: {the(lender)} owes the {borrower}, and so can't lend to it."
+    :more_than_cash if cash <= 0 => "There's no cash to lend, and nobody borrows from the bank to lend."
+    :more_than_cash => "The most that {the(lender)} can lend is {dollars(cash)}."
+    :more_than_owed =>
+      "The {borrower} owes {the(lender)} only {dollars(town.ious.owed(lender, iou.borrower))}."
+    :beyond_limit if spare <= 0 => "The {borrower} has no cash, and the bank will lend it no more."
+    :beyond_limit =>
+      "Even with all that the bank will lend, the {borrower} can repay only {dollars(spare)}."
+    :no_deals_left => no_purchases_left
+    :game_over => "The game is over."
+    :circular | :too_few(_) | :too_dear(_) => panic("only a deal in shares is refused for that")
   }
 }

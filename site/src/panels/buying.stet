@@ -7,7 +7,7 @@ import ../rules/outlook { Outlook }
 import ../rules/rivals { safe_majority }
 import ../rules/town { Town }
 import ../words { dollars, name_of, percent, the }
-import ./advice { explain, shares_to_reach, suggested_buyer, suggested_count }
+import ./advice { explain, means, shares_to_reach, suggested_buyer, suggested_count }
 import ./fields { CountField, HolderField, Preset }
 import ./warnings { Verdict }
 
@@ -59,11 +59,6 @@ pub view BuyForm(game: Game, company: Company, on.buy: Deal) {
       <button id="buy" class="primary" disabled>"Buy"</button>
     }
   </form>
-}
-
-fn means(town: Town, holder: Holder) -> Text {
-  loan = town.loan(holder)
-  if loan > 0 { "owing {dollars(loan)}" } else { "with {dollars(town.cash(holder))}" }
 }
 
 view Outcome(before: Town, after: Game, deal: Deal, terms: Quote) {

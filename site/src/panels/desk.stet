@@ -4,6 +4,7 @@ import ../rules/control { controls }
 import ../rules/game { Game }
 import ../session
 import ../words { bad_year }
+import ./borrowing { BorrowForm, RepayForm }
 import ./buying { BuyForm }
 import ./company { CompanyCard }
 import ./dividend { DividendPicker }
@@ -13,6 +14,8 @@ import ./selling { SellForm }
 table Side | title: Str {
   buy      | "Buy shares"
   sell     | "Sell shares"
+  borrow | "Borrow"
+  repay | "Repay"
 }
 
 pub view Dealing(game: Game) {
@@ -59,18 +62,20 @@ pub view ClosedBooks(game: Game) {
 }
 
 view Forms(game: Game) {
-  var side = Side.buy
+  var chosen = Side.buy
+  live sides = if controls(game.town.register, :you, session.selected) { Side.all.list() } else { [Side.buy, :sell] }
+  live side = if @sides.has(@chosen) { @chosen } else { Side.buy }
 
-  // A form starts afresh whenever shares may have moved, but not when a dividend is set.
+  // A form starts afresh whenever shares or money may have moved, but not when a dividend is set.
   live round = (game.number, game.moves.filter(move => move is not :set_payout(_, _)))
 
   <div class="forms">
     <tabs.Tabs
       id="side"
       aria-label="Deal"
-      items={Side.all}
+      items={@sides}
       selected={@side}
-      on.select={@side = value}
+      on.select={@chosen = value}
     >
       view label(tab) { {tab.title} }
     </tabs.Tabs>
@@ -87,6 +92,18 @@ view Forms(game: Game) {
           game={game}
           company={session.selected}
           on.sell={session.play(:sell(value))}
+        />
+        :borrow => <BorrowForm
+          key={@round}
+          game={game}
+          company={session.selected}
+          on.borrow={session.play(:lend(value))}
+        />
+        :repay => <RepayForm
+          key={@round}
+          game={game}
+          company={session.selected}
+          on.repay={session.play(:repay(value))}
         />
       }
     </tabs.Panel>

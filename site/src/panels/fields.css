@@ -9,4 +9,5 @@
 label { font-weight: 400 }
 .counts { display: flex; align-items: center; gap: 6px }
 input { width: 4.4rem; flex: none }
+#amount { width: 6.4rem }
 button { padding-inline: 8px; white-space: nowrap }

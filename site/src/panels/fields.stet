@@ -1,6 +1,8 @@
-// The fields that buying and selling have in common.
+// The fields that the forms have in common.
 import ../rules/cast { Holder }
 import ../rules/deals { Count }
+import ../rules/ious { Amount }
+import ../words { dollars }
 
 pub view HolderField(
   label: Str,
@@ -40,4 +42,19 @@ pub view Preset(label: Str, shares: Count, edit count: Count?) {
   <button type="button" class="small" aria-pressed={@count == shares} on.click={@count = shares}>
     "{label}: {shares}"
   </button>
+}
+
+// `most` is offered as a preset, if there's any amount that would do.
+pub view AmountField(edit amount: Amount?, most: Amount?) {
+  <div class="field">
+    <label for="amount">"Dollars"</label>
+    <div class="counts">
+      <input id="amount" type="number" inputmode="numeric" min="1" value={edit @amount}/>
+      if most is some(preset) {
+        <button type="button" class="small" aria-pressed={@amount == preset} on.click={@amount = preset}>
+          "Most: {dollars(preset)}"
+        </button>
+      }
+    </div>
+  </div>
 }
