@@ -84,7 +84,8 @@ pub fn explain_iou(refusal: Refusal, town: Town, iou: Iou) -> Text {
     :not_yours => "You have to control both sides."
     :lends_to_itself => "Refused: a company can't lend to itself."
     :owes_borrower => "Refused: {the(lender)} owes the {borrower}, and so can't lend to it."
-    :more_than_cash if cash <= 0 => "There's no cash to lend, and nobody borrows from the bank to lend."
+    :more_than_cash if cash <= 0 =>
+      "There's no cash to lend, and nobody borrows from the bank to lend."
     :more_than_cash => "The most that {the(lender)} can lend is {dollars(cash)}."
     :more_than_owed =>
       "The {borrower} owes {the(lender)} only {dollars(town.ious.owed(lender, iou.borrower))}."

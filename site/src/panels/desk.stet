@@ -14,8 +14,8 @@ import ./selling { SellForm }
 table Side | title: Str {
   buy      | "Buy shares"
   sell     | "Sell shares"
-  borrow | "Borrow"
-  repay | "Repay"
+  borrow   | "Borrow"
+  repay    | "Repay"
 }
 
 pub view Dealing(game: Game) {
@@ -23,7 +23,8 @@ pub view Dealing(game: Game) {
 
   <div class="papers">
     <CompanyCard town={game.town} company={@company} is_over={false}>
-      for iou in session.outlook.calls().filter(it => it.involves(@company)) key (iou.lender.seat(), iou.borrower) {
+      for iou in session.outlook.calls().filter(it => it.involves(@company))
+          key (iou.lender.seat(), iou.borrower) {
         <p class="call"><b>"At the year's end: "</b>{story(:called(iou))}</p>
       }
       if session.outlook.forced_sale(@company) is some((weather, news)) {
@@ -63,7 +64,12 @@ pub view ClosedBooks(game: Game) {
 
 view Forms(game: Game) {
   var chosen = Side.buy
-  live sides = if controls(game.town.register, :you, session.selected) { Side.all.list() } else { [Side.buy, :sell] }
+  live sides = if controls(game.town.register, :you, session.selected) {
+    Side.all.list()
+  } else {
+    [Side.buy, :sell]
+  }
+
   live side = if @sides.has(@chosen) { @chosen } else { Side.buy }
 
   // A form starts afresh whenever shares or money may have moved, but not when a dividend is set.

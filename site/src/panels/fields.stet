@@ -51,7 +51,12 @@ pub view AmountField(edit amount: Amount?, most: Amount?) {
     <div class="counts">
       <input id="amount" type="number" inputmode="numeric" min="1" value={edit @amount}/>
       if most is some(preset) {
-        <button type="button" class="small" aria-pressed={@amount == preset} on.click={@amount = preset}>
+        <button
+          type="button"
+          class="small"
+          aria-pressed={@amount == preset}
+          on.click={@amount = preset}
+        >
           "Most: {dollars(preset)}"
         </button>
       }

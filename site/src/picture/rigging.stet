@@ -8,11 +8,16 @@ import ./layout { Frame, Layout, Spot, tycoon_height }
 import ./motion { Body }
 
 // Where a ladder stands on a holder, which is on a building's roof or in a tycoon's hands.
-fn top_of(holder: Holder, bodies: [Body]) -> Spot {
+pub fn top_of(holder: Holder, bodies: [Body]) -> Spot {
   Body { spot, tilt, .. } = bodies[holder.seat()]
   height =
     spot.scale * (if holder is :company(company) { roof_height(company) } else { tycoon_height })
   Spot { ..spot, x: spot.x + height * (tilt * pi / 180.0).sin(), y: spot.y - height }
+}
+
+// How far up a ladder its number of shares is written.
+pub fn tag_height(frame: Frame) -> F64 {
+  if frame.has_side_signs() { 0.5 } else { 0.25 }
 }
 
 pub view Ladders(frame: Frame, town: Town, layout: Layout, bodies: [Body], is_payday: Bool) {
@@ -22,7 +27,7 @@ pub view Ladders(frame: Frame, town: Town, layout: Layout, bodies: [Body], is_pa
         foot={top_of(rung.support, bodies)}
         top={bodies[Holder.company(rung.company).seat()].spot}
         shares={town.held(rung.support, rung.company)}
-        tag_at={if frame.has_side_signs() { 0.5 } else { 0.25 }}
+        tag_at={tag_height(frame)}
         is_paying={is_payday and town.dividend(rung.company) > 0}
       />
     </g>

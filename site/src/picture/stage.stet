@@ -9,6 +9,7 @@ import ./figure { Figure }
 import ./layout { Layout }
 import ./lens { Lens }
 import ./motion { Body, at_rest, blown, sways }
+import ./notes { Notes }
 import ./rigging { Ladders, Threads }
 import ./scenery { Scenery, VacantLot }
 
@@ -56,6 +57,7 @@ pub view Stage(
       <Scenery frame={@frame} weather={@sky}/>
       for rung in @layout.rungs { <VacantLot frame={@frame} company={rung.company}/> }
       <Threads town={town} layout={@layout} bodies={@bodies} selected={selected}/>
+      <Notes frame={@frame} town={town} layout={@layout} bodies={@bodies}/>
       <Ladders
         frame={@frame}
         town={town}
