@@ -61,7 +61,8 @@ pub view Signals(bidders: [Tycoon], is_shaky: Bool) {
     </g>
   }
   if is_shaky {
-    <g class="shaky" transform="translate(-43 -14)">
+    // A neighbor's sign can reach to 40 from the middle, so the triangle keeps within that.
+    <g class="shaky" transform="translate(-27 -14)">
       <title>"A bad year would force it to sell"</title>
       <path d="M0-10L10 8H-10Z"/>
       <path d="M0-3v5m0 3v.1"/>

@@ -1,6 +1,7 @@
 import test_tabs { BoundingBox, BrowserTab, css, open_blank_tab, open_tab, wait }
-import ../rules/samples { winning_moves }
-import ../steps { buy, make_move, open_at_rest, open_game, pick }
+import ../rules/game { Move }
+import ../rules/samples { purchase, winning_moves }
+import ../steps { buy, load, make_move, open_at_rest, open_game, pick }
 
 with test_tabs
 
@@ -103,6 +104,22 @@ test "every sign in the street is whole, even at either end" {
   tab.click(css("#sell"))
   expect tab.is_visible(css("[data-company=ladders].camp-none"))
   expect_whole_signs(tab)
+}
+
+test "no sign covers a warning triangle, in any year" {
+  set_time_limit(120s)
+  (width, height) = each((1280, 800), (1366, 720), (390, 800))
+  tab = open_at_rest(width, height)
+  for years in 0..8 {
+    // In 1925 the Hatters' sign ends just short of the Ladder Factory.
+    load(tab, [purchase(:ladders, 90, :dairy)] + List.filled(years, Move.end_year))
+    if years == 3 { expect tab.count(css("[data-company=ladders] .shaky")) == 1 }
+    picture = tab.bounding_box(css("#stage"))
+    others = tab.bounding_boxes(css(".sign rect, .tag text"))
+    for triangle in tab.bounding_boxes(css(".shaky")) {
+      expect is_inside(triangle, picture) and not others.any(it => it.overlaps(triangle))
+    }
+  }
 }
 
 fn expect_readable(tab: BrowserTab) {
