@@ -6,6 +6,7 @@ import ../rules/deals { raid_limit }
 import ../rules/founding { earliest_slump, last_year, latest_slump }
 import ../rules/distress { fire_sale_percent }
 import ../rules/game { Game }
+import ../rules/lending { iou_percent }
 import ../rules/rivals { safe_majority }
 import ../rules/weather { Weather }
 import ../rules/year { interest_percent }
@@ -44,7 +45,8 @@ pub view Help(on.close) {
       </Rule>
       <Rule title="Buying">
         "You get two purchases a year, made by you or by any of your companies. A share costs a "
-        "hundredth of the company's works, cash and holdings, less its loan. You can sell at any time."
+        "hundredth of the company's works, cash, holdings and what it's owed, less its loan and IOUs. "
+        "You can sell at any time."
       </Rule>
       <Rule title="Loans">
         "A company borrows what it lacks, at {interest_percent}%, up to half of the value of its works and "
@@ -66,11 +68,23 @@ pub view Help(on.close) {
         "It sells just enough to raise its shortfall. Selling lowers its limit too, and if it's still "
         "over, the bank waits until the next year's end."
       </Rule>
+      <Rule title="IOUs">
+        "You or any of your companies can lend cash to another of them, unless the lender owes it. That "
+        "takes a purchase, and pays off the borrower's loan first. Lending again adds to the IOU. It counts "
+        "in full in both share prices, but the bank ignores it, it has no votes, and it can't be sold or "
+        "called in to raise cash. Repay any part at any time, within the loan limit, without using a purchase."
+      </Rule>
+      <Rule title="Interest and calls">
+        "At the year's end, after the bids and before any dividend or forced sale, an IOU pays its lender "
+        "{iou_percent}%. If you no longer control both sides, it's called: the borrower pays it all, even beyond "
+        "its loan limit, which can force a sale. Control that's lost in a forced sale brings the call a year "
+        "later, unless you win it back. A company that still owes an IOU pays no dividend."
+      </Rule>
     </dl>
     <p class="advice">
       <b>"Advice. "</b>
       "Every loss above lands on the bottom rung, so keep the Ladder Factory's loan small. "
-      "A red triangle marks a company that a bad year would force to sell."
+      "A red triangle marks a company that a bad year would force to sell, and a blue note is an IOU."
     </p>
     <button class="ink" on.click={on.close()}>"Back to the town"</button>
   </dialog.Dialog>

@@ -17,7 +17,7 @@ test "the rules open and close, and leave a half-filled form alone" {
   tab = open_game()
   tab.type("Shares", "7")
   tab.click("How to play")
-  expect tab.count(css(".help dt")) == 6
+  expect tab.count(css(".help dt")) == 8
   tab.press("escape")
   expect tab.count(css(".help dt")) == 0 and tab.value("Shares") == "7"
 }
@@ -29,4 +29,12 @@ test "the rules say where a forced sale stops" {
     "It sells just enough to raise its shortfall. Selling lowers its limit too, and if it's still "
       + "over, the bank waits until the next year's end."
   )
+}
+
+test "the rules say what an IOU costs, and when it's called" {
+  tab = open_game()
+  tab.click("How to play")
+  expect tab.texts(css(".help dt"))[6..] == ["IOUs", "Interest and calls"]
+  expect tab.texts(css(".help dd"))[7]
+    .contains("an IOU pays its lender 5%. If you no longer control both sides, it's called")
 }
