@@ -7,7 +7,7 @@
 }
 .stage.boom { background-color: #f8d9a0 }
 .stage.slump { background-color: #8794a3 }
-.stage.crash { background-color: #343850; --rail: #e8b877; --cord: #8fb8f5 }
+.stage.crash { background-color: #343850; --rail: #e8b877; --cord: #4d8bea }
 
 svg { display: block; width: 100%; height: 100%; overflow: visible; user-select: none }
 
