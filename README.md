@@ -77,16 +77,20 @@ carry these rules to every move, whether it comes from the page or from a saved 
 | Each company has exactly a hundred shares, and nobody holds fewer than none. | register.stet |
 | No company ever owns a piece of itself, through a chain of any length. | register.stet |
 | A tycoon controls a company just when they and the companies that they control hold at least fifty-one of its shares. Two tycoons never both do. | control.stet |
-| A share costs a hundredth of the company's works, holdings and cash, less its loan, down to a floor. A company's loan limit is half of its works and holdings. | town.stet |
+| A share costs a hundredth of the company's works, holdings, cash and what it's owed, less its loan and what it owes, down to a floor. A company's loan limit is half of its works and holdings, with no IOUs counted. | town.stet |
 | A purchase is accepted just when the buyer is the tycoon or a company that they control, it makes no circle, the shares can be had, and the buyer has or can borrow the price. It moves just those shares, and pays each seller for theirs. | deals.stet |
 | In a raid, every share costs half as much again. Once the townsfolk's are gone, it takes at most ten more, from one holder who isn't on the raider's side. A tycoon who has two companies loses none in their own name, though their companies can. | deals.stet |
 | A sale is accepted just when the seller is the tycoon or a company that they control, and has the shares. It moves just those, at the usual price. | deals.stet |
-| You can set a company's dividend just when you control it, and that changes nothing else. You get two purchases a year, for eight years. A refused move changes nothing. | game.stet |
+| Lending is accepted just when the lender is you or a company that you control, the borrower is another that you control and that the lender doesn't owe, and the lender has the cash. Repaying is accepted just when you control the borrower, it owes that much, and it has or can borrow the money. | lending.stet |
+| Lending or repaying moves just that amount between the two, and changes their one IOU by as much. It changes no share price, loan limit or vote. No purchase, sale or dividend setting touches an IOU. | lending.stet, ious.stet, deals.stet, game.stet |
+| Each IOU pays its lender 5%, rounded down, which counts in both companies' profits. It's then called just when its lender or its borrower is a company that you don't control, and every dollar of it goes from the borrower to the lender. | lending.stet |
+| You can set a company's dividend just when you control it, and that changes nothing else. You get two purchases a year, for eight years. Lending takes one, and repaying doesn't. A refused move changes nothing. | game.stet |
 | A circular purchase comes back as a refusal. The circle is given as the reason, unless the buyer isn't yours, you have no purchases left, or the game is over. | game.stet |
 | A year's end is the rivals' bids, and then the closing of the books. A bid does nothing, or is a lawful purchase by the announced buyer in the announced company, at the cost that the news gives. The other boards don't touch the dividend of a company that you still control. | report.stet |
-| Each company trades, pays 7% on its loan, and then settles up once, after all those that it holds. If it's short of cash at its turn, it pays no dividend and makes a forced sale. If it isn't, it sells nothing, and its dividend pays every share alike and doesn't leave it short. | year.stet |
+| Each company trades and pays 7% on its loan, then come the IOUs' interest and calls, and then each settles up once, after all those that it holds. One that still owes an IOU pays no dividend. If it's short of cash at its turn, it pays no dividend and makes a forced sale. If it isn't, it sells nothing, and its dividend pays every share alike and doesn't leave it short. | year.stet |
 | A forced sale takes no share of a holding while any is left of a less profitable one, or of a smaller company that ties. It fetches four fifths of the price, and stops just when the shortfall is raised or nothing is left. | distress.stet |
 | Closing the books takes no money or shares from a tycoon's own name. A company may end the year over its limit, but only if it has sold something or has nothing to sell. | harm.stet |
+| Closing the books makes no IOU, and leaves each one whole or gone. None goes while both sides are yours, and your cash and what you're owed never add up to less than before. | harm.stet |
 | In every game, each dollar that someone gains comes from someone else, and no tycoon is in debt. The townsfolk are also the bank and the customers, and their money never runs out. | game.stet |
 | Every move ends, and none panics, apart from the cases below. | game.stet |
 | The page goes back a year, starts a town again or leaves one only after you've said yes. Only those, a move and Undo write the saved game. | ../app.stet |
@@ -100,26 +104,31 @@ Where the proofs stop:
   also leaves out the depth of the stack. The other claims are about calls that return.
 - **Only a move is proved not to panic.** Founding a town, going back a year and the page aren't.
 - **The claims read the same tables as the code,** for each company's works and each weather's prices
-  and margins, and the same getters, such as `Town.held` and `Town.cash`.
+  and margins, and the same getters, such as `Town.held`, `Town.cash` and `Iou.is_between`.
 
 These are only tested:
 
 - How much each dividend policy pays, which policy the other boards choose, and the weather's numbers.
-- The rest of the Gazette's news: who was raided, who sold what, who lost control, and your dividends.
+- The rest of the Gazette's news: who was raided, which IOUs were called, who sold what, who lost
+  control, and your dividends.
+- That a game with no IOUs plays as it did before there were any.
 - How much of a company you own, which holder a raid picks, and that a stake of 61 survives a raid.
-- Which bids the rivals choose, that they go through unless they're foiled, and the warnings of them.
+- Which bids the rivals choose, that they go through unless they're foiled, and the warnings of them
+  and of calls.
 - How a town is founded, and which years are bad.
 - That a move keeps the earlier ones in the saved game, and that undo, going back a year and loading
   give the game as it was.
 - That a tab follows another's moves, and that a yes counts only for the game that it was asked about.
 - That the reckoning shows first, and that the first town's buttons lead to no. 12.
-- That signs are whole and readable, which is measured in Chromium with the fonts that it has.
+- That signs are whole and readable, and that signs, warning triangles and IOUs' notes keep clear of
+  one another, which is measured in Chromium with the fonts that it has.
 - All that the page shows, and that its controls make the moves that they name. Page tests read the
   figures and the drawing back against answers that were worked out separately, and one plays a whole
   winning game.
 
 Control, ownership, circles and the closing of the books are also compared with slow models, on
-generated holdings. One test pins two whole games, to show up a change that would alter saved ones.
+generated holdings, and the last with generated IOUs too. Two tests pin 42 whole games with no IOUs,
+to show up a change that would alter saved ones.
 
 ## What was decided where the brief is silent
 
@@ -131,12 +140,18 @@ generated holdings. One test pins two whole games, to show up a change that woul
   next year's end. Nobody goes bankrupt, and a share is never worth less than a fifth of its part of
   the works in a fair year.
 - Even one share makes a circle, whether or not it would give control.
+- Only a direct debt stops a company from lending, so three companies may owe one another in a ring.
+  A lender that you've lost can still be repaid, until the IOU is called.
+- The other boards choose their dividends straight after the bids, so they go by the loan as it was
+  before any call. The Gazette's figure for your dividends leaves out what IOUs pay you.
 - The town is measured by its companies' works, so that cash and holdings aren't counted twice.
 - A player who loses every company may play on with the money in their pocket.
 - Every sign in the street is whole. On a phone, the picture grows taller for a tall ladder, so that
   at 390 px the signs' lettering is at least 8 px, and at rest no sign covers another or a share
   count. A town that's more than five buildings wide shrinks to fit.
-- At rest, no sign covers a red warning triangle.
+- At rest, no sign covers a red warning triangle, which sits on its building's left edge.
+- An IOU is drawn as a blue note on a cord, whose arrows run from the lender to the borrower. The
+  note hangs in the nearest clear place. Both cards warn of a call that's coming this year.
 
 ## The code
 
