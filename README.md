@@ -17,6 +17,8 @@ been tried only in Chromium.
 
 - **Press a building** to see its books, buy or sell its shares, or set its dividend if it's yours.
   You get two purchases a year, and the form says what each would do before you make it.
+- **Move a stake to another rung.** "Sell shares" has a choice of buyer, and the rules are under
+  "Selling to your own side" below.
 - **Prop up one company with another's money.** The card of a company that you control has "Borrow"
   and "Repay", and the rules are under "IOUs" below.
 - **Red is what you command, and gold is what you own.** Press "You own" to shrink every building to
@@ -36,6 +38,27 @@ been tried only in Chromium.
   to the reckoning" then has the focus, so one click or Enter brings the reckoning back.
 
 "How to play", on the page, has the rules for prices, loans, dividends, raids and IOUs.
+
+## Selling to your own side
+
+- **The buyer** in "Sell shares" starts at the townsfolk, and a sale to them takes no purchase. The
+  other choices are you and any company that you control, apart from the seller.
+- **The seller** is you or a company that you control, and can sell from 1 share up to all that it
+  holds. A sale that would make a circle is refused, as any such purchase is.
+- **The price** is the usual one. It's never a raid, however few shares the townsfolk have.
+- **The buyer pays as in any purchase.** A company borrows what it lacks, within its limit with the
+  new shares counted, and you need the cash. The money pays off the seller's loan first. IOUs stay as
+  they are.
+- **It takes one of the year's two purchases.** Rivals never do it.
+- **The form says beforehand** what cash or loan each side would have and what you'd keep in a bad
+  year, or why the sale is refused.
+
+These always hold:
+
+- Such a sale moves just those shares and their price between the two. Nobody else's shares or money
+  change.
+- It changes no share price.
+- A game with no such sale plays out exactly as it did before there were any.
 
 ## IOUs
 
@@ -150,6 +173,7 @@ to show up a change that would alter saved ones.
   at 390 px the signs' lettering is at least 8 px, and at rest no sign covers another or a share
   count. A town that's more than five buildings wide shrinks to fit.
 - At rest, no sign covers a red warning triangle, which sits on its building's left edge.
+- At rest, no building hides any of a ladder's share count.
 - An IOU is drawn as a blue note on a cord, whose arrows run from the lender to the borrower. The
   note hangs in the nearest clear place. Both cards warn of a call that's coming this year.
 
