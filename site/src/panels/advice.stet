@@ -45,6 +45,7 @@ pub fn explain(refusal: Refusal, deal: Deal) -> Text {
       "You're {dollars(missing)} short, and the bank lends only to companies."
     :too_dear(missing) =>
       "Even with all that the bank will lend, {the(buyer)} is {dollars(missing)} short."
+    :sells_to_itself => "Refused: the seller can't be the buyer too."
     :no_deals_left => no_purchases_left
     :game_over => "The game is over."
     :lends_to_itself | :owes_borrower | :more_than_cash | :more_than_owed | :beyond_limit =>
@@ -94,6 +95,6 @@ pub fn explain_iou(refusal: Refusal, town: Town, iou: Iou) -> Text {
       "Even with all that the bank will lend, the {borrower} can repay only {dollars(spare)}."
     :no_deals_left => no_purchases_left
     :game_over => "The game is over."
-    :circular | :too_few(_) | :too_dear(_) => panic("only a deal in shares is refused for that")
+    :circular | :too_few(_) | :too_dear(_) | :sells_to_itself => panic("only a deal in shares is refused for that")
   }
 }

@@ -25,6 +25,7 @@ pub type Refusal =
   | circular
   | too_few(available: Int)
   | too_dear(missing: Int)
+  | sells_to_itself
   | lends_to_itself
   | owes_borrower
   | more_than_cash
@@ -167,7 +168,7 @@ pub fn quote(town: Town, tycoon: Tycoon, deal: Deal) -> Quote {
 }
 
 // This is apart from `quote` since its sums could overflow, and a circle must never get this far.
-fn price_up(town: Town, deal: Deal, pried: Pried?) -> Quote {
+pub fn price_up(town: Town, deal: Deal, pried: Pried?) -> Quote {
   proved require not town.register.closes_a_circle(deal.holder, deal.company)
 
   usual_price = town.price(deal.company)

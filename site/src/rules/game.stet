@@ -1,8 +1,9 @@
 // One game: a town, eight years, and the moves that you've made.
-import ./cast { Company }
+import ./cast { Company, Holder }
 import ./control { answers_to, controls, say }
 import ./deals { Deal, Refusal, buy, may_buy, may_sell, sell, was_bought, was_sold }
 import ./founding { first_year, found_town, last_year, write_almanac }
+import ./inside { may_sell_inside, sell_inside, was_sold_inside }
 import ./ious { Iou }
 import ./lending { lend, may_lend, may_repay, only_lent, repay }
 import ./report { Report }
@@ -19,6 +20,7 @@ pub type Move =
   | end_year
   | lend(Iou)
   | repay(Iou)
+  | sell_inside(deal: Deal, buyer: Holder)
 
 pub type Game {
   pub readonly number: Int,
@@ -29,7 +31,8 @@ pub type Game {
   pub readonly moves: List<Move> = [],
   almanac: List<Weather>,
 }
-  // You have made no more than two purchases since the last year ended, and lending takes one.
+  // You have made no more than two purchases since the last year ended. Lending takes one, and so
+  // does an inside sale.
   claim 0 <= @purchases_left == 2 - purchases_this_year(@moves)
   claim @almanac.size == 8 and @reports.size <= 8
   claim books_balance(@town)
@@ -38,7 +41,8 @@ pub type Game {
 spec fn purchases_this_year(moves: [Move]) -> Int {
   last = moves.last() else return 0
   if last == :end_year { return 0 }
-  purchases_this_year(moves[..moves.size - 1]) + (if last is :buy(_) | :lend(_) { 1 } else { 0 })
+  is_purchase = last is :buy(_) | :lend(_) | :sell_inside(_, _)
+  purchases_this_year(moves[..moves.size - 1]) + (if is_purchase { 1 } else { 0 })
 }
 
 // The rule of moves.
@@ -50,6 +54,8 @@ spec fn Game.allows(self, move: Move) -> Bool {
     :end_year => true
     :lend(iou) => purchases_this_year(@moves) < 2 and may_lend(@town, iou)
     :repay(iou) => may_repay(@town, iou)
+    :sell_inside(deal, buyer) =>
+      purchases_this_year(@moves) < 2 and may_sell_inside(@town, deal, buyer)
   }
 }
 
@@ -124,6 +130,7 @@ pub fn Game.play(edit self, move: Move) {
       :end_year => @is_a_year_after(before)
       :lend(iou) => only_lent(before.town, @town, iou, iou.amount)
       :repay(iou) => only_lent(before.town, @town, iou, -iou.amount)
+      :sell_inside(deal, buyer) => was_sold_inside(before.town, @town, deal, buyer)
     }
   }
 
@@ -188,6 +195,11 @@ pub fn Game.play(edit self, move: Move) {
       @purchases_left -= 1
     }
     :repay(iou) => repay(edit @town, iou)
+    :sell_inside(deal, buyer) => {
+      if @purchases_left == 0 { fail Refusal.no_deals_left }
+      sell_inside(edit @town, deal, buyer)
+      @purchases_left -= 1
+    }
   }
 
   @moves.push(move)

@@ -63,6 +63,7 @@ type Step =
   | wait
   | prop_up(u8, u8, Count)
   | pay_off(u8, Count)
+  | hand_over(u8, u8, Count)
 
 fn move_for(game: Game, step: Step) -> Move? {
   register = game.town.register
@@ -94,6 +95,12 @@ fn move_for(game: Game, step: Step) -> Move? {
       if ious.is_empty() { return none }
       iou = ious[Int(which) % ious.size]
       Move.repay(Iou { ..iou, amount: try Amount.of(iou.amount * percent / 100) })
+    }
+    :hand_over(who, whom, wanted) => {
+      holder = yours[Int(who) % yours.size]
+      company = try game.town.holdings(holder).last()
+      count = min(wanted, game.town.held(holder, company))
+      Move.sell_inside(Deal { holder, company, count }, yours[Int(whom) % yours.size])
     }
   }
 }
@@ -243,7 +250,7 @@ fn fingerprint(number: Int) -> Int {
   digest
 }
 
-// This was recorded before companies could lend.
+// This was recorded before companies could lend, or sell to one another.
 test "forty games with no IOUs play out as they always did" {
   set_time_limit(120s)
   expect List.filled_by(40, number => fingerprint(number)).sum() == 18_715_675_174

@@ -1,17 +1,10 @@
 import ./deals { Deal }
 import ./distress { Sale }
-import ./founding { first_town }
-import ./game { Game, Move }
+import ./game { Game }
 import ./ious { Amount }
 import ./report { News }
-import ./samples { bare_town, give, lends, purchase, repays, set_cash }
+import ./samples { bare_town, give, lends, played, purchase, repays, set_cash }
 import ./year { close_books }
-
-fn played(moves: [Move]) -> Game {
-  var game = Game(first_town)
-  for move in moves { game.play(move) }
-  game
-}
 
 // The Ladder Factory has bought 51 shares of the Dairy, which has lent it `amount`.
 fn propped_up(amount: Amount) -> Game {

@@ -3,7 +3,8 @@ import random
 import ./cast { Company, Holder, Tycoon }
 import ./control { agents }
 import ./deals { Count, Deal }
-import ./game { Move }
+import ./founding { first_town }
+import ./game { Game, Move }
 import ./ious { Amount, Iou }
 import ./town { Payout, Town }
 
@@ -69,6 +70,21 @@ pub fn lends(lender: Company, amount: Amount, borrower: Company) -> Move {
 
 pub fn repays(borrower: Company, amount: Amount, lender: Company) -> Move {
   :repay(Iou { lender: :company(lender), borrower, amount })
+}
+
+pub fn inside_sale(seller: Company, count: Count, company: Company, buyer: Company) -> Move {
+  :sell_inside(Deal { holder: :company(seller), company, count }, :company(buyer))
+}
+
+pub fn played(moves: [Move]) -> Game {
+  var game = Game(first_town)
+  for move in moves { game.play(move) }
+  game
+}
+
+// An opening that leaves the Ladder Factory with two stakes and a heavy loan, in 1923.
+pub fn two_stakes() -> List<Move> {
+  [purchase(:ladders, 61, :dairy), purchase(:ladders, 61, :bakery), :end_year]
 }
 
 fn set_payouts(payout: Payout, companies: [Company]) -> List<Move> {
