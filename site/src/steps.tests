@@ -18,6 +18,18 @@ pub fn buy(tab: BrowserTab, buyer: Company, count: Int, company: Company) {
   tab.click(css("#buy"))
 }
 
+pub fn open_form(tab: BrowserTab, company: Company, side: Str) {
+  pick(tab, company)
+  tab.click(css("[role=tab]", text: side))
+}
+
+// A card's share price, cash or loan, loan limit and IOUs.
+pub fn books(tab: BrowserTab, company: Company) -> List<Text> {
+  pick(tab, company)
+  figures = tab.texts(css(".books > div"))
+  [figures[0], figures[3], figures[4]] + tab.texts(css(".ious li"))
+}
+
 // What the open form says would come of its deal.
 pub fn prospect(tab: BrowserTab) -> Text { tab.texts(css(".prospect > p")).join(" ") }
 

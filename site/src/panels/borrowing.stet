@@ -6,9 +6,8 @@ import ../rules/game { Game }
 import ../rules/ious { Amount, Iou }
 import ../rules/lending { iou_percent }
 import ../rules/outlook { Outlook }
-import ../rules/town { Town }
 import ../words { dollars, name_of, the }
-import ./advice { explain_iou, means, most_to_repay, suggested_amount, suggested_lender }
+import ./advice { explain_iou, means, most_to_repay, purse, suggested_amount, suggested_lender }
 import ./fields { AmountField, HolderField }
 import ./warnings { Verdict }
 
@@ -109,9 +108,4 @@ view Outcome(iou: Iou, after: Game, children: view()) {
     }
   </p>
   <Verdict trials={@outlook.trials}/>
-}
-
-fn purse(town: Town, holder: Holder) -> Text {
-  loan = town.loan(holder)
-  if loan > 0 { "a loan of {dollars(loan)}" } else { "{dollars(town.cash(holder))} in cash" }
 }

@@ -1,24 +1,15 @@
 import test_tabs { BrowserTab, css }
 import ../rules/samples { lends, purchase }
-import ../steps { buy, choose, end_year, load, open_at_rest, open_game, pick, prospect, stories }
+import ../steps {
+  books, buy, choose, end_year, load, open_at_rest, open_form, open_game, pick, prospect, stories,
+}
 
 with test_tabs
-
-fn open_form(tab: BrowserTab, company: Company, side: Str) {
-  pick(tab, company)
-  tab.click(css("[role=tab]", text: side))
-}
 
 fn refusal_of(tab: BrowserTab, typed: Str) -> Text {
   tab.type("Dollars", typed)
   expect tab.is_disabled(css("#iou"))
   prospect(tab)
-}
-
-fn books(tab: BrowserTab, company: Company) -> List<Text> {
-  pick(tab, company)
-  figures = tab.texts(css(".books > div"))
-  [figures[0], figures[3], figures[4]] + tab.texts(css(".ious li"))
 }
 
 test "the Dairy lends to the Ladder Factory, which outlasts a reload and can be undone" {

@@ -97,7 +97,7 @@ view Forms(game: Game) {
           key={@round}
           game={game}
           company={session.selected}
-          on.sell={session.play(:sell(value))}
+          on.sell={session.play(value)}
         />
         :borrow => <BorrowForm
           key={@round}

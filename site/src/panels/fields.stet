@@ -10,11 +10,12 @@ pub view HolderField(
   chosen: Holder,
   on.choose: Holder,
   describe: view(Holder),
+  id: Literal = "holder",
 ) {
   <div class="field">
-    <label for="holder">{label}</label>
+    <label for={id}>{label}</label>
     <select
-      id="holder"
+      id={id}
       value={chosen.seat()}
       on.change={
         if holders.first_where(it => it.seat() == value) is some(holder) { on.choose(holder) }

@@ -1,15 +1,16 @@
-// The form for selling shares to the townsfolk.
+// The form for selling shares, to the townsfolk or to your own side.
 import ../rules/cast { Company, Holder }
 import ../rules/control { agents, majority, votes }
 import ../rules/deals { Count, Deal }
-import ../rules/game { Game }
+import ../rules/game { Game, Move }
 import ../rules/outlook { Outlook }
 import ../rules/report { losses_between }
-import ../words { dollars, list_of, name_of, shares }
+import ../words { dollars, list_of, name_of, shares, the }
+import ./advice { explain, means, purse }
 import ./fields { CountField, HolderField, Preset }
 import ./warnings { Verdict }
 
-pub view SellForm(game: Game, company: Company, on.sell: Deal) {
+pub view SellForm(game: Game, company: Company, on.sell: Move) {
   live sellers = agents(game.town.register, :you).filter(it => game.town.held(it, company) > 0)
 
   if @sellers.is_empty() {
@@ -19,22 +20,54 @@ pub view SellForm(game: Game, company: Company, on.sell: Deal) {
   }
 }
 
-fn after_sale(game: Game, deal: Deal?) -> Game? {
-  game.after(:sell(try deal)) catch _ { return none }
+type Prospect = allowed(move: Move, after: Game) | refused(reason: Text)
+
+fn weigh(game: Game, seller: Holder, buyer: Holder, company: Company, typed: Count?) -> Prospect {
+  miscounted = Prospect.refused("Choose from 1 to {shares(game.town.held(seller, company))}.")
+  count = typed else return miscounted
+  deal = Deal { holder: seller, company, count }
+  move: Move = if buyer == :townsfolk { :sell(deal) } else { :sell_inside(deal, buyer) }
+  after = game.after(move) catch refusal {
+    if refusal is :too_few(_) { return miscounted }
+    return :refused(explain(refusal, Deal { ..deal, holder: buyer }))
+  }
+
+  :allowed(move, after)
 }
 
-view Form(game: Game, company: Company, sellers: [Holder], on.sell: Deal) {
+view Form(game: Game, company: Company, sellers: [Holder], on.sell: Move) {
   var count: Count? = 1
   var seller = sellers[0]
+  var buyer = Holder.townsfolk
+  live buyers = [Holder.townsfolk] + agents(game.town.register, :you).filter(it => it != @seller)
   live held = game.town.held(@seller, company)
   live surplus = Count.of(min(@held, votes(game.town.register, :you, company) - majority))
-  live deal = @count.map(it => Deal { holder: @seller, company, count: it })
-  live after = after_sale(game, @deal)
+  live prospect = weigh(game, @seller, @buyer, company, @count)
 
-  <form class="deal" on.submit={if @deal is some(deal) and @after is not none { on.sell(deal) }}>
-    <HolderField label="Seller" holders={sellers} chosen={@seller} on.choose={@seller = value}>
+  fn choose_seller(holder: Holder) {
+    @seller = holder
+    if @buyer == holder { @buyer = :townsfolk }
+  }
+
+  <form class="deal" on.submit={if @prospect is :allowed(move, _) { on.sell(move) }}>
+    <HolderField label="Seller" holders={sellers} chosen={@seller} on.choose={choose_seller(value)}>
       view describe(holder) {
         "{name_of(holder)}, with {shares(game.town.held(holder, company))}"
+      }
+    </HolderField>
+    <HolderField
+      id="buyer"
+      label="Buyer"
+      holders={@buyers}
+      chosen={@buyer}
+      on.choose={@buyer = value}
+    >
+      view describe(holder) {
+        if holder == :townsfolk {
+          {name_of(holder)}
+        } else {
+          "{name_of(holder)}, {means(game.town, holder)}"
+        }
       }
     </HolderField>
     <CountField count={edit @count}>
@@ -44,13 +77,13 @@ view Form(game: Game, company: Company, sellers: [Holder], on.sell: Deal) {
       }
     </CountField>
     <div class="prospect" role="status">
-      if @after is some(after) {
-        <Outcome before={game} after={after}/>
-      } else {
-        <p class="refusal">"Choose from 1 to {shares(@held)}."</p>
+      match @prospect {
+        :allowed(:sell(_), after) => <Outcome before={game} after={after}/>
+        :allowed(_, after) => <InsideOutcome seller={@seller} buyer={@buyer} after={after}/>
+        :refused(reason) => <p class="refusal">{reason}</p>
       }
     </div>
-    if @after is some(after) {
+    if @prospect is :allowed(_, after) {
       <button id="sell" class="primary">
         "Sell for {dollars(after.town.cash(@seller) - game.town.cash(@seller))}"
       </button>
@@ -68,6 +101,14 @@ view Outcome(before: Game, after: Game) {
     if not @lost.is_empty() {
       <b class="refusal">"You'd lose control of {list_of(@lost)}."</b>
     }
+  </p>
+  <Verdict trials={Outlook(after).trials}/>
+}
+
+view InsideOutcome(seller: Holder, buyer: Holder, after: Game) {
+  <p>
+    "This would leave {the(seller)} with {purse(after.town, seller)}, and {the(buyer)} with "
+    "{purse(after.town, buyer)}. It takes a purchase."
   </p>
   <Verdict trials={Outlook(after).trials}/>
 }
