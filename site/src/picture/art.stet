@@ -10,6 +10,9 @@ pub fn bulk(company: Company) -> F64 { 0.82 + F64(company.works) / 130_000.0 }
 
 pub fn roof_height(company: Company) -> F64 { art_of(company).roof * bulk(company) }
 
+// No wall or chimney rises above this.
+pub fn chimney_height(company: Company) -> F64 { 45.0 * bulk(company) }
+
 pub fn art_of(company: Company) -> Art {
   match company {
     :ladders => Art {

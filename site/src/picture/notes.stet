@@ -6,7 +6,7 @@ import ../rules/town { Town }
 import ../words { dollars, the }
 import ./layout { Frame, Layout, Spot, tycoon_height }
 import ./motion { Body, at_rest }
-import ./rigging { tag_height, top_of }
+import ./rigging { along, tag_height, top_of }
 
 const note_width = 56.0
 const note_height = 28.0
@@ -52,17 +52,13 @@ fn obstacles(layout: Layout, frame: Frame) -> List<Area> {
   bodies = at_rest(layout)
   for rung in layout.rungs {
     (foot, top) = (top_of(rung.support, bodies), layout.spots[Holder.company(rung.company).seat()])
-    taken.push(area(along(foot, top, tag_height(frame)), -28.0, -8.0, -6.0, 8.0))
+    taken.push(area(along(foot, top, tag_height(frame, layout, rung)), -28.0, -8.0, -6.0, 8.0))
     for step in 1..6 {
       taken.push(area(along(foot, top, F64(step) / 6.0), -6.0, -6.0, 6.0, 6.0))
     }
   }
 
   taken
-}
-
-fn along(from: Spot, to: Spot, part: F64) -> Spot {
-  Spot { ..to, x: from.x + (to.x - from.x) * part, y: from.y + (to.y - from.y) * part }
 }
 
 // A cord is tied to the middle of a building or a tycoon.

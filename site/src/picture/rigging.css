@@ -2,6 +2,7 @@
 .rails { stroke-width: 2.4; stroke-linecap: round }
 .rungs { stroke-width: 10; stroke-dasharray: 1.8 5.2 }
 
+.tag { pointer-events: none }
 .tag text {
   font-size: 11px;
   font-weight: 700;

@@ -3,9 +3,9 @@
 import math { pi }
 import ../rules/cast { Company, Holder }
 import ../rules/town { Town }
-import ./art { roof_height }
-import ./layout { Frame, Layout, Spot, tycoon_height }
-import ./motion { Body }
+import ./art { chimney_height, roof_height }
+import ./layout { Frame, Layout, Rung, Spot, tycoon_height }
+import ./motion { Body, at_rest }
 
 // Where a ladder stands on a holder, which is on a building's roof or in a tycoon's hands.
 pub fn top_of(holder: Holder, bodies: [Body]) -> Spot {
@@ -15,28 +15,37 @@ pub fn top_of(holder: Holder, bodies: [Body]) -> Spot {
   Spot { ..spot, x: spot.x + height * (tilt * pi / 180.0).sin(), y: spot.y - height }
 }
 
-// How far up a ladder its number of shares is written.
-pub fn tag_height(frame: Frame) -> F64 {
-  if frame.has_side_signs() { 0.5 } else { 0.25 }
+pub fn along(from: Spot, to: Spot, part: F64) -> Spot {
+  Spot { ..to, x: from.x + (to.x - from.x) * part, y: from.y + (to.y - from.y) * part }
 }
 
-pub view Ladders(frame: Frame, town: Town, layout: Layout, bodies: [Body], is_payday: Bool) {
+// A share count and its pale edge reach this far above and below their middle.
+const tag_reach = 5.5
+
+// How far up a ladder its number of shares is written, which is always above the chimneys below.
+pub fn tag_height(frame: Frame, layout: Layout, rung: Rung) -> F64 {
+  usual = if frame.has_side_signs() { 0.5 } else { 0.25 }
+  :company(below) = rung.support else return usual
+  foot = top_of(rung.support, at_rest(layout))
+  top = layout.spots[Holder.company(rung.company).seat()]
+  clearance = (chimney_height(below) - roof_height(below) + tag_reach) * foot.scale
+  max(usual, clearance / (foot.y - top.y))
+}
+
+pub view Ladders(town: Town, layout: Layout, bodies: [Body], is_payday: Bool) {
   for rung in layout.rungs {
     <g class="ladder" data-from={rung.support.seat()} data-to={rung.company.name}>
       <Ladder
         foot={top_of(rung.support, bodies)}
         top={bodies[Holder.company(rung.company).seat()].spot}
-        shares={town.held(rung.support, rung.company)}
-        tag_at={tag_height(frame)}
         is_paying={is_payday and town.dividend(rung.company) > 0}
       />
     </g>
   }
 }
 
-// It's drawn lying along the x axis, and then turned to reach from `foot` to `top`. `tag_at` is how
-// far up it the number of shares is written.
-view Ladder(foot: Spot, top: Spot, shares: Int, tag_at: F64, is_paying: Bool) {
+// It's drawn lying along the x axis, and then turned to reach from `foot` to `top`.
+view Ladder(foot: Spot, top: Spot, is_paying: Bool) {
   live across = top.x - foot.x
   live up = top.y - foot.y
   live length = (@across.hypot(@up) / top.scale).round()
@@ -49,12 +58,22 @@ view Ladder(foot: Spot, top: Spot, shares: Int, tag_at: F64, is_paying: Bool) {
       <path class="coins" d="M0 0H{@length}"/>
     }
   </g>
-  <g
-    class="tag"
-    transform="translate({foot.x + @across * tag_at} {foot.y + @up * tag_at}) scale({top.scale})"
-  >
-    <text x="-17" y="4">"{shares}"</text>
-  </g>
+}
+
+// Each ladder's number of shares. These are drawn last, so that nothing can hide them.
+pub view Tags(frame: Frame, town: Town, layout: Layout, bodies: [Body]) {
+  for rung in layout.rungs {
+    height = tag_height(frame, layout, rung)
+    top = bodies[Holder.company(rung.company).seat()].spot
+    spot = along(top_of(rung.support, bodies), top, height)
+    <g
+      class="tag"
+      data-to={rung.company.name}
+      transform="translate({spot.x} {spot.y}) scale({spot.scale})"
+    >
+      <text x="-17" y="4">"{town.held(rung.support, rung.company)}"</text>
+    </g>
+  }
 }
 
 data Stake { holder: Holder, company: Company }

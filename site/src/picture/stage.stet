@@ -10,7 +10,7 @@ import ./layout { Layout }
 import ./lens { Lens }
 import ./motion { Body, at_rest, blown, sways }
 import ./notes { Notes }
-import ./rigging { Ladders, Threads }
+import ./rigging { Ladders, Tags, Threads }
 import ./scenery { Scenery, VacantLot }
 
 // What's going on in the town, apart from who holds what. `dawn` is the morning after the crash.
@@ -58,13 +58,7 @@ pub view Stage(
       for rung in @layout.rungs { <VacantLot frame={@frame} company={rung.company}/> }
       <Threads town={town} layout={@layout} bodies={@bodies} selected={selected}/>
       <Notes frame={@frame} town={town} layout={@layout} bodies={@bodies}/>
-      <Ladders
-        frame={@frame}
-        town={town}
-        layout={@layout}
-        bodies={@bodies}
-        is_payday={mood == :payday}
-      />
+      <Ladders town={town} layout={@layout} bodies={@bodies} is_payday={mood == :payday}/>
       for tycoon in Tycoon.all {
         <g class="camp-{tycoon.name}" transform={placement(@bodies[Holder.tycoon(tycoon).seat()])}>
           <Figure tycoon={tycoon} is_holding={@layout.rungs.any(it => it.master == tycoon)}/>
@@ -95,6 +89,7 @@ pub view Stage(
           />
         </g>
       }
+      <Tags frame={@frame} town={town} layout={@layout} bodies={@bodies}/>
     </svg>
     children()
   </div>

@@ -43,7 +43,7 @@ test "a ladder joins a company to its support, and a thread joins it to any othe
   buy(tab, :ladders, 53, :pickles)
   expect tab.attribute(css(".ladder[data-to=pickles]"), "data-from")
     == "{Holder.company(:ladders).seat()}"
-  expect tab.texts(css(".ladder[data-to=pickles] .tag")) == ["53"]
+  expect tab.texts(css(".tag[data-to=pickles]")) == ["53"]
   expect tab.attribute(css(".thread[data-to=pickles]"), "data-from")
     == "{Holder.company(:foundry).seat()}"
   expect tab.count(css(".thread")) == 1 and tab.count(css(".ladder")) == 5
@@ -120,6 +120,28 @@ test "no sign covers a warning triangle, in any year" {
       expect is_inside(triangle, picture) and not others.any(it => it.overlaps(triangle))
     }
   }
+}
+
+test "the count under the Tramway is clear of the Power Station's chimney" {
+  (width, height) = each((1280, 800), (1366, 720), (390, 800))
+  tab = open_at_rest(width, height)
+  load(tab, [
+    purchase(:ladders, 51, :power),
+    purchase(:power, 61, :tramway),
+    :end_year,
+    purchase(:tramway, 51, :cinema),
+    purchase(:cinema, 51, :brewery),
+  ])
+
+  expect tab.texts(css(".tag[data-to=tramway]")) == ["61"]
+
+  // Digits fill only the middle of their line, since they have no accents or tails.
+  line = tab.bounding_box(css(".tag[data-to=tramway] text"))
+  digits = BoundingBox { ..line, y: line.y + line.height / 6.0, height: line.height * 2.0 / 3.0 }
+  expect not tab.bounding_boxes(css(".walls, .plank, .sign rect")).any(it => it.overlaps(digits))
+
+  // No building is drawn after a count, so not even a pennant can hide one.
+  expect tab.count(css(".company ~ .tag")) == 9 and tab.count(css(".tag ~ .company")) == 0
 }
 
 fn expect_readable(tab: BrowserTab) {
