@@ -46,7 +46,7 @@ pub view Help(on.close) {
       <Rule title="Buying">
         "You get two purchases a year, made by you or by any of your companies. A share costs a "
         "hundredth of the company's works, cash, holdings and what it's owed, less its loan and IOUs. "
-        "You can sell at any time."
+        "You can sell to the townsfolk at any time."
       </Rule>
       <Rule title="Loans">
         "A company borrows what it lacks, at {interest_percent}%, up to half of the value of its works and "
@@ -79,6 +79,12 @@ pub view Help(on.close) {
         "{iou_percent}%. If you no longer control both sides, it's called: the borrower pays it all, even beyond "
         "its loan limit, which can force a sale. Control that's lost in a forced sale brings the call a year "
         "later, unless you win it back. A company that still owes an IOU pays no dividend."
+      </Rule>
+      <Rule title="Selling to your side">
+        "To move a stake to another rung, sell it to yourself or to a company that you control, so long as that "
+        "makes no circle. It takes a purchase. The buyer pays the usual price, never a raid's: a company borrows "
+        "what it lacks, within its limit with the new shares counted, and you need the cash. The money pays off "
+        "the seller's loan first. No share price or IOU changes, and your rivals never do it."
       </Rule>
     </dl>
     <p class="advice">

@@ -17,7 +17,7 @@ test "the rules open and close, and leave a half-filled form alone" {
   tab = open_game()
   tab.type("Shares", "7")
   tab.click("How to play")
-  expect tab.count(css(".help dt")) == 8
+  expect tab.count(css(".help dt")) == 9
   tab.press("escape")
   expect tab.count(css(".help dt")) == 0 and tab.value("Shares") == "7"
 }
@@ -34,7 +34,15 @@ test "the rules say where a forced sale stops" {
 test "the rules say what an IOU costs, and when it's called" {
   tab = open_game()
   tab.click("How to play")
-  expect tab.texts(css(".help dt"))[6..] == ["IOUs", "Interest and calls"]
+  expect tab.texts(css(".help dt"))[6..8] == ["IOUs", "Interest and calls"]
   expect tab.texts(css(".help dd"))[7]
     .contains("an IOU pays its lender 5%. If you no longer control both sides, it's called")
+}
+
+test "the rules say what it costs to sell to your own side" {
+  tab = open_game()
+  tab.click("How to play")
+  expect tab.texts(css(".help dt"))[8] == "Selling to your side"
+  expect tab.texts(css(".help dd"))[8]
+    .contains("It takes a purchase. The buyer pays the usual price")
 }
