@@ -100,6 +100,7 @@ pub fn explain_iou(refusal: Refusal, town: Town, iou: Iou) -> Text {
       "Even with all that the bank will lend, the {borrower} can repay only {dollars(spare)}."
     :no_deals_left => no_purchases_left
     :game_over => "The game is over."
-    :circular | :too_few(_) | :too_dear(_) | :sells_to_itself => panic("only a deal in shares is refused for that")
+    :circular | :too_few(_) | :too_dear(_) | :sells_to_itself =>
+      panic("only a deal in shares is refused for that")
   }
 }

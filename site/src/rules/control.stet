@@ -11,7 +11,7 @@ pub spec fn say(register: Register, tycoon: Tycoon, company: Company) -> Int {
 }
 
 // The same, but counting only the first `counted` companies as its holders.
-spec fn say_among(register: Register, tycoon: Tycoon, company: Company, counted: Int) -> Int {
+pub spec fn say_among(register: Register, tycoon: Tycoon, company: Company, counted: Int) -> Int {
   require 0 <= counted <= company_count
   claim 0 <= result <= 100 * (counted + 1)
   decreases (register.height(company), counted)

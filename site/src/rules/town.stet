@@ -85,7 +85,7 @@ pub spec fn share_value(town: Town, company: Company) -> Int {
 }
 
 // The value of a company's works, and of its shares in the first `counted` companies.
-spec fn assets_among(town: Town, company: Company, counted: Int) -> Int {
+pub spec fn assets_among(town: Town, company: Company, counted: Int) -> Int {
   require 0 <= counted <= company_count
   claim result >= 0
   decreases (town.register.room_above(company), counted)
