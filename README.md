@@ -37,7 +37,8 @@ been tried only in Chromium.
   ledger, to see its card as it stands on New Year's Day 1930, with no moves and no warnings. "Back
   to the reckoning" then has the focus, so one click or Enter brings the reckoning back.
 
-"How to play", on the page, has the rules for prices, loans, dividends, raids and IOUs.
+"How to play", on the page, has the rules for prices, loans, dividends, raids, IOUs and selling to
+your own side.
 
 ## Selling to your own side
 
@@ -103,11 +104,13 @@ carry these rules to every move, whether it comes from the page or from a saved 
 | A share costs a hundredth of the company's works, holdings, cash and what it's owed, less its loan and what it owes, down to a floor. A company's loan limit is half of its works and holdings, with no IOUs counted. | town.stet |
 | A purchase is accepted just when the buyer is the tycoon or a company that they control, it makes no circle, the shares can be had, and the buyer has or can borrow the price. It moves just those shares, and pays each seller for theirs. | deals.stet |
 | In a raid, every share costs half as much again. Once the townsfolk's are gone, it takes at most ten more, from one holder who isn't on the raider's side. A tycoon who has two companies loses none in their own name, though their companies can. | deals.stet |
-| A sale is accepted just when the seller is the tycoon or a company that they control, and has the shares. It moves just those, at the usual price. | deals.stet |
+| A sale to the townsfolk is accepted just when the seller is the tycoon or a company that they control, and has the shares. It moves just those, at the usual price. | deals.stet |
+| A sale to your own side is accepted just when the seller and the buyer are two of you and the companies that you control, the seller has the shares, it makes no circle, and the buyer has or can borrow the usual price. It moves just those shares and that price between the two. | inside.stet |
+| Such a sale changes no share price, and leaves your votes in every company as they were. The buyer ends within its loan limit, and no other company has less room under its own. | inside.stet |
 | Lending is accepted just when the lender is you or a company that you control, the borrower is another that you control and that the lender doesn't owe, and the lender has the cash. Repaying is accepted just when you control the borrower, it owes that much, and it has or can borrow the money. | lending.stet |
 | Lending or repaying moves just that amount between the two, and changes their one IOU by as much. It changes no share price, loan limit or vote. No purchase, sale or dividend setting touches an IOU. | lending.stet, ious.stet, deals.stet, game.stet |
 | Each IOU pays its lender 5%, rounded down, which counts in both companies' profits. It's then called just when its lender or its borrower is a company that you don't control, and every dollar of it goes from the borrower to the lender. | lending.stet |
-| You can set a company's dividend just when you control it, and that changes nothing else. You get two purchases a year, for eight years. Lending takes one, and repaying doesn't. A refused move changes nothing. | game.stet |
+| You can set a company's dividend just when you control it, and that changes nothing else. You get two purchases a year, for eight years. Lending takes one, and so does a sale to your own side. Repaying and selling to the townsfolk don't. A refused move changes nothing. | game.stet |
 | A circular purchase comes back as a refusal. The circle is given as the reason, unless the buyer isn't yours, you have no purchases left, or the game is over. | game.stet |
 | A year's end is the rivals' bids, and then the closing of the books. A bid does nothing, or is a lawful purchase by the announced buyer in the announced company, at the cost that the news gives. The other boards don't touch the dividend of a company that you still control. | report.stet |
 | Each company trades and pays 7% on its loan, then come the IOUs' interest and calls, and then each settles up once, after all those that it holds. One that still owes an IOU pays no dividend. If it's short of cash at its turn, it pays no dividend and makes a forced sale. If it isn't, it sells nothing, and its dividend pays every share alike and doesn't leave it short. | year.stet |
@@ -134,7 +137,7 @@ These are only tested:
 - How much each dividend policy pays, which policy the other boards choose, and the weather's numbers.
 - The rest of the Gazette's news: who was raided, which IOUs were called, who sold what, who lost
   control, and your dividends.
-- That a game with no IOUs plays as it did before there were any.
+- That a game with no IOUs and no sales to your own side plays as it did before there were any.
 - How much of a company you own, which holder a raid picks, and that a stake of 61 survives a raid.
 - Which bids the rivals choose, that they go through unless they're foiled, and the warnings of them
   and of calls.
@@ -145,13 +148,14 @@ These are only tested:
 - That the reckoning shows first, and that the first town's buttons lead to no. 12.
 - That signs are whole and readable, and that signs, warning triangles and IOUs' notes keep clear of
   one another, which is measured in Chromium with the fonts that it has.
+- That no building hides a share count.
 - All that the page shows, and that its controls make the moves that they name. Page tests read the
   figures and the drawing back against answers that were worked out separately, and one plays a whole
   winning game.
 
-Control, ownership, circles and the closing of the books are also compared with slow models, on
-generated holdings, and the last with generated IOUs too. Two tests pin 42 whole games with no IOUs,
-to show up a change that would alter saved ones.
+Control, ownership, circles, sales to your own side and the closing of the books are also compared
+with slow models, on generated holdings, and the last two with generated IOUs too. Two tests pin 42
+whole games with no IOUs or such sales, to show up a change that would alter saved ones.
 
 ## What was decided where the brief is silent
 
@@ -163,6 +167,8 @@ to show up a change that would alter saved ones.
   next year's end. Nobody goes bankrupt, and a share is never worth less than a fifth of its part of
   the works in a fair year.
 - Even one share makes a circle, whether or not it would give control.
+- "Sell shares" lists every buyer on your side, even one that would make a circle, and then says why
+  that's refused. If you make the chosen buyer the seller, the buyer goes back to the townsfolk.
 - Only a direct debt stops a company from lending, so three companies may owe one another in a ring.
   A lender that you've lost can still be repaid, until the IOU is called.
 - The other boards choose their dividends straight after the bids, so they go by the loan as it was
@@ -173,14 +179,17 @@ to show up a change that would alter saved ones.
   at 390 px the signs' lettering is at least 8 px, and at rest no sign covers another or a share
   count. A town that's more than five buildings wide shrinks to fit.
 - At rest, no sign covers a red warning triangle, which sits on its building's left edge.
-- At rest, no building hides any of a ladder's share count.
+- At rest, no building hides any of a ladder's share count. It's written above the chimneys that its
+  ladder stands among, and in front of a rival's pennant.
 - An IOU is drawn as a blue note on a cord, whose arrows run from the lender to the borrower. The
   note hangs in the nearest clear place. Both cards warn of a call that's coming this year.
 
 ## The code
 
 In site/src/, session.stet holds the state, picture/ draws the diagram, and panels/ has the rest of
-the page. A saved game is a town's number and a list of moves, which are played again on loading.
+the page. The code calls a sale to your own side an "inside sale".
+
+A saved game is a town's number and a list of moves, which are played again on loading.
 So a change to the rules or their numbers changes saved games too. If one of a game's moves is no
 longer allowed, the game stops there without a word, and the next move drops the rest.
 
