@@ -101,27 +101,28 @@ carry these rules to every move, whether it comes from the page or from a saved 
 | Each company has exactly a hundred shares, and nobody holds fewer than none. | register.stet |
 | No company ever owns a piece of itself, through a chain of any length. | register.stet |
 | A tycoon controls a company just when they and the companies that they control hold at least fifty-one of its shares. Two tycoons never both do. | control.stet |
-| A share costs a hundredth of the company's works, holdings, cash and what it's owed, less its loan and what it owes, down to a floor. A company's loan limit is half of its works and holdings, with no IOUs counted. | town.stet |
+| A share costs a hundredth of the company's works, holdings, cash and what it's owed, less its loan and what it owes. It never costs less than a fifth of its part of the works in a fair year. A company's loan limit is half of its works and holdings, with no IOUs counted. | town.stet |
 | A purchase is accepted just when the buyer is the tycoon or a company that they control, it makes no circle, the shares can be had, and the buyer has or can borrow the price. It moves just those shares, and pays each seller for theirs. | deals.stet |
 | In a raid, every share costs half as much again. Once the townsfolk's are gone, it takes at most ten more, from one holder who isn't on the raider's side. A tycoon who has two companies loses none in their own name, though their companies can. | deals.stet |
 | A sale to the townsfolk is accepted just when the seller is the tycoon or a company that they control, and has the shares. It moves just those, at the usual price. | deals.stet |
 | A sale to your own side is accepted just when the seller and the buyer are two of you and the companies that you control, the seller has the shares, it makes no circle, and the buyer has or can borrow the usual price. It moves just those shares and that price between the two. | inside.stet |
-| Such a sale changes no share price, and leaves your votes in every company as they were. The buyer ends within its loan limit, and no other company has less room under its own. | inside.stet |
+| A sale to your own side changes no share price, and leaves your votes in every company as they were. The buyer ends within its loan limit, and no other company has less room under its own. | inside.stet |
 | Lending is accepted just when the lender is you or a company that you control, the borrower is another that you control and that the lender doesn't owe, and the lender has the cash. Repaying is accepted just when you control the borrower, it owes that much, and it has or can borrow the money. | lending.stet |
 | Lending or repaying moves just that amount between the two, and changes their one IOU by as much. It changes no share price, loan limit or vote. No purchase, sale or dividend setting touches an IOU. | lending.stet, ious.stet, deals.stet, game.stet |
 | Each IOU pays its lender 5%, rounded down, which counts in both companies' profits. It's then called just when its lender or its borrower is a company that you don't control, and every dollar of it goes from the borrower to the lender. | lending.stet |
 | You can set a company's dividend just when you control it, and that changes nothing else. You get two purchases a year, for eight years. Lending takes one, and so does a sale to your own side. Repaying and selling to the townsfolk don't. A refused move changes nothing. | game.stet |
-| A circular purchase comes back as a refusal. The circle is given as the reason, unless the buyer isn't yours, you have no purchases left, or the game is over. | game.stet |
+| A purchase that would make a circle is refused. The circle is given as the reason, unless the buyer isn't yours, you have no purchases left, or the game is over. | game.stet |
 | A year's end is the rivals' bids, and then the closing of the books. A bid does nothing, or is a lawful purchase by the announced buyer in the announced company, at the cost that the news gives. The other boards don't touch the dividend of a company that you still control. | report.stet |
-| Each company trades and pays 7% on its loan, then come the IOUs' interest and calls, and then each settles up once, after all those that it holds. One that still owes an IOU pays no dividend. If it's short of cash at its turn, it pays no dividend and makes a forced sale. If it isn't, it sells nothing, and its dividend pays every share alike and doesn't leave it short. | year.stet |
-| A forced sale takes no share of a holding while any is left of a less profitable one, or of a smaller company that ties. It fetches four fifths of the price, and stops just when the shortfall is raised or nothing is left. | distress.stet |
+| Closing the books has three steps. Each company trades and pays 7% on its loan. Then IOUs pay interest, and those that are due are called. Then each company settles up once, after all the companies that it holds shares in. | year.stet |
+| A company that's short of cash when it settles up makes a forced sale, and pays no dividend. Any other sells nothing, and its dividend pays every share alike and doesn't leave it short. One that still owes an IOU pays no dividend. | year.stet |
+| A forced sale sells all of the least profitable holding before any of the next. Of two that tie, the smaller company goes first. The sale fetches four fifths of the price, and stops just when the shortfall is raised or nothing is left. | distress.stet |
 | Closing the books takes no money or shares from a tycoon's own name. A company may end the year over its limit, but only if it has sold something or has nothing to sell. | harm.stet |
-| Closing the books makes no IOU, and leaves each one whole or gone. None goes while both sides are yours, and your cash and what you're owed never add up to less than before. | harm.stet |
+| Closing the books makes no IOU, and never pays off just part of one. It leaves an IOU alone if both sides are still yours after the bids. Your cash and what you're owed never add up to less than before. | harm.stet |
 | In every game, each dollar that someone gains comes from someone else, and no tycoon is in debt. The townsfolk are also the bank and the customers, and their money never runs out. | game.stet |
-| Every move ends, and none panics, apart from the cases below. | game.stet |
-| The page goes back a year, starts a town again or leaves one only after you've said yes. Only those, a move and Undo write the saved game. | ../app.stet |
+| No move hangs or panics (stops with an error), apart from the cases under "Where the proofs stop". | game.stet |
+| The page goes back a year, starts a town again or leaves one only after you've said yes. Only those, a move and Undo write the saved game. Undo doesn't ask, and it's only tested that it can't reach into an earlier year. | ../app.stet |
 | Selecting a company doesn't write the saved game, and nor does anything on a finished game's card. | ../session.stet, ../panels/desk.stet |
-| The figure that a card is given for a loan over its limit is the loan less the limit, and there's none at or under the limit. | ../panels/company.stet |
+| A loan counts as over its limit just when it's more than the limit, and by the difference. That the card shows this is only tested. | ../panels/company.stet |
 
 Where the proofs stop:
 
@@ -138,6 +139,7 @@ These are only tested:
 - The rest of the Gazette's news: who was raided, which IOUs were called, who sold what, who lost
   control, and your dividends.
 - That a game with no IOUs and no sales to your own side plays as it did before there were any.
+- The reasons and amounts that a refusal gives, apart from the circle in a purchase.
 - How much of a company you own, which holder a raid picks, and that a stake of 61 survives a raid.
 - Which bids the rivals choose, that they go through unless they're foiled, and the warnings of them
   and of calls.
