@@ -26,7 +26,8 @@ been tried only in Chromium.
 - **A loan that's over its limit** is noted on the company's card, whoever controls it: by how much,
   and, until the game is over, that the bank will look again at the year's end.
 - **Watch the rivals.** Each announces a bid under the picture, and makes it when you end the year.
-- **Shake the ladder** to rehearse a slump or the crash. It changes nothing.
+- **Shake the ladder** to rehearse any year that has a forecast. It changes nothing, and the rules
+  are under "Forecasts" below.
 - **Undo** takes back this year's moves, and a past year at the top of the page takes you back to
   it. The page asks before it goes back, starts a town again or leaves one.
 - **The game is saved in the browser,** and every tab plays the same one. A move in another tab
@@ -40,6 +41,25 @@ been tried only in Chromium.
 "How to play", on the page, has the rules for prices, loans, dividends, raids, IOUs and selling to
 your own side.
 
+## Forecasts
+
+A forecast says how many of your companies you'd keep if you ended the year now, in one kind of
+weather. It's red if you'd lose any. The strip under the picture has them for the town as it stands,
+and each form has them for the town as its deal would leave it.
+
+- **Each bad year that's still to come** has one: the slump until it has happened, and the crash.
+- **Before 1929, a fair year or a boom** has one too, just when it would leave you fewer of your
+  companies than every one of those bad years. That can happen because the weather decides which
+  holding is the least profitable, and so which is sold first.
+- **They give no hint of the weather that's really coming.** They're in a fixed order, from a boom
+  to the crash, and a fair year or a boom is shown even in a year that can't be one.
+- **A company's card says what it would be forced to sell** in a fair year or a boom that's shown,
+  and in the first bad year that would force it to. Its building then has a red triangle.
+
+This always holds:
+
+- Ending a year never leaves you fewer of the companies that you had than the worst forecast said.
+
 ## Selling to your own side
 
 - **The buyer** in "Sell shares" starts at the townsfolk, and a sale to them takes no purchase. The
@@ -51,8 +71,8 @@ your own side.
   new shares counted, and you need the cash. The money pays off the seller's loan first. IOUs stay as
   they are.
 - **It takes one of the year's two purchases.** Rivals never do it.
-- **The form says beforehand** what cash or loan each side would have and what you'd keep in a bad
-  year, or why the sale is refused.
+- **The form says beforehand** what cash or loan each side would have and its forecasts of what
+  you'd keep, or why the sale is refused.
 
 These always hold:
 
