@@ -4,8 +4,9 @@ import ../rules/control { agents, directs, empire }
 import ../rules/deals { Deal }
 import ../rules/game { Game }
 import ../rules/report { Report }
+import ../rules/samples { fair_weather_trap }
 import ../rules/town { Town }
-import ../steps { buy, end_year, open_game, pick, stories, yours }
+import ../steps { buy, end_year, load, open_game, pick, stories, yours }
 
 with test_tabs
 
@@ -73,6 +74,16 @@ test "a larger dividend from above steadies the rung below" {
   tab.click("Strip it")
   expect tab.texts(css(".trials button")) == ["Slump: 2 of 2", "Crash: 2 of 2"]
   expect tab.count(css("[data-company=ladders] .shaky")) == 0
+}
+
+test "a fair year that would cost you more than the crash has a forecast, in red" {
+  tab = open_game()
+  load(tab, fair_weather_trap())
+  expect yours(tab) == ["Ladder Factory", "Bakery"]
+  expect tab.texts(css(".trials button")) == ["Fair year: 1 of 2", "Crash: 2 of 2"]
+  expect tab.texts(css(".trials .alarm")) == ["Fair year: 1 of 2"]
+  end_year(tab)
+  expect yours(tab) == ["Ladder Factory"]
 }
 
 test "with only one company, even your own shares are in danger, until you get a second" {

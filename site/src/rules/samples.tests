@@ -87,6 +87,14 @@ pub fn two_stakes() -> List<Move> {
   [purchase(:ladders, 61, :dairy), purchase(:ladders, 61, :bakery), :end_year]
 }
 
+// In 1925, a fair year would make the Ladder Factory sell the Bakery, and the crash wouldn't.
+pub fn fair_weather_trap() -> List<Move> {
+  [
+    purchase(:ladders, 51, :laundry), purchase(:laundry, 51, :hotel), :end_year,
+    purchase(:ladders, 51, :brewery), :end_year, purchase(:ladders, 61, :bakery), :end_year,
+  ]
+}
+
 fn set_payouts(payout: Payout, companies: [Company]) -> List<Move> {
   companies.map(company => Move.set_payout(company, payout))
 }
