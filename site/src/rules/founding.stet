@@ -49,7 +49,7 @@ fn grant(edit town: Town, holder: Holder, company: Company) {
 
 // The weather of each year, from the first to the last.
 pub fn write_almanac(number: Int) -> List<Weather> {
-  claim result.size == 8
+  claim result.size == 8 and result[7] == :crash
 
   var dice = random.stream(number, 1), almanac = List<Weather>()
   slump_year = dice.between(earliest_slump, latest_slump)

@@ -34,7 +34,7 @@ pub type Game {
   // You have made no more than two purchases since the last year ended. Lending takes one, and so
   // does an inside sale.
   claim 0 <= @purchases_left == 2 - purchases_this_year(@moves)
-  claim @almanac.size == 8 and @reports.size <= 8
+  claim @almanac.size == 8 and @almanac[7] == :crash and @reports.size <= 8
   claim books_balance(@town)
   claim every plan in @plans { plan.tycoon != :you }
 
@@ -59,7 +59,8 @@ spec fn Game.allows(self, move: Move) -> Bool {
   }
 }
 
-// One more year has been played out by the rule, in the weather that the almanac had for it.
+// One more year has been played out by the rule, in the weather that the almanac had for it, and
+// just as a rehearsal of that weather would have it.
 spec fn Game.is_a_year_after(self, before: Game) -> Bool {
   years = before.reports.size
   years < 8
@@ -67,6 +68,7 @@ spec fn Game.is_a_year_after(self, before: Game) -> Bool {
     and identical(@reports[..years], before.reports[..])
     and @reports[years].follows(before.town, before.plans)
     and @reports[years].weather == before.almanac[years]
+    and identical(@reports[years], before.rehearse(before.almanac[years]))
     and identical(@town, @reports[years].town)
     and @number == before.number
     and @almanac == before.almanac
@@ -209,6 +211,7 @@ pub fn Game.play(edit self, move: Move) {
 pub fn Game.after(self, move: Move) -> Game {
   claim succeeds == @allows(move)
   claim if succeeds { result.number == @number and result.moves == @moves + [move] }
+  claim if succeeds and move == :end_year { result.is_a_year_after(self) }
 
   var next = copy self
   next.play(move)

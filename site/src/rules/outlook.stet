@@ -1,11 +1,12 @@
 // What's coming, if you end the year as things stand. It's all read from rehearsals of the real
 // thing.
 import ./cast { Company, Tycoon }
-import ./control { controls, empire }
+import ./control { controls, empire, say }
 import ./game { Game }
 import ./ious { Iou }
 import ./report { Item, News, Report }
 import ./rivals { Plan }
+import ./town { Town }
 import ./weather { Weather }
 
 // A rival's plan, and what would come of it. `you_have_second` is whether you have a second company
@@ -17,7 +18,20 @@ pub data Trial { key weather: Weather, report: Report, kept: Int, at_stake: Int 
 
 pub data Outlook { bids: List<Bid> = [], trials: List<Trial> = [] }
 
+// How many of the companies that were yours `before` are still yours `after`.
+spec fn still_yours(before: Town, after: Town) -> Int {
+  Company.all
+    .filter(company => say(before.register, :you, company) >= 51)
+    .count(company => say(after.register, :you, company) >= 51)
+}
+
 pub fn Outlook.new(game: Game) -> Outlook {
+  // Ending a year never leaves you fewer of the companies that you had than the worst forecast
+  // said.
+  claim if game.after(:end_year) returns next {
+    any trial in result.trials { trial.kept <= still_yours(game.town, next.town) }
+  }
+
   trials = game.threats().map(weather => Trial(game, weather))
   first = trials.first() else return Outlook {}
 
