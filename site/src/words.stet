@@ -41,8 +41,11 @@ pub fn list_of(companies: [Company]) -> Text {
   "{names[..names.size - 1].join(", ")} and {names[names.size - 1]}"
 }
 
-pub fn bad_year(weather: Weather) -> Str {
-  if weather == :crash { "the crash" } else { "a slump" }
+pub table kind_of_year(weather: Weather) -> Str {
+  :boom  => "a boom"
+  :fair  => "a fair year"
+  :slump => "a slump"
+  :crash => "the crash"
 }
 
 pub table owns(tycoon: Tycoon) -> Str {

@@ -3,7 +3,7 @@ import widgets/tabs
 import ../rules/control { controls }
 import ../rules/game { Game }
 import ../session
-import ../words { bad_year }
+import ../words { kind_of_year }
 import ./borrowing { BorrowForm, RepayForm }
 import ./buying { BuyForm }
 import ./company { CompanyCard }
@@ -27,8 +27,8 @@ pub view Dealing(game: Game) {
           key (iou.lender.seat(), iou.borrower) {
         <p class="call"><b>"At the year's end: "</b>{story(:called(iou))}</p>
       }
-      if session.outlook.forced_sale(@company) is some((weather, news)) {
-        <p class="peril"><b>"In {bad_year(weather)}: "</b>{story(news)}</p>
+      for (weather, news) in session.outlook.forced_sales(@company) key weather {
+        <p class="peril"><b>"In {kind_of_year(weather)}: "</b>{story(news)}</p>
       }
       if controls(game.town.register, :you, @company) {
         <DividendPicker

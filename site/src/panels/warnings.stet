@@ -1,9 +1,9 @@
-// The strip under the picture, which warns of the rivals' bids and of the bad years to come.
+// The strip under the picture, which warns of the rivals' bids and of what the weather could do.
 import icons { Icon }
 import ../rules/cast { Company, Holder, Tycoon }
 import ../rules/outlook { Bid, Outlook, Trial }
 import ../rules/weather { Weather }
-import ../words { bad_year, list_of, shares, the }
+import ../words { kind_of_year, list_of, shares, the }
 
 pub view Warnings(outlook: Outlook, on.select: Company, on.shake: Weather) {
   for rival in [Tycoon.vane, :grubb] {
@@ -32,12 +32,22 @@ pub view Warnings(outlook: Outlook, on.select: Company, on.shake: Weather) {
         on.click={on.shake(trial.weather)}
       >
         <Icon
-          name={if trial.weather == :crash { icons.cloud_lightning } else { icons.cloud_rain }}
+          name={match trial.weather {
+            :boom => icons.sun
+            :fair => icons.cloud_sun
+            :slump => icons.cloud_rain
+            :crash => icons.cloud_lightning
+          }}
         />
-        "{trial.weather.title}: {trial.kept} of {trial.at_stake}"
+        "{label(trial.weather)}: {trial.kept} of {trial.at_stake}"
       </button>
     }
   </div>
+}
+
+// "Fair" by itself would read as a verdict on the ladder.
+fn label(weather: Weather) -> Str {
+  if weather == :fair { "Fair year" } else { weather.title }
 }
 
 fn prospects(bid: Bid) -> Text {
@@ -61,7 +71,7 @@ pub view Verdict(trials: [Trial]) {
   <ul class="verdict" aria-label="After this deal">
     for trial in trials {
       <li class.alarm={trial.kept < trial.at_stake}>
-        "In {bad_year(trial.weather)} you'd keep " <b>"{trial.kept} of {trial.at_stake}"</b>
+        "In {kind_of_year(trial.weather)} you'd keep " <b>"{trial.kept} of {trial.at_stake}"</b>
       </li>
     }
   </ul>

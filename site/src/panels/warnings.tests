@@ -4,9 +4,9 @@ import ../rules/control { agents, directs, empire }
 import ../rules/deals { Deal }
 import ../rules/game { Game }
 import ../rules/report { Report }
-import ../rules/samples { fair_weather_trap }
+import ../rules/samples { fair_weather_trap, purchase, two_stakes }
 import ../rules/town { Town }
-import ../steps { buy, end_year, load, open_game, pick, stories, yours }
+import ../steps { buy, end_year, load, open_at_rest, open_form, open_game, pick, stories, yours }
 
 with test_tabs
 
@@ -84,6 +84,79 @@ test "a fair year that would cost you more than the crash has a forecast, in red
   expect tab.texts(css(".trials .alarm")) == ["Fair year: 1 of 2"]
   end_year(tab)
   expect yours(tab) == ["Ladder Factory"]
+}
+
+test "a fair year's sale is on the card, and can be rehearsed, which changes nothing" {
+  tab = open_game()
+  load(tab, fair_weather_trap())
+  pick(tab, :ladders)
+  perils = tab.texts(css(".peril"))
+  sale = "The Ladder Factory is $3,076 short, and sells 21 shares of the Bakery."
+  expect perils.size == 2 and perils[0] == "In a fair year: {sale}"
+  expect perils[1].starts_with("In the crash: ")
+    and perils[1].ends_with("and sells 28 shares of the Brewery.")
+  expect tab.count(css("[data-company=ladders] .shaky")) == 1
+
+  before = (tab.stored(:local, "game"), tab.screen())
+  tab.click("Fair year: 1 of 2")
+  tab.click("Skip ahead")
+  expect tab.is_visible("Only a rehearsal")
+  expect tab.texts(css(".gazette h2")) == ["A fair year for trade"]
+  expect stories(tab).has("{sale} You lose the Bakery.")
+  expect tab.texts(css(".timeline li"))[3] == "1925 ·"
+  tab.click("Back to 1925")
+  expect (tab.stored(:local, "game"), tab.screen()) == before
+}
+
+test "a form gives a fair year's forecast for just as long as that's worse than the crash's" {
+  tab = open_game()
+  load(tab, fair_weather_trap())
+  open_form(tab, :brewery, "Sell shares")
+  tab.type("Shares", "7")
+  expect tab.texts(css(".verdict li"))
+    == ["In a fair year you'd keep 1 of 2", "In the crash you'd keep 2 of 2"]
+  expect tab.texts(css(".verdict .alarm")) == ["In a fair year you'd keep 1 of 2"]
+  tab.type("Shares", "8")
+  expect tab.texts(css(".verdict li")) == ["In the crash you'd keep 2 of 2"]
+  tab.click("Sell for $3,520")
+  expect tab.texts(css(".trials button")) == ["Crash: 2 of 2"]
+
+  // A fair year would still force a sale, but it no longer has a forecast.
+  pick(tab, :ladders)
+  expect tab.texts(css(".peril b")) == ["In the crash:"]
+  tab.click("End 1925")
+  tab.click("Skip ahead")
+  expect stories(tab).has("The Ladder Factory is $1,421 short, and sells 10 shares of the Bakery.")
+  expect yours(tab) == ["Ladder Factory", "Bakery"]
+}
+
+test "a fair year has its forecast in the year of the slump too, and all three fit" {
+  width = each(320, 390, 1280)
+  tab = open_at_rest(width, 800)
+  load(tab, [
+    purchase(:ladders, 51, :brewery), :end_year, :end_year, purchase(:ladders, 51, :laundry),
+    purchase(:ladders, 51, :bakery),
+  ])
+
+  forecasts: List<Text> = ["Fair year: 1 of 3", "Slump: 2 of 3", "Crash: 2 of 3"]
+  expect tab.texts(css(".trials button")) == forecasts
+  strip = tab.bounding_box(css(".strip"))
+  for forecast in forecasts {
+    box = tab.bounding_box(forecast)
+    expect 0.0 <= box.x and box.x + box.width <= F64(width)
+    expect box.y + box.height <= strip.y + strip.height and not tab.overflows_horizontally(forecast)
+  }
+
+  expect not tab.overflows_horizontally(css("html"))
+  end_year(tab)
+  expect tab.texts(css(".timeline li"))[2] == "1924 Slump"
+}
+
+test "a good year that's no worse than the bad ones has no forecast" {
+  tab = open_game()
+  expect tab.texts(css(".trials button")) == ["Slump: 1 of 1", "Crash: 1 of 1"]
+  load(tab, two_stakes())
+  expect tab.texts(css(".trials button")) == ["Slump: 2 of 3", "Crash: 2 of 3"]
 }
 
 test "with only one company, even your own shares are in danger, until you get a second" {

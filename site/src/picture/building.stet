@@ -2,7 +2,8 @@
 import ../rules/cast { Company, Tycoon }
 import ../rules/control { controller, ownership }
 import ../rules/town { Town }
-import ../words { dollars, owns, percent }
+import ../rules/weather { Weather }
+import ../words { dollars, kind_of_year, owns, percent }
 import ./art { art_of, bulk }
 import ./layout { frontage }
 import ./lens { Lens }
@@ -52,18 +53,21 @@ pub view Building(town: Town, company: Company, lens: Lens, has_side_sign: Bool)
   </g>
 }
 
-// A pennant for each rival who's after a company, and a warning if a bad year would make it sell.
-pub view Signals(bidders: [Tycoon], is_shaky: Bool) {
+// A pennant for each rival who's after a company, and a warning if it would be forced to sell.
+// `peril` is the worst weather that its card names for that.
+pub view Signals(bidders: [Tycoon], peril: Weather?) {
   for at, rival in bidders key rival {
     <g class="pennant camp-{rival.name}" transform="translate(-32 {at * 13})">
       <title>"{rival.title} is bidding for it"</title>
       <path d="M0 {at * -13}V-52l22 6l-22 6"/>
     </g>
   }
-  if is_shaky {
+  if peril is some(weather) {
     // A neighbor's sign can reach to 40 from the middle, so the triangle keeps within that.
     <g class="shaky" transform="translate(-27 -14)">
-      <title>"A bad year would force it to sell"</title>
+      <title>
+        "{if weather.is_bad() { "A bad year" } else { "Even {kind_of_year(weather)}" }} would force it to sell"
+      </title>
       <path d="M0-10L10 8H-10Z"/>
       <path d="M0-3v5m0 3v.1"/>
     </g>

@@ -85,7 +85,7 @@ pub view Stage(
           />
           <Signals
             bidders={outlook.bidders(company)}
-            is_shaky={outlook.forced_sale(company) is not none}
+            peril={outlook.forced_sales(company).last().map(sale => sale.0)}
           />
         </g>
       }

@@ -2,6 +2,7 @@
 // thing.
 import ./cast { Company, Tycoon }
 import ./control { controls, empire, say }
+import ./founding { last_year }
 import ./game { Game }
 import ./ious { Iou }
 import ./report { Item, News, Report }
@@ -13,7 +14,8 @@ import ./weather { Weather }
 // now, though an earlier bid may take it before this one is made.
 pub data Bid { plan: Plan, outcome: Item, you_have_second: Bool }
 
-// A bad year, and how many of the companies that you have now would still be yours after it.
+// A forecast: a kind of year, and how many of the companies that you have now would still be yours
+// after it.
 pub data Trial { key weather: Weather, report: Report, kept: Int, at_stake: Int }
 
 pub data Outlook { bids: List<Bid> = [], trials: List<Trial> = [] }
@@ -32,7 +34,9 @@ pub fn Outlook.new(game: Game) -> Outlook {
     any trial in result.trials { trial.kept <= still_yours(game.town, next.town) }
   }
 
-  trials = game.threats().map(weather => Trial(game, weather))
+  claim identical(result.trials, forecasts(game))
+
+  trials = forecasts(game)
   first = trials.first() else return Outlook {}
 
   // A report begins with an item for each plan, whatever the weather turns out to be.
@@ -45,7 +49,36 @@ pub fn Outlook.new(game: Game) -> Outlook {
   Outlook { bids, trials }
 }
 
+// How many of your companies you'd keep if this year had that weather.
+spec fn would_keep(game: Game, weather: Weather) -> Int {
+  still_yours(game.town, game.rehearse(weather).town)
+}
+
+// The rule of forecasts. Each bad year to come has one. Before 1929, so does a good year that would
+// leave you fewer companies than all of those, whether or not it could be this year's weather.
+spec fn has_forecast(game: Game, weather: Weather) -> Bool {
+  if weather is :slump | :crash { return game.threats().has(weather) }
+  game.year() < 1929
+    and every threat in game.threats() { would_keep(game, weather) < would_keep(game, threat) }
+}
+
+// They run from the best weather to the worst.
+fn forecasts(game: Game) -> List<Trial> {
+  claim every weather: Weather {
+    result.any(trial => trial.weather == weather) == has_forecast(game, weather)
+  }
+
+  claim every trial in result { trial.kept == would_keep(game, trial.weather) }
+
+  bad = game.threats().map(weather => Trial(game, weather))
+  if game.year() >= last_year { return bad }
+  good = [Trial(game, :boom), Trial(game, :fair)]
+  good.filter(trial => bad.all(threat => trial.kept < threat.kept)) + bad
+}
+
 fn Trial.new(game: Game, weather: Weather) -> Trial {
+  claim result.weather == weather and result.kept == would_keep(game, weather)
+
   report = game.rehearse(weather)
   yours = empire(game.town.register, :you)
   kept = yours.count(company => controls(report.town.register, :you, company))
@@ -71,15 +104,17 @@ pub fn Outlook.calls(self) -> List<Iou> {
   trial.report.items.filter_map(item => if item.news is :called(iou) { iou } else { none })
 }
 
-// The first of the coming bad years that would force `company` to sell, and the news of it.
-pub fn Outlook.forced_sale(self, company: Company) -> (Weather, News)? {
+// The news of what `company` would be forced to sell: in each good year that has a forecast, and in
+// the first of the bad years that would make it sell.
+pub fn Outlook.forced_sales(self, company: Company) -> List<(Weather, News)> {
+  var sales = List<(Weather, News)>()
   for trial in @trials {
-    for item in trial.report.items {
-      if item.news is :sold(seller, _, _) and seller == company {
-        return (trial.weather, item.news)
-      }
-    }
+    item = trial.report.items.first_where(
+      it => it.news is :sold(seller, _, _) and seller == company
+    ) else continue
+    sales.push((trial.weather, item.news))
+    if trial.weather.is_bad() { break }
   }
 
-  none
+  sales
 }

@@ -13,12 +13,44 @@ test "only your own losses are blamed on a bid" {
 
 test "a company is warned of its own forced sale, and of no other's" {
   outlook = Outlook(replay(first_town, [purchase(:ladders, 51, :power)]))
-  expect outlook.forced_sale(:ladders) is some((:slump, :sold(:ladders, 146, _)))
+  expect outlook.forced_sales(:ladders) is [(:slump, :sold(:ladders, 146, _))]
   for company in Company.all {
-    if outlook.forced_sale(company) is some((_, news)) {
+    for (_, news) in outlook.forced_sales(company) {
       expect news is :sold(seller, _, _) and seller == company
     }
   }
 
-  expect outlook.forced_sale(:power) is none
+  expect outlook.forced_sales(:power).is_empty()
+}
+
+// No game is known in which a boom has a forecast, so these are made up.
+test "a company is warned of each good year that has a forecast, and of just one bad year" {
+  selling: List<(Weather, List<Company>)> = [
+    (:boom, [:dairy, :ladders]),
+    (:fair, [:ladders]),
+    (:slump, [:ladders]),
+    (:crash, [:bakery, :ladders]),
+  ]
+
+  town = bare_town()
+  outlook = Outlook {
+    trials: selling.map(((weather, sellers)) => {
+      items = sellers.map(seller => Item { news: :sold(seller, 1, []), losses: [], town })
+      Trial { weather, report: Report { year: 1923, weather, items, town }, kept: 0, at_stake: 1 }
+    }),
+  }
+
+  expect outlook.forced_sales(:ladders).map(it => it.0) == [:boom, :fair, :slump]
+  expect outlook.forced_sales(:dairy).map(it => it.0) == [:boom]
+  expect outlook.forced_sales(:bakery).map(it => it.0) == [:crash]
+}
+
+test "a fair year has its forecast in 1928 too, though that's always a boom" {
+  game = replay(18_627, [
+    purchase(:ladders, 51, :brewery), :end_year, :end_year, purchase(:ladders, 61, :bakery),
+    :end_year, :end_year, :end_year, :end_year, purchase(:ladders, 51, :laundry),
+  ])
+
+  expect game.year() == 1928
+  expect Outlook(game).trials.map(it => (it.weather, it.kept)) == [(Weather.fair, 2), (:crash, 3)]
 }
