@@ -38,8 +38,8 @@ been tried only in Chromium.
   ledger, to see its card as it stands on New Year's Day 1930, with no moves and no warnings. "Back
   to the reckoning" then has the focus, so one click or Enter brings the reckoning back.
 
-"How to play", on the page, has the rules for prices, loans, dividends, raids, IOUs and selling to
-your own side.
+"How to play", on the page, has the rules for prices, loans, dividends, raids, IOUs, selling to your
+own side and forecasts.
 
 ## Forecasts
 
@@ -138,6 +138,7 @@ carry these rules to every move, whether it comes from the page or from a saved 
 | A forced sale sells all of the least profitable holding before any of the next. Of two that tie, the smaller company goes first. The sale fetches four fifths of the price, and stops just when the shortfall is raised or nothing is left. | distress.stet |
 | Closing the books takes no money or shares from a tycoon's own name. A company may end the year over its limit, but only if it has sold something or has nothing to sell. | harm.stet |
 | Closing the books makes no IOU, and never pays off just part of one. It leaves an IOU alone if both sides are still yours after the bids. Your cash and what you're owed never add up to less than before. | harm.stet |
+| Ending a year never leaves you fewer of the companies that you had than the worst forecast said. Each forecast counts those that you'd keep in its weather. Before 1929, a fair year or a boom has one just when its count is below that of every bad year with one. That the page draws them all is only tested. | outlook.stet |
 | In every game, each dollar that someone gains comes from someone else, and no tycoon is in debt. The townsfolk are also the bank and the customers, and their money never runs out. | game.stet |
 | No move hangs or panics (stops with an error), apart from the cases under "Where the proofs stop". | game.stet |
 | The page goes back a year, starts a town again or leaves one only after you've said yes. Only those, a move and Undo write the saved game. Undo doesn't ask, and it's only tested that it can't reach into an earlier year. | ../app.stet |
@@ -163,7 +164,9 @@ These are only tested:
 - How much of a company you own, which holder a raid picks, and that a stake of 61 survives a raid.
 - Which bids the rivals choose, that they go through unless they're foiled, and the warnings of them
   and of calls.
-- How a town is founded, and which years are bad.
+- How a town is founded, and which years are bad, apart from the crash of 1929.
+- That the forecasts give no hint of the weather, and which sales a card warns of. No game is known in
+  which a boom has a forecast, so that's been tested only on made-up figures.
 - That a move keeps the earlier ones in the saved game, and that undo, going back a year and loading
   give the game as it was.
 - That a tab follows another's moves, and that a yes counts only for the game that it was asked about.

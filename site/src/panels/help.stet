@@ -86,11 +86,17 @@ pub view Help(on.close) {
         "what it lacks, within its limit with the new shares counted, and you need the cash. The money pays off "
         "the seller's loan first. No share price or IOU changes, and your rivals never do it."
       </Rule>
+      <Rule title="Forecasts">
+        "Under the picture, and in each form, they say how many of your companies you'd keep if this year were "
+        "one of the bad years to come. The weather decides which holding is sold first, so a good year can cost "
+        "you more. Before {last_year}, a fair year or a boom is shown too, in red, whenever it would leave you fewer "
+        "than every bad year that's shown. No forecast hints at the weather that's really coming."
+      </Rule>
     </dl>
     <p class="advice">
       <b>"Advice. "</b>
       "Every loss above lands on the bottom rung, so keep the Ladder Factory's loan small. "
-      "A red triangle marks a company that a bad year would force to sell, and a blue note is an IOU."
+      "A red triangle marks a company that one of the forecasts would force to sell, and a blue note is an IOU."
     </p>
     <button class="ink" on.click={on.close()}>"Back to the town"</button>
   </dialog.Dialog>

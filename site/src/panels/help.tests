@@ -17,7 +17,7 @@ test "the rules open and close, and leave a half-filled form alone" {
   tab = open_game()
   tab.type("Shares", "7")
   tab.click("How to play")
-  expect tab.count(css(".help dt")) == 9
+  expect tab.count(css(".help dt")) == 10
   tab.press("escape")
   expect tab.count(css(".help dt")) == 0 and tab.value("Shares") == "7"
 }
@@ -45,4 +45,14 @@ test "the rules say what it costs to sell to your own side" {
   expect tab.texts(css(".help dt"))[8] == "Selling to your side"
   expect tab.texts(css(".help dd"))[8]
     .contains("It takes a purchase. The buyer pays the usual price")
+}
+
+test "the rules say when a good year has a forecast" {
+  tab = open_game()
+  tab.click("How to play")
+  expect tab.texts(css(".help dt"))[9] == "Forecasts"
+  expect tab.texts(css(".help dd"))[9].contains(
+    "Before 1929, a fair year or a boom is shown too, in red, whenever it would leave you fewer "
+      + "than every bad year that's shown."
+  )
 }
