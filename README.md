@@ -32,6 +32,9 @@ been tried only in Chromium.
   it. The page asks before it goes back, starts a town again or leaves one.
 - **The game is saved in the browser,** and every tab plays the same one. A move in another tab
   withdraws a question that's open.
+- **By keyboard,** whatever Tab or Shift+Tab reaches comes into view, clear of the bar that has Undo.
+  If it's too tall to fit, as much shows as can. The bar then never hides the control that has the
+  focus, unless you scroll it there by hand.
 - **The first town, no. 12, can be won outright,** and others may not be. In any other town, the top
   of the page and the reckoning offer a way back to it, which asks first and starts 1922 afresh.
 - **When the game is over,** the reckoning always shows first. Press a building, or its name in the
@@ -174,6 +177,7 @@ These are only tested:
 - That signs are whole and readable, and that signs, warning triangles and IOUs' notes keep clear of
   one another, which is measured in Chromium with the fonts that it has.
 - That no building hides a share count.
+- That the keyboard's focus stays in view, which is measured in Chromium, in windows from 320 px wide.
 - All that the page shows, and that its controls make the moves that they name. Page tests read the
   figures and the drawing back against answers that were worked out separately, and one plays a whole
   winning game.
@@ -211,8 +215,8 @@ whole games with no IOUs or such sales, to show up a change that would alter sav
 
 ## The code
 
-In site/src/, session.stet holds the state, picture/ draws the diagram, and panels/ has the rest of
-the page. The code calls a sale to your own side an "inside sale".
+In site/src/, session.stet holds the state, focus.stet keeps the focus in view, picture/ draws the
+diagram, and panels/ has the rest of the page. The code calls a sale to your own side an "inside sale".
 
 A saved game is a town's number and a list of moves, which are played again on loading.
 So a change to the rules or their numbers changes saved games too. If one of a game's moves is no

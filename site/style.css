@@ -22,6 +22,9 @@
 
 h2, h3 { font-family: var(--font-heading); font-weight: 700 }
 
+/* A control that's scrolled into view leaves room for its focus ring. */
+button, input, select, summary, [role="button"] { scroll-margin: 4px }
+
 /* Whatever belongs to a tycoon's camp is drawn in that tycoon's color. */
 .camp-you { --camp: var(--yours) }
 .camp-vane { --camp: #7b4a9e }
@@ -64,3 +67,4 @@ button.ink:hover { background: #463f4f }
 @media (max-width: 1040px) {
   .desk-actions { position: fixed; inset: auto 0 0; z-index: 5 }
 }
+@media (max-width: 300px) { .desk-actions { flex-wrap: wrap; padding-block: 4px } }

@@ -19,6 +19,9 @@ main { display: grid; grid-template-columns: minmax(0, 1fr) 380px }
   border-left: 2px solid var(--ink);
 }
 
+/* If a desk that's taller than the window stayed put, no scrolling would bring its foot into view. */
+@media (max-height: 559px) { .desk { position: static } }
+
 .strip { display: grid; grid-template-columns: 1fr 1fr minmax(305px, 1fr); min-height: 74px }
 .ticker {
   grid-column: 1 / -1;
@@ -44,7 +47,7 @@ main { display: grid; grid-template-columns: minmax(0, 1fr) 380px }
     border-top: 2px solid var(--ink);
     scroll-margin-bottom: 60px;
   }
-  .page { padding-bottom: 60px }
+  .page { padding-bottom: 3.75rem }
 }
 
 @media (max-width: 700px) {

@@ -1,5 +1,6 @@
 import widgets/dialog
 import widgets/tooltips
+import ./focus
 import ./panels/desk { ClosedBooks, Dealing }
 import ./panels/gazette { Gazette }
 import ./panels/headlines { bulletin }

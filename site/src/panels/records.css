@@ -12,3 +12,6 @@ details { max-width: 46rem; margin: 0 }
   --row-background: var(--paper);
   background-color: var(--paper);
 }
+
+/* A heading that takes the focus scrolls clear of the pinned column of names. */
+.ledger :global(.data-table) { scroll-padding-left: 7rem }
