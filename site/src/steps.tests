@@ -54,10 +54,10 @@ pub fn open_game() -> BrowserTab {
 data Loaded { number: Int, moves: List<Move> }
 Loaded is Json
 
+pub fn saved_text(number: Int, moves: [Move]) -> Text { json.encode(Loaded { number, moves }) }
+
 // Gives the page a game in the first town, as another tab would.
-pub fn load(tab: BrowserTab, moves: [Move]) {
-  tab.store(:local, "game", json.encode(Loaded { number: 12, moves }))
-}
+pub fn load(tab: BrowserTab, moves: [Move]) { tab.store(:local, "game", saved_text(12, moves)) }
 
 // Opens the page in a window of this size, with reduced motion, so that everything is in its place.
 pub fn open_at_rest(width: Int, height: Int) -> BrowserTab {
