@@ -31,7 +31,7 @@ been tried only in Chromium.
 - **Undo** takes back this year's moves, and a past year at the top of the page takes you back to
   it. The page asks before it goes back, starts a town again or leaves one.
 - **The game is saved in the browser,** and every tab plays the same one. A move in another tab
-  withdraws a question that's open.
+  withdraws a question that's open. If a save can't be restored, see "A damaged save" below.
 - **By keyboard,** whatever Tab or Shift+Tab reaches comes into view, clear of the bar that has Undo.
   If it's too tall to fit, as much shows as can. The bar then never hides the control that has the
   focus, unless you scroll it there by hand.
@@ -113,6 +113,25 @@ These always hold:
 - No IOU shrinks or vanishes unless its lender is paid every dollar of the difference.
 - A game with no IOUs plays out exactly as it did before there were any.
 
+## A damaged save
+
+- **The page says so,** above the picture: that it couldn't restore all of your game, and in which
+  year it stopped, or that it couldn't read the save at all. Text with no list of moves counts as
+  unreadable. A save that's whole, or none, brings no notice and no question.
+- **It shows what it has.** That's the game up to the first move that isn't allowed. If the save
+  can't be read, it's a new game in the first town, or the game that this tab already had open.
+- **Nothing writes over that save until you agree** to give up the rest, so a reload shows the notice
+  again. You can look at cards and rehearse. "Play on from here" asks for your yes, and so does any
+  move or Undo, which isn't made. Going back or leaving town asks as usual, and says what else will go.
+- **A yes saves the game that's shown,** and you play on from there.
+- **A tab that has missed another's save,** as a frozen one can, catches up when you make a move or
+  say yes, and leaves that move or answer undone.
+
+This always holds:
+
+- No saved move is lost unless you undo it or agree to lose it. Browsers have no lock on storage, so
+  that can't cover two tabs that save within a few milliseconds of each other.
+
 ## The rules, and what's proved
 
 The rules are in site/src/rules/, which has no vars or views. Most are written twice: as code, and
@@ -144,7 +163,7 @@ carry these rules to every move, whether it comes from the page or from a saved 
 | Ending a year never leaves you fewer of the companies that you had than the worst forecast said. Each forecast counts those that you'd keep in its weather. Before 1929, a fair year or a boom has one just when its count is below that of every bad year with one. That the page draws them all is only tested. | outlook.stet |
 | In every game, each dollar that someone gains comes from someone else, and no tycoon is in debt. The townsfolk are also the bank and the customers, and their money never runs out. | game.stet |
 | No move hangs or panics (stops with an error), apart from the cases under "Where the proofs stop". | game.stet |
-| The page goes back a year, starts a town again or leaves one only after you've said yes. Only those, a move and Undo write the saved game. Undo doesn't ask, and it's only tested that it can't reach into an earlier year. | ../app.stet |
+| The page goes back a year, starts a town again, leaves one or gives up a damaged save only after you've said yes. Only those, a move and Undo write the saved game, and a move or Undo does so only after a check of the save has passed. That this check finds every damaged save is only tested. Undo doesn't ask, and it's only tested that it can't reach into an earlier year. | ../app.stet |
 | Selecting a company doesn't write the saved game, and nor does anything on a finished game's card. | ../session.stet, ../panels/desk.stet |
 | A loan counts as over its limit just when it's more than the limit, and by the difference. That the card shows this is only tested. | ../panels/company.stet |
 
@@ -172,6 +191,8 @@ These are only tested:
   which a boom has a forecast, so that's been tested only on made-up figures.
 - That a move keeps the earlier ones in the saved game, and that undo, going back a year and loading
   give the game as it was.
+- The notice about a damaged save, and that such a save stays as it is until you agree, which is tried
+  with generated flaws and presses.
 - That a tab follows another's moves, and that a yes counts only for the game that it was asked about.
 - That the reckoning shows first, and that the first town's buttons lead to no. 12.
 - That signs are whole and readable, and that signs, warning triangles and IOUs' notes keep clear of
@@ -220,7 +241,7 @@ diagram, and panels/ has the rest of the page. The code calls a sale to your own
 
 A saved game is a town's number and a list of moves, which are played again on loading.
 So a change to the rules or their numbers changes saved games too. If one of a game's moves is no
-longer allowed, the game stops there without a word, and the next move drops the rest.
+longer allowed, the game stops there, and counts as a damaged save.
 
 The page uses Stet's look, data table, dialogs, tabs, tooltips and icons. It leaves these:
 

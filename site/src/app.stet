@@ -1,6 +1,7 @@
 import widgets/dialog
 import widgets/tooltips
 import ./focus
+import ./panels/damage { DamageNotice }
 import ./panels/desk { ClosedBooks, Dealing }
 import ./panels/gazette { Gazette }
 import ./panels/headlines { bulletin }
@@ -19,7 +20,14 @@ import ./telling { Telling }
 // Apart from Undo, nothing drops a move or leaves a town unless the player has said yes.
 claim before session.start(_) { dialog.confirm returned true }
 claim before session.rewind(_) { dialog.confirm returned true }
-claim never uses Storage.set except [session.play, session.undo, session.start, session.rewind]
+claim before session.give_up_the_rest() { dialog.confirm returned true }
+claim never uses Storage.set except [
+  session.play, session.undo, session.start, session.rewind, session.give_up_the_rest,
+]
+
+// Without a yes, nothing is saved until `may_move` has found that all of the last save is shown.
+claim before session.resume(_) { dialog.confirm returned true or session.may_move returned true }
+claim never uses Storage.set except [session.resume]
 
 view Page() {
   var lens = Lens.command
@@ -29,7 +37,12 @@ view Page() {
     <Masthead/>
     <main>
       <section class="outlook" aria-label="The town">
-        <Scoreboard town={@town} lens={edit @lens}/>
+        <div>
+          if session.damage is some(damage) {
+            <DamageNotice damage={damage} on.give_up={session.start_over(:as_restored)}/>
+          }
+          <Scoreboard town={@town} lens={edit @lens}/>
+        </div>
         <Stage
           town={@town}
           outlook={if session.telling is none { session.outlook } else { Outlook {} }}

@@ -1,7 +1,7 @@
 import test_tabs { BrowserTab, css, wait }
 import ./rules/deals { Deal }
 import ./rules/samples { lends, purchase }
-import ./steps { buy, choose, end_year, open_at_rest, open_game, pick, yours }
+import ./steps { buy, choose, end_year, give_up, open_at_rest, open_game, pick, yours }
 
 with test_tabs
 
@@ -56,6 +56,7 @@ test "a saved game is played only as far as the rules allow" {
   tab.store(:local, "game", json.encode(SavedGame { moves: [fair, circle, :end_year] }))
   tab.reload()
   expect yours(tab) == ["Ladder Factory", "Bakery"] and tab.is_visible("1 purchase left")
+  give_up(tab)
   buy(tab, :bakery, 51, :laundry)
   expect yours(tab) == ["Ladder Factory", "Bakery", "Laundry"]
 }
@@ -75,6 +76,7 @@ test "a saved game can't set the dividend of a company that a sale has let go" {
   tab.store(:local, "game", `{"number":12,"moves":[` + moves.join(",") + "]}")
   tab.reload()
   expect yours(tab) == ["Ladder Factory"] and tab.is_visible("End 1922")
+  give_up(tab)
   buy(tab, :ladders, 1, :bakery)
   expect tab.texts(css(".dividend [aria-pressed=true]")) == ["Nothing"]
 }
@@ -84,6 +86,7 @@ test "storage that's damaged or full doesn't stop the game" {
   tab.store(:local, "game", "not a game")
   tab.reload()
   tab.set_storage_full(true)
+  give_up(tab)
   buy(tab, :ladders, 51, :bakery)
   expect yours(tab) == ["Ladder Factory", "Bakery"]
 }

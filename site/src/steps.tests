@@ -59,6 +59,12 @@ pub fn saved_text(number: Int, moves: [Move]) -> Text { json.encode(Loaded { num
 // Gives the page a game in the first town, as another tab would.
 pub fn load(tab: BrowserTab, moves: [Move]) { tab.store(:local, "game", saved_text(12, moves)) }
 
+// Agrees to give up whatever couldn't be restored of the saved game.
+pub fn give_up(tab: BrowserTab) {
+  tab.click("Play on from here")
+  tab.click("Give it up")
+}
+
 // Opens the page in a window of this size, with reduced motion, so that everything is in its place.
 pub fn open_at_rest(width: Int, height: Int) -> BrowserTab {
   tab = open_blank_tab()

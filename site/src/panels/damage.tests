@@ -1,6 +1,7 @@
 import test_tabs { BrowserTab, css, open_blank_tab, wait }
-import ../rules/samples { purchase, winning_moves }
-import ../steps { pick, saved_text }
+import ../rules/game { Move }
+import ../rules/samples { purchase, two_stakes, winning_moves }
+import ../steps { end_year, give_up, load, open_at_rest, open_game, pick, saved_text, yours }
 
 with test_tabs
 
@@ -27,6 +28,131 @@ test "a move doesn't write over a save that couldn't be restored" {
   tab = open_with(saved)
   tab.click(css("#end-year"))
   expect tab.stored(:local, "game") == saved
+}
+
+const cut_off = "The page couldn't restore all of your saved game."
+const unread = "The page couldn't read your saved game."
+
+fn notices(tab: BrowserTab) -> List<Text> { tab.texts(css(".damage b")) }
+
+test "a save that stops early says where, and is kept until the rest is given up" {
+  tab = open_with(stops_in_1923())
+  expect yours(tab) == ["Ladder Factory", "Dairy"] and notices(tab) == [cut_off]
+  expect tab.has_text(css(".damage"), "It stopped in 1923")
+
+  pick(tab, :power)
+  tab.click(css(".trials button", showing: "Crash"))
+  tab.click("Skip ahead")
+  tab.click("Back to 1923")
+  tab.click("End 1923")
+  expect tab.is_visible("Give up what couldn't be restored?") and tab.is_focused("Cancel")
+  tab.click("Cancel")
+  expect tab.stored(:local, "game") == stops_in_1923() and tab.is_visible("End 1923")
+  tab.reload()
+  expect notices(tab) == [cut_off]
+
+  give_up(tab)
+  expect notices(tab) == []
+  end_year(tab)
+  expect tab.stored(:local, "game")
+    == saved_text(12, [purchase(:ladders, 61, :dairy), :end_year, :end_year])
+  tab.reload()
+  expect tab.is_visible("End 1924") and notices(tab) == []
+}
+
+test "a save that can't be read says so, and is kept until it's given up" {
+  set_time_limit(120s)
+  saved = each(
+    `{"number":12,"moves":["end_year",{"future":1}]}`,
+    `{"number":12,"mov`,
+    `{"number":12,"turns":["end_year"]}`,
+    "",
+  )
+
+  tab = open_with(saved)
+  expect tab.is_visible("End 1922") and notices(tab) == [unread]
+  tab.reload()
+  expect tab.stored(:local, "game") == saved and notices(tab) == [unread]
+  give_up(tab)
+  if each(false, true) { tab.reload() }
+  expect notices(tab) == []
+  end_year(tab)
+  tab.reload()
+  expect tab.is_visible("End 1923") and notices(tab) == []
+}
+
+test "a yes to the question that a move brings gives up the rest, and doesn't make the move" {
+  tab = open_with(stops_in_1923())
+  tab.click("End 1923")
+  tab.click("Give it up")
+  expect tab.stored(:local, "game") == saved_text(12, [purchase(:ladders, 61, :dairy), :end_year])
+  expect tab.is_visible("End 1923") and notices(tab) == []
+}
+
+test "a whole save, or none, brings no notice and no question" {
+  tab = open_game()
+  if each(false, true) { load(tab, two_stakes()) }
+  tab.reload()
+  expect notices(tab) == []
+  tab.click(css("#end-year"))
+  expect tab.count(css("dialog")) == 0 and tab.is_visible("Skip ahead")
+}
+
+test "another tab's save brings the notice, and its yes takes it away" {
+  (saved, notice) = each((stops_in_1923(), cut_off), (Text("not a game"), unread))
+  (one, other) = (open_with(saved_text(12, [:end_year])), open_game())
+  one.store(:local, "game", saved)
+  wait(1s)
+  expect notices(one) == [notice] and notices(other) == [notice] and one.is_visible("End 1923")
+  give_up(other)
+  wait(1s)
+  expect notices(one) == [] and one.is_visible("End 1923")
+  one.reload()
+  expect notices(one) == [] and one.is_visible("End 1923")
+}
+
+test "a yes gives up only the save that it was asked about" {
+  set_time_limit(120s)
+  (asked, button, yes) = each(
+    (stops_in_1923(), "Play on from here", "Give it up"),
+    (Text("not a game"), "Play on from here", "Give it up"),
+    (saved_text(12, []), "New town", "Leave town"),
+  )
+
+  meanwhile = each(Text("a newer game"), saved_text(345, List.filled(9, Move.end_year)))
+  is_heard = each(true, false)
+  tab = open_with(asked)
+  tab.click(button)
+  tab.store(:local, "game", meanwhile, is_heard: is_heard)
+  wait(1s)
+  expect tab.is_visible(yes) != is_heard
+  if not is_heard { tab.click(yes) }
+  expect tab.stored(:local, "game") == meanwhile and notices(tab).size == 1
+}
+
+test "going back or leaving town says that what couldn't be restored will go too" {
+  (button, yes) = each(("Go back to 1922", "Go back"), ("New town", "Leave town"))
+  tab = open_with(stops_in_1923())
+  tab.click(button)
+  expect tab.has_text(css("dialog"), "So will all that couldn't be restored.")
+  tab.click(yes)
+  tab.reload()
+  expect tab.is_visible("End 1922") and notices(tab) == []
+}
+
+test "on a phone, the notice is whole and in view, wherever the page had been scrolled to" {
+  tab = open_at_rest(360, 640)
+  pick(tab, :power)
+  tab.store(:local, "game", stops_in_1923())
+  if each(false, true) {
+    pick(tab, :dairy)
+    tab.reload()
+  }
+
+  wait(100ms)
+  box = tab.bounding_box(css(".damage"))
+  expect box.y > -1.0 and box.y + box.height <= tab.bounding_box(css(".desk-actions")).y
+  expect not tab.overflows_horizontally(css("html"))
 }
 
 type Flaw = refused_move | unknown_move | cut_short | misspelled
