@@ -135,3 +135,11 @@ test "the page can still be scrolled by hand, though that puts the focus behind 
 
   expect has_passed_behind and tab.bounding_box(css(":focus")).y > 600.0
 }
+
+test "a building at the picture's edge takes the focus without shifting the picture in its frame" {
+  tab = open_at_rest(1280, 800)
+  before = tab.bounding_box(css("#stage > svg"))
+  tab.press_in(css("[data-company=tramway]"), "tab")
+  expect tab.is_focused(css("[data-company=power]"))
+  expect tab.bounding_box(css("#stage > svg")) == before
+}

@@ -1,7 +1,7 @@
 .stage {
   position: relative;
   height: 100%;
-  overflow: hidden;
+  overflow: clip;
   background: linear-gradient(transparent, #fbf1d8 88%) #b9dbe0;
   transition: background-color 1.2s;
 }
