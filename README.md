@@ -187,8 +187,8 @@ These are only tested:
 - Which bids the rivals choose, that they go through unless they're foiled, and the warnings of them
   and of calls.
 - How a town is founded, and which years are bad, apart from the crash of 1929.
-- That the forecasts give no hint of the weather, and which sales a card warns of. No game is known in
-  which a boom has a forecast, so that's been tested only on made-up figures.
+- Which bad years have a forecast, that the forecasts give no hint of the weather, and which sales a
+  card warns of. No game is known in which a boom has a forecast, so no test has seen one on the page.
 - That a move keeps the earlier ones in the saved game, and that undo, going back a year and loading
   give the game as it was.
 - The notice about a damaged save, and that such a save stays as it is until you agree, which is tried
@@ -249,4 +249,5 @@ The page uses Stet's look, data table, dialogs, tabs, tooltips and icons. It lea
   screen, where a drag has to scroll the page. The browser's own pinch still zooms.
 - extra/tree_view, since a company can have several holders, and the diagram is the point.
 - extra/undo, since dropping moves from the saved list does the job, and outlasts a reload.
-- toasts and shortcuts, since the Gazette carries the news and there are few commands.
+- toasts and shortcuts, since the Gazette carries the news, the notice about a damaged save has to stay
+  until it's answered, and there are few commands.
