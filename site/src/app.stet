@@ -21,12 +21,20 @@ import ./telling { Telling }
 claim before session.start(_) { dialog.confirm returned true }
 claim before session.rewind(_) { dialog.confirm returned true }
 claim before session.give_up_the_rest() { dialog.confirm returned true }
+
 claim never uses Storage.set except [
-  session.play, session.undo, session.start, session.rewind, session.give_up_the_rest,
+  session.play,
+  session.undo,
+  session.start,
+  session.rewind,
+  session.give_up_the_rest,
 ]
 
 // Without a yes, nothing is saved until `may_move` has found that all of the last save is shown.
-claim before session.resume(_) { dialog.confirm returned true or session.may_move returned true }
+claim before session.resume(_) {
+  dialog.confirm returned true or session.may_move returned true
+}
+
 claim never uses Storage.set except [session.resume]
 
 view Page() {

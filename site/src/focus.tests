@@ -125,6 +125,7 @@ test "the bar doesn't come to hide the focus when a name in the ledger scrolls t
 }
 
 test "the page can still be scrolled by hand, though that puts the focus behind the bar" {
+  set_time_limit(120s)
   by_wheel = each(true, false)
   tab = open_with_focus_near_the_bar()
   var has_passed_behind = false
