@@ -1,4 +1,5 @@
 import test_tabs { BrowserTab, css }
+import ../rules/game { Move }
 import ../rules/samples { lends, purchase }
 import ../steps {
   books, buy, choose, end_year, load, open_at_rest, open_form, open_game, pick, prospect, stories,
@@ -94,6 +95,41 @@ test "an IOU is repaid in parts, with no purchases left" {
   tab.click("Repay $4,000")
   end_year(tab)
   expect books(tab, :ladders)[1] == "Loan $4,980" and tab.count(css(".ious")) == 0
+}
+
+// In 1924, the Ladder Factory has a heavy loan, and owes both you and the Dairy.
+fn two_lenders() -> List<Move> {
+  [
+    purchase(:ladders, 90, :dairy),
+    :end_year,
+    :end_year,
+    :lend(Iou { lender: :tycoon(:you), borrower: :ladders, amount: 51 }),
+    lends(:dairy, 1_000, :ladders),
+  ]
+}
+
+test "choosing another lender to repay keeps the amount, and changes the most that's offered" {
+  tab = open_game()
+  load(tab, two_lenders())
+  open_form(tab, :ladders, "Repay")
+  expect tab.texts(css("#holder option")) == ["You, owed $51", "Dairy, owed $1,000"]
+  expect tab.value("Dollars") == "51"
+  choose(tab, "Lender", :company(:dairy))
+  expect tab.value("Dollars") == "51" and prospect(tab).contains("The IOU would be $949.")
+  tab.click("Most: $1,000")
+  expect prospect(tab).starts_with(
+    "The Ladder Factory would have a loan of $21,544, and the Dairy $24,000 in cash. The IOU would be paid off."
+  )
+}
+
+test "a company that's over its limit can repay nothing" {
+  tab = open_game()
+  load(tab, two_lenders() + [Move.end_year])
+  open_form(tab, :ladders, "Repay")
+  expect tab.texts(css(".over-limit b")) == ["Its loan is $401 over its limit."]
+  expect tab.value("Dollars") == "1" and tab.count(css(".counts button")) == 0
+  expect prospect(tab) == "The Ladder Factory has no cash, and the bank will lend it no more."
+  expect tab.is_disabled(css("#iou"))
 }
 
 test "a repayment stops at the loan limit, and shaking the ladder rehearses the call" {

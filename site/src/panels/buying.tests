@@ -1,5 +1,5 @@
 import test_tabs { css }
-import ../steps { buy, choose, open_game, pick, prospect, yours }
+import ../steps { buy, choose, end_year, open_game, pick, prospect, yours }
 
 with test_tabs
 
@@ -73,6 +73,19 @@ test "a count that's blank, too large or too dear buys nothing" {
   expect prospect(tab) == "Even with all that the bank will lend, the Ladder Factory is $74 short."
   tab.press_in("Shares", "enter")
   expect yours(tab) == ["Ladder Factory"]
+}
+
+test "a raid is refused for asking too many shares before it's refused for its cost" {
+  tab = open_game()
+  end_year(tab)
+  pick(tab, :hotel)
+  choose(tab, "Buyer", :company(:ladders))
+  tab.type("Shares", "50")
+  expect prospect(tab) == "Only 49 shares can be had in one purchase." and tab.is_disabled("Buy")
+  tab.type("Shares", "49")
+  expect prospect(tab)
+    == "Even with all that the bank will lend, the Ladder Factory is $9,060 short."
+  expect tab.is_disabled("Buy")
 }
 
 test "a third purchase has to wait for next year" {

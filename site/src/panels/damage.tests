@@ -140,6 +140,22 @@ test "going back or leaving town says that what couldn't be restored will go too
   expect tab.is_visible("End 1922") and notices(tab) == []
 }
 
+test "a save with a move after the game's end shows the reckoning, and is kept until it's given up" {
+  nine_years = saved_text(12, List.filled(9, Move.end_year))
+  tab = open_with(nine_years)
+  expect tab.texts(css(".reckoning h2")) == ["Nothing to lean on"]
+  expect tab.has_text(css(".damage"), "It stopped in 1930")
+  tab.click("This town again")
+  expect tab.has_text(css("dialog"), "So will all that couldn't be restored.")
+  tab.click("Cancel")
+  expect tab.stored(:local, "game") == nine_years
+
+  give_up(tab)
+  expect tab.stored(:local, "game") == saved_text(12, List.filled(8, Move.end_year))
+  tab.reload()
+  expect tab.texts(css(".reckoning h2")) == ["Nothing to lean on"] and notices(tab) == []
+}
+
 test "on a phone, the notice is whole and in view, wherever the page had been scrolled to" {
   tab = open_at_rest(360, 640)
   pick(tab, :power)

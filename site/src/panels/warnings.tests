@@ -4,9 +4,11 @@ import ../rules/control { agents, directs, empire }
 import ../rules/deals { Deal }
 import ../rules/game { Game }
 import ../rules/report { Report }
-import ../rules/samples { fair_weather_trap, purchase, two_stakes }
+import ../rules/samples { before_boom_trap, fair_weather_trap, purchase, two_stakes }
 import ../rules/town { Town }
-import ../steps { buy, end_year, load, open_at_rest, open_form, open_game, pick, stories, yours }
+import ../steps {
+  buy, choose, end_year, load, open_at_rest, open_form, open_game, pick, stories, yours,
+}
 
 with test_tabs
 
@@ -38,6 +40,27 @@ test "a raid is announced, and happens unless you thicken your stake" {
 
   end_year(tab)
   expect yours(tab).has("Dairy") == defends
+}
+
+test "a warning names two companies that you'd lose, and counts three" {
+  tab = open_game()
+  load(tab, [purchase(:ladders, 51, :dairy), purchase(:dairy, 61, :brewery), :end_year])
+  wants: List<Text> = ["Mrs. Vane wants the Dairy", "Col. Grubb wants the Tramway"]
+  harmless = "At the year's end, the Power Station will buy 51 shares, unless you get in first."
+  expect tab.texts(css(".notice p")) == wants
+  expect tab.texts(css(".notice small"))
+    == ["Thicken your stake, or you'll lose the Dairy and the Brewery.", harmless]
+  buy(tab, :brewery, 61, :bakery)
+  expect tab.texts(css(".notice p")) == wants
+  expect tab.texts(css(".notice small"))
+    == ["Thicken your stake, or you'll lose 3 companies.", harmless]
+}
+
+test "a rival who has no bid to make is lying low" {
+  tab = open_game()
+  load(tab, fair_weather_trap())
+  expect tab.texts(css(".notice.camp-grubb > *"))
+    == ["Col. Grubb is lying low", "There will be no bid this year."]
 }
 
 test "shaking the ladder shows the crash, and changes nothing" {
@@ -150,6 +173,49 @@ test "a fair year has its forecast in the year of the slump too, and all three f
   expect not tab.overflows_horizontally(css("html"))
   end_year(tab)
   expect tab.texts(css(".timeline li"))[2] == "1924 Slump"
+}
+
+test "a boom has a forecast once it's worse than every bad year, and all four fit on a phone" {
+  tab = open_at_rest(390, 800)
+  load(tab, before_boom_trap())
+  pick(tab, :brewery)
+  choose(tab, "Buyer", :company(:ladders))
+  others: List<Text> = [
+    "In a fair year you'd keep 1 of 3",
+    "In a slump you'd keep 2 of 3",
+    "In the crash you'd keep 2 of 3",
+  ]
+
+  tab.type("Shares", "40")
+  expect tab.texts(css(".verdict li")) == others
+  tab.type("Shares", "41")
+  expect tab.texts(css(".verdict li")) == [Text("In a boom you'd keep 1 of 3")] + others
+  tab.type("Shares", "50")
+  tab.click("Buy for $23,450")
+  forecasts: List<Text> = ["Boom: 1 of 3", "Fair year: 1 of 3", "Slump: 2 of 3", "Crash: 2 of 3"]
+  expect tab.texts(css(".trials button")) == forecasts
+  expect tab.texts(css(".trials .alarm")) == forecasts
+  expect not tab.overflows_horizontally(css("html"))
+}
+
+test "a boom's sale is on the card, and is the one that the boom brings" {
+  tab = open_game()
+  load(tab, before_boom_trap() + [purchase(:ladders, 50, :brewery)])
+  pick(tab, :ladders)
+  sale = "The Ladder Factory is $2,207 short, and sells 15 shares of the Bakery."
+  expect tab.texts(css(".peril")) == [
+    "In a boom: {sale}",
+    "In a fair year: The Ladder Factory is $5,436 short, and sells 39 shares of the Bakery.",
+    "In a slump: The Ladder Factory is $10,421 short, and sells 31 shares of the Brewery.",
+  ]
+
+  tab.click("End 1923")
+  tab.click("Skip ahead")
+  expect tab.texts(css(".timeline li"))[1] == "1923 Boom"
+  expect stories(tab).any(it => it.starts_with("Mrs. Vane") and it.ends_with("You lose the Dairy."))
+  expect stories(tab).has("An IOU of $22,000 is called, and the Ladder Factory repays the Dairy.")
+  expect stories(tab).has("{sale} You lose the Bakery.")
+  expect yours(tab) == ["Ladder Factory"]
 }
 
 test "a good year that's no worse than the bad ones has no forecast" {

@@ -95,6 +95,15 @@ pub fn fair_weather_trap() -> List<Move> {
   ]
 }
 
+// In 1923, fifty shares of the Brewery would then leave the Ladder Factory worse off in a boom than
+// in the crash.
+pub fn before_boom_trap() -> List<Move> {
+  [
+    purchase(:ladders, 51, :dairy), lends(:dairy, 22_000, :ladders), :end_year,
+    purchase(:ladders, 51, :bakery),
+  ]
+}
+
 fn set_payouts(payout: Payout, companies: [Company]) -> List<Move> {
   companies.map(company => Move.set_payout(company, payout))
 }
