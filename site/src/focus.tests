@@ -1,8 +1,7 @@
 import random
 import test_tabs { BrowserTab, css, wait }
 import ./rules/cast { Company }
-import ./rules/game { Move }
-import ./rules/samples { two_stakes }
+import ./rules/samples { idle_years, two_stakes }
 import ./steps { load, open_at_rest, open_form, pick }
 
 with test_tabs
@@ -74,10 +73,7 @@ test "in any window, and whatever is on the desk, all that Tab reaches comes int
   var dice = random.stream(Int(desk), Int(start))
   (width, height) = (dice.between(320, 1400), dice.between(256, 900))
   tab = open_at_rest(width, height)
-  load(
-    tab,
-    if desk is :reckoning | :closed_books { List.filled(8, Move.end_year) } else { two_stakes() },
-  )
+  load(tab, if desk is :reckoning | :closed_books { idle_years(8) } else { two_stakes() })
   match desk {
     :buying | :closed_books => pick(tab, :laundry)
     :borrowing => open_form(tab, :ladders, "Borrow")

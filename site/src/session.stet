@@ -18,7 +18,7 @@ const first_pick = Company.dairy
 
 // Only the moves are saved, and the game is played again from them. So nothing that's in storage
 // can make a town that breaks the rules.
-data SavedGame { number: Int = first_town, moves: List<Move> = [] }
+pub data SavedGame { number: Int = first_town, moves: List<Move> = [] }
 SavedGame is Json
 
 // Without its list of moves, a save would pass for a game that has none.

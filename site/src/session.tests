@@ -1,7 +1,9 @@
 import test_tabs { BrowserTab, css, wait }
-import ./rules/deals { Deal }
-import ./rules/samples { lends, purchase }
-import ./steps { buy, choose, end_year, give_up, open_at_rest, open_game, pick, yours }
+import ./rules/samples { idle_years, lends, purchase }
+import ./steps {
+  buy, choose, end_year, give_up, load, load_text, open_at_rest, open_game, pick, saved_text,
+  stored_text, yours,
+}
 
 with test_tabs
 
@@ -50,10 +52,8 @@ test "two tabs play the same game, and a move in one ends a rehearsal in the oth
 }
 
 test "a saved game is played only as far as the rules allow" {
-  fair = Move.buy(Deal { holder: :company(:ladders), company: :bakery, count: 51 })
-  circle = Move.buy(Deal { holder: :company(:bakery), company: :ladders, count: 1 })
   tab = open_game()
-  tab.store(:local, "game", json.encode(SavedGame { moves: [fair, circle, :end_year] }))
+  load(tab, [purchase(:ladders, 51, :bakery), purchase(:bakery, 1, :ladders), :end_year])
   tab.reload()
   expect yours(tab) == ["Ladder Factory", "Bakery"] and tab.is_visible("1 purchase left")
   give_up(tab)
@@ -73,7 +73,7 @@ test "a saved game can't set the dividend of a company that a sale has let go" {
   ]
 
   tab = open_game()
-  tab.store(:local, "game", `{"number":12,"moves":[` + moves.join(",") + "]}")
+  load_text(tab, `{"number":12,"moves":[` + moves.join(",") + "]}")
   tab.reload()
   expect yours(tab) == ["Ladder Factory"] and tab.is_visible("End 1922")
   give_up(tab)
@@ -83,7 +83,7 @@ test "a saved game can't set the dividend of a company that a sale has let go" {
 
 test "storage that's damaged or full doesn't stop the game" {
   tab = open_game()
-  tab.store(:local, "game", "not a game")
+  load_text(tab, "not a game")
   tab.reload()
   tab.set_storage_full(true)
   give_up(tab)
@@ -113,40 +113,40 @@ test "a yes counts only for the game that it was asked about" {
     ("Another town", "Leave town"),
   )
 
-  asked = SavedGame { moves: List.filled(8, Move.end_year) }
+  asked = saved_text(idle_years(8))
   meanwhile = each(
     asked,
-    SavedGame { ..asked, number: 345 },
-    SavedGame { moves: [:end_year, :set_payout(:ladders, :strip)] },
+    saved_text(idle_years(8), town: 345),
+    saved_text([:end_year, :set_payout(:ladders, :strip)]),
   )
 
   tab = open_game()
-  tab.store(:local, "game", json.encode(asked))
+  load_text(tab, asked)
   tab.click(button)
-  tab.store(:local, "game", json.encode(meanwhile))
+  load_text(tab, meanwhile)
   wait(1s)
   if tab.is_visible(yes) { tab.click(yes) }
-  expect (tab.stored(:local, "game") == json.encode(meanwhile)) == (meanwhile != asked)
+  expect (stored_text(tab) == meanwhile) == (meanwhile != asked)
 }
 
 test "whatever game another tab leaves, the forms show just what a newly opened tab's would" {
   side = each("Buy shares", "Sell shares")
   bakery = purchase(:ladders, 51, :bakery)
-  first = SavedGame { moves: [bakery, purchase(:bakery, 5, :dairy)] }
+  first = [bakery, purchase(:bakery, 5, :dairy)]
   second = each(
-    SavedGame { ..first, number: 345 },
-    SavedGame { moves: [bakery] },
-    SavedGame { moves: [bakery, :end_year] },
-    SavedGame { moves: [bakery, purchase(:ladders, 7, :dairy)] },
-    SavedGame { moves: [purchase(:ladders, 20, :dairy), purchase(:ladders, 20, :dairy)] },
+    saved_text(first, town: 345),
+    saved_text([bakery]),
+    saved_text([bakery, :end_year]),
+    saved_text([bakery, purchase(:ladders, 7, :dairy)]),
+    saved_text([purchase(:ladders, 20, :dairy), purchase(:ladders, 20, :dairy)]),
   )
 
   tab = open_game()
-  tab.store(:local, "game", json.encode(first))
+  load(tab, first)
   tab.click(side)
   choose(tab, if side == "Buy shares" { "Buyer" } else { "Seller" }, :company(:bakery))
   tab.type("Shares", "3")
-  tab.store(:local, "game", json.encode(second))
+  load_text(tab, second)
 
   fresh = open_game()
   fresh.click(side)
@@ -156,45 +156,34 @@ test "whatever game another tab leaves, the forms show just what a newly opened 
 test "the forms for IOUs follow whatever game another tab leaves, too" {
   side = each("Borrow", "Repay")
   dairy = purchase(:ladders, 51, :dairy)
-  second = each(
-    SavedGame {},
-    SavedGame { moves: [dairy] },
-    SavedGame { moves: [dairy, lends(:dairy, 700, :ladders)] },
-  )
-
+  second: List<Move> = each([], [dairy], [dairy, lends(:dairy, 700, :ladders)])
   tab = open_game()
-  tab.store(:local, "game", json.encode(SavedGame {
-    moves: [
-      purchase(:ladders, 51, :bakery), :end_year, purchase(:bakery, 51, :dairy),
-      lends(:ladders, 9, :dairy),
-    ],
-  }))
+  load(tab, [
+    purchase(:ladders, 51, :bakery), :end_year, purchase(:bakery, 51, :dairy),
+    lends(:ladders, 9, :dairy),
+  ])
 
   tab.click(css("[role=tab]", text: side))
   tab.type("Dollars", "3")
-  tab.store(:local, "game", json.encode(second))
+  load(tab, second)
 
   fresh = open_game()
-  if not second.moves.is_empty() { fresh.click(css("[role=tab]", text: side)) }
+  if not second.is_empty() { fresh.click(css("[role=tab]", text: side)) }
   expect tab.texts(css(".forms")) == fresh.texts(css(".forms"))
 }
 
 test "starting a town again keeps to that town, and not the first" {
   tab = open_game()
-  tab.store(:local, "game", json.encode(SavedGame {
-    number: 345,
-    moves: List.filled(8, Move.end_year),
-  }))
-
+  load(tab, idle_years(8), town: 345)
   tab.click("This town again")
   tab.click("Start again")
-  expect tab.stored(:local, "game") == json.encode(SavedGame { number: 345 })
+  expect stored_text(tab) == saved_text([], town: 345)
 }
 
 const first_town_button = "Go to the first town It can be won outright"
 
 fn expect_first_morning(tab: BrowserTab) {
-  expect tab.stored(:local, "game") == `{"number":12,"moves":[]}`
+  expect stored_text(tab) == `{"number":12,"moves":[]}`
   expect tab.is_visible("End 1922") and tab.is_visible("2 purchases left")
   pick(tab, :ladders)
   expect tab.texts(css(".books dd"))[3] == "$16,000"
@@ -207,11 +196,11 @@ test "the first town can be chosen from another, and the page asks first" {
   tab.click("New town")
   tab.click("Leave town")
   end_year(tab)
-  before = (tab.stored(:local, "game"), tab.screen())
+  before = (stored_text(tab), tab.screen())
   tab.click(first_town_button)
   expect tab.is_visible("This game will be lost. The first town, no. 12, can be won outright.")
   tab.click("Cancel")
-  expect (tab.stored(:local, "game"), tab.screen()) == before
+  expect (stored_text(tab), tab.screen()) == before
 
   tab.click(first_town_button)
   tab.click("Leave town")
@@ -222,13 +211,13 @@ test "the first town can be chosen from another, and the page asks first" {
 
 test "on a phone, the first town can be chosen at the reckoning" {
   button = each(first_town_button, "Play the first town")
-  finished = json.encode(SavedGame { number: 345, moves: List.filled(8, Move.end_year) })
+  finished = saved_text(idle_years(8), town: 345)
   tab = open_at_rest(390, 800)
-  tab.store(:local, "game", finished)
+  load_text(tab, finished)
   expect tab.is_visible("Play the first town, no. 12. It can be won outright.")
   expect not tab.overflows_horizontally(css("html"))
   tab.click(button)
-  expect tab.is_visible("Leave for the first town?") and tab.stored(:local, "game") == finished
+  expect tab.is_visible("Leave for the first town?") and stored_text(tab) == finished
   tab.click("Leave town")
   expect_first_morning(tab)
 }
@@ -236,17 +225,17 @@ test "on a phone, the first town can be chosen at the reckoning" {
 test "the first town isn't offered to someone who's in it" {
   tab = open_game()
   expect not tab.is_visible(first_town_button)
-  tab.store(:local, "game", json.encode(SavedGame { moves: List.filled(8, Move.end_year) }))
+  load(tab, idle_years(8))
   expect tab.is_visible("This town again") and not tab.is_visible("Play the first town")
 }
 
 test "a yes to the first town doesn't erase a game that another tab has moved on" {
-  meanwhile = json.encode(SavedGame { number: 345, moves: [:end_year] })
+  meanwhile = saved_text([:end_year], town: 345)
   tab = open_game()
-  tab.store(:local, "game", json.encode(SavedGame { number: 345 }))
+  load(tab, [], town: 345)
   tab.click(first_town_button)
   expect tab.is_visible("Leave town")
-  tab.store(:local, "game", meanwhile)
+  load_text(tab, meanwhile)
   wait(1s)
-  expect not tab.is_visible("Leave town") and tab.stored(:local, "game") == meanwhile
+  expect not tab.is_visible("Leave town") and stored_text(tab) == meanwhile
 }

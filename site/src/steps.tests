@@ -1,9 +1,11 @@
 // Steps that the page tests share.
-import json { Json }
-import test_tabs { BrowserTab, css, open_blank_tab, open_tab }
+import json
+import test_tabs { BrowserTab, css, open_blank_tab }
 import ./rules/cast { Company, Holder }
 import ./rules/deals { Deal }
+import ./rules/founding { first_town }
 import ./rules/game { Move }
+import ./session { SavedGame }
 
 pub fn pick(tab: BrowserTab, company: Company) {
   tab.click(css(".company .name", text: company.title))
@@ -44,20 +46,36 @@ pub fn end_year(tab: BrowserTab) {
 
 pub fn stories(tab: BrowserTab) -> List<Text> { tab.texts(css(".gazette li")) }
 
-// Opens the page at a low frame rate, so that a test that waits has little to draw.
-pub fn open_game() -> BrowserTab {
-  tab = open_tab("/")
+// The key is written out, so that the tests fail if the page would no longer find people's games.
+const save_key = "game"
+
+// Opens the page at a low frame rate, so that a test that waits has little to draw. `saved` is in
+// storage before it opens.
+pub fn open_game(saved: Str? = none) -> BrowserTab {
+  tab = open_blank_tab()
+  if saved is some(text) { load_text(tab, text) }
+  tab.visit("/")
   tab.set_frame_rate(1)
   tab
 }
 
-data Loaded { number: Int, moves: List<Move> }
-Loaded is Json
+// Gives the page a game, as another tab would.
+pub fn load(tab: BrowserTab, moves: [Move], town: Int = first_town) {
+  load_text(tab, saved_text(moves, town: town))
+}
 
-pub fn saved_text(number: Int, moves: [Move]) -> Text { json.encode(Loaded { number, moves }) }
+// The same, for a save that's damaged or written out. A frozen tab wouldn't hear of it.
+pub fn load_text(tab: BrowserTab, text: Str, is_heard: Bool = true) {
+  tab.store(:local, save_key, text, is_heard: is_heard)
+}
 
-// Gives the page a game in the first town, as another tab would.
-pub fn load(tab: BrowserTab, moves: [Move]) { tab.store(:local, "game", saved_text(12, moves)) }
+// The text that a game is saved as.
+pub fn saved_text(moves: [Move], town: Int = first_town) -> Text {
+  json.encode(SavedGame { number: town, moves })
+}
+
+// The text that's in storage now.
+pub fn stored_text(tab: BrowserTab) -> Text? { tab.stored(:local, save_key) }
 
 // Agrees to give up whatever couldn't be restored of the saved game.
 pub fn give_up(tab: BrowserTab) {

@@ -1,8 +1,9 @@
 import test_tabs { BrowserTab, css }
 import ../rules/game { Move }
-import ../rules/samples { lends, purchase }
+import ../rules/samples { lends, overstretched, purchase }
 import ../steps {
-  books, buy, choose, end_year, load, open_at_rest, open_form, open_game, pick, prospect, stories,
+  books, buy, choose, end_year, load, load_text, open_at_rest, open_form, open_game, prospect,
+  stories,
 }
 
 with test_tabs
@@ -99,10 +100,7 @@ test "an IOU is repaid in parts, with no purchases left" {
 
 // In 1924, the Ladder Factory has a heavy loan, and owes both you and the Dairy.
 fn two_lenders() -> List<Move> {
-  [
-    purchase(:ladders, 90, :dairy),
-    :end_year,
-    :end_year,
+  overstretched(2) + [
     :lend(Iou { lender: :tycoon(:you), borrower: :ladders, amount: 51 }),
     lends(:dairy, 1_000, :ladders),
   ]
@@ -159,7 +157,7 @@ test "a repayment stops at the loan limit, and shaking the ladder rehearses the 
 
 test "on a phone and by keyboard, borrowing just enough ends the warning of a slump" {
   tab = open_at_rest(each(360, 390), 800)
-  load(tab, [purchase(:ladders, 90, :dairy), :end_year, :end_year])
+  load(tab, overstretched(2))
   tab.press_in(css("[data-company=ladders]"), "enter")
   expect tab.texts(css(".peril b")) == ["In a slump:"]
   tab.press_in("Buy shares", "right")
@@ -190,7 +188,7 @@ test "a saved game has its IOUs, as far as the rules allow" {
   ]
 
   tab = open_game()
-  tab.store(:local, "game", `{"number":12,"moves":[` + moves.join(",") + "]}")
+  load_text(tab, `{"number":12,"moves":[` + moves.join(",") + "]}")
   expect books(tab, :ladders)[3..] == ["It owes you $51", "It owes the Dairy $1,000"]
   expect books(tab, :ladders)[1] == "Loan $20,462" and tab.is_visible("2 purchases left")
 }

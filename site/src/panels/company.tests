@@ -1,7 +1,7 @@
 import test_tabs { css }
 import ../rules/game { Move }
 import ../rules/ious { Iou }
-import ../rules/samples { bare_town, lends, purchase, set_cash }
+import ../rules/samples { bare_town, idle_years, lends, overstretched, purchase, set_cash }
 import ../steps { buy, end_year, load, open_game, pick, stories }
 
 test "a loan that's exactly at its limit isn't over it, and one of a dollar more is" {
@@ -81,9 +81,8 @@ test "both cards warn of a call, and the Gazette reports it" with test_tabs {
 
 test "a card lists debts first, and keeps the IOUs that stand after 1929" with test_tabs {
   tab = open_game()
-  start = [purchase(:ladders, 90, :dairy), :end_year, :end_year]
   yours = Move.lend(Iou { lender: :tycoon(:you), borrower: :dairy, amount: 51 })
-  load(tab, start + [lends(:dairy, 9_000, :ladders), yours] + List.filled(6, Move.end_year))
+  load(tab, overstretched(2) + [lends(:dairy, 9_000, :ladders), yours] + idle_years(6))
   pick(tab, :dairy)
   expect tab.is_visible("New Year's Day 1930")
   expect tab.texts(css(".ious li")) == ["It owes you $51", "The Ladder Factory owes it $9,000"]

@@ -1,21 +1,14 @@
-import test_tabs { BrowserTab, css, open_blank_tab, wait }
-import ../rules/game { Move }
-import ../rules/samples { purchase, two_stakes, winning_moves }
-import ../steps { end_year, give_up, load, open_at_rest, open_game, pick, saved_text, yours }
+import test_tabs { BrowserTab, css, wait }
+import ../rules/samples { idle_years, purchase, two_stakes, winning_moves }
+import ../steps {
+  end_year, give_up, load, load_text, open_at_rest, open_game, pick, saved_text, stored_text, yours,
+}
 
 with test_tabs
 
-fn open_with(saved: Str) -> BrowserTab {
-  tab = open_blank_tab()
-  tab.store(:local, "game", saved)
-  tab.visit("/")
-  tab.set_frame_rate(1)
-  tab
-}
-
 // The third move isn't allowed.
 fn stops_in_1923() -> Text {
-  saved_text(12, [
+  saved_text([
     purchase(:ladders, 61, :dairy), :end_year, purchase(:ladders, 100, :power), :end_year,
     :end_year, :end_year,
   ])
@@ -25,9 +18,9 @@ test "a move doesn't write over a save that couldn't be restored" {
   saved =
     each(stops_in_1923(), `{"number":12,"moves":["end_year",{"future":1}]}`, `{"number":12,"mov`)
 
-  tab = open_with(saved)
+  tab = open_game(saved: saved)
   tab.click(css("#end-year"))
-  expect tab.stored(:local, "game") == saved
+  expect stored_text(tab) == saved
 }
 
 const cut_off = "The page couldn't restore all of your saved game."
@@ -36,7 +29,7 @@ const unread = "The page couldn't read your saved game."
 fn notices(tab: BrowserTab) -> List<Text> { tab.texts(css(".damage b")) }
 
 test "a save that stops early says where, and is kept until the rest is given up" {
-  tab = open_with(stops_in_1923())
+  tab = open_game(saved: stops_in_1923())
   expect yours(tab) == ["Ladder Factory", "Dairy"] and notices(tab) == [cut_off]
   expect tab.has_text(css(".damage"), "It stopped in 1923")
 
@@ -47,15 +40,14 @@ test "a save that stops early says where, and is kept until the rest is given up
   tab.click("End 1923")
   expect tab.is_visible("Give up what couldn't be restored?") and tab.is_focused("Cancel")
   tab.click("Cancel")
-  expect tab.stored(:local, "game") == stops_in_1923() and tab.is_visible("End 1923")
+  expect stored_text(tab) == stops_in_1923() and tab.is_visible("End 1923")
   tab.reload()
   expect notices(tab) == [cut_off]
 
   give_up(tab)
   expect notices(tab) == []
   end_year(tab)
-  expect tab.stored(:local, "game")
-    == saved_text(12, [purchase(:ladders, 61, :dairy), :end_year, :end_year])
+  expect stored_text(tab) == saved_text([purchase(:ladders, 61, :dairy), :end_year, :end_year])
   tab.reload()
   expect tab.is_visible("End 1924") and notices(tab) == []
 }
@@ -69,10 +61,10 @@ test "a save that can't be read says so, and is kept until it's given up" {
     "",
   )
 
-  tab = open_with(saved)
+  tab = open_game(saved: saved)
   expect tab.is_visible("End 1922") and notices(tab) == [unread]
   tab.reload()
-  expect tab.stored(:local, "game") == saved and notices(tab) == [unread]
+  expect stored_text(tab) == saved and notices(tab) == [unread]
   give_up(tab)
   if each(false, true) { tab.reload() }
   expect notices(tab) == []
@@ -82,10 +74,10 @@ test "a save that can't be read says so, and is kept until it's given up" {
 }
 
 test "a yes to the question that a move brings gives up the rest, and doesn't make the move" {
-  tab = open_with(stops_in_1923())
+  tab = open_game(saved: stops_in_1923())
   tab.click("End 1923")
   tab.click("Give it up")
-  expect tab.stored(:local, "game") == saved_text(12, [purchase(:ladders, 61, :dairy), :end_year])
+  expect stored_text(tab) == saved_text([purchase(:ladders, 61, :dairy), :end_year])
   expect tab.is_visible("End 1923") and notices(tab) == []
 }
 
@@ -100,8 +92,8 @@ test "a whole save, or none, brings no notice and no question" {
 
 test "another tab's save brings the notice, and its yes takes it away" {
   (saved, notice) = each((stops_in_1923(), cut_off), (Text("not a game"), unread))
-  (one, other) = (open_with(saved_text(12, [:end_year])), open_game())
-  one.store(:local, "game", saved)
+  (one, other) = (open_game(saved: saved_text([:end_year])), open_game())
+  load_text(one, saved)
   wait(1s)
   expect notices(one) == [notice] and notices(other) == [notice] and one.is_visible("End 1923")
   give_up(other)
@@ -116,23 +108,23 @@ test "a yes gives up only the save that it was asked about" {
   (asked, button, yes) = each(
     (stops_in_1923(), "Play on from here", "Give it up"),
     (Text("not a game"), "Play on from here", "Give it up"),
-    (saved_text(12, []), "New town", "Leave town"),
+    (saved_text([]), "New town", "Leave town"),
   )
 
-  meanwhile = each(Text("a newer game"), saved_text(345, List.filled(9, Move.end_year)))
+  meanwhile = each(Text("a newer game"), saved_text(idle_years(9), town: 345))
   is_heard = each(true, false)
-  tab = open_with(asked)
+  tab = open_game(saved: asked)
   tab.click(button)
-  tab.store(:local, "game", meanwhile, is_heard: is_heard)
+  load_text(tab, meanwhile, is_heard: is_heard)
   wait(1s)
   expect tab.is_visible(yes) != is_heard
   if not is_heard { tab.click(yes) }
-  expect tab.stored(:local, "game") == meanwhile and notices(tab).size == 1
+  expect stored_text(tab) == meanwhile and notices(tab).size == 1
 }
 
 test "going back or leaving town says that what couldn't be restored will go too" {
   (button, yes) = each(("Go back to 1922", "Go back"), ("New town", "Leave town"))
-  tab = open_with(stops_in_1923())
+  tab = open_game(saved: stops_in_1923())
   tab.click(button)
   expect tab.has_text(css("dialog"), "So will all that couldn't be restored.")
   tab.click(yes)
@@ -141,17 +133,17 @@ test "going back or leaving town says that what couldn't be restored will go too
 }
 
 test "a save with a move after the game's end shows the reckoning, and is kept until it's given up" {
-  nine_years = saved_text(12, List.filled(9, Move.end_year))
-  tab = open_with(nine_years)
+  nine_years = saved_text(idle_years(9))
+  tab = open_game(saved: nine_years)
   expect tab.texts(css(".reckoning h2")) == ["Nothing to lean on"]
   expect tab.has_text(css(".damage"), "It stopped in 1930")
   tab.click("This town again")
   expect tab.has_text(css("dialog"), "So will all that couldn't be restored.")
   tab.click("Cancel")
-  expect tab.stored(:local, "game") == nine_years
+  expect stored_text(tab) == nine_years
 
   give_up(tab)
-  expect tab.stored(:local, "game") == saved_text(12, List.filled(8, Move.end_year))
+  expect stored_text(tab) == saved_text(idle_years(8))
   tab.reload()
   expect tab.texts(css(".reckoning h2")) == ["Nothing to lean on"] and notices(tab) == []
 }
@@ -159,7 +151,7 @@ test "a save with a move after the game's end shows the reckoning, and is kept u
 test "on a phone, the notice is whole and in view, wherever the page had been scrolled to" {
   tab = open_at_rest(360, 640)
   pick(tab, :power)
-  tab.store(:local, "game", stops_in_1923())
+  load_text(tab, stops_in_1923())
   if each(false, true) {
     pick(tab, :dairy)
     tab.reload()
@@ -176,8 +168,8 @@ type Flaw = refused_move | unknown_move | cut_short | misspelled
 // The winning game, with a flaw in it that `place` picks the place of.
 fn flawed_save(flaw: Flaw, place: u16) -> Text {
   moves = winning_moves()
-  (whole, at) = (saved_text(12, moves), Int(place) % (moves.size + 1))
-  refused = saved_text(12, moves[..at] + [purchase(:ladders, 1, :ladders)] + moves[at..])
+  (whole, at) = (saved_text(moves), Int(place) % (moves.size + 1))
+  refused = saved_text(moves[..at] + [purchase(:ladders, 1, :ladders)] + moves[at..])
   match flaw {
     :refused_move => refused
     :unknown_move => refused.replace(`"company":"ladders","count":1`, `"future":1`)
@@ -218,21 +210,23 @@ test "whatever is wrong with a save, and whatever is pressed, it stays until the
 ) {
   set_time_limit(120s)
   saved = flawed_save(flaw, place)
-  tab = open_with(if arrival == :on_opening { saved } else { saved_text(12, winning_moves()[..7]) })
+  tab = open_game(
+    saved: if arrival == :on_opening { saved } else { saved_text(winning_moves()[..7]) }
+  )
   pick(tab, :ladders)
-  tab.store(:local, "game", saved, is_heard: arrival != :unheard)
+  load_text(tab, saved, is_heard: arrival != :unheard)
   for press in presses {
     press_without_agreeing(tab, press)
-    expect tab.stored(:local, "game") == saved
+    expect stored_text(tab) == saved
   }
 }
 
 test "a tab that has missed another's moves doesn't erase them" {
   press = each(Press.all)
-  tab = open_with(saved_text(12, winning_moves()[..7]))
+  tab = open_game(saved: saved_text(winning_moves()[..7]))
   pick(tab, :ladders)
-  later = saved_text(12, winning_moves()[..14])
-  tab.store(:local, "game", later, is_heard: false)
+  later = saved_text(winning_moves()[..14])
+  load_text(tab, later, is_heard: false)
   press_without_agreeing(tab, press)
-  expect tab.stored(:local, "game") == later
+  expect stored_text(tab) == later
 }

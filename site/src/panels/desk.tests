@@ -1,5 +1,8 @@
 import test_tabs { BrowserTab, css, wait }
-import ../steps { buy, end_year, open_at_rest, open_game, pick, yours }
+import ../rules/samples { idle_years, overstretched, purchase }
+import ../steps {
+  buy, end_year, load, open_at_rest, open_game, pick, saved_text, stored_text, yours,
+}
 
 with test_tabs
 
@@ -35,12 +38,6 @@ test "a company with fifty votes isn't yours to deal for or set a dividend in, a
     == ["You, with $0", "Ladder Factory, with $7,432", "Bakery, with $8,800"]
 }
 
-// The Ladder Factory bought 90 shares of the Dairy, and then `years` went by.
-fn dairy_game(years: Int) -> Text {
-  purchase = `{"buy":{"holder":{"company":"ladders"},"company":"dairy","count":90}}`
-  `{"number":12,"moves":[` + purchase + `,"end_year"`.repeat(years) + "]}"
-}
-
 fn shows_reckoning(tab: BrowserTab) -> Bool {
   tab.is_visible(css(".reckoning")) and not tab.is_visible(css(".company-card"))
 }
@@ -51,7 +48,7 @@ fn desk_controls(tab: BrowserTab) -> List<Text> {
 
 test "once the game is over, a building or the ledger opens a card that offers no move" {
   tab = open_game()
-  tab.store(:local, "game", dairy_game(3))
+  load(tab, overstretched(3))
   for _ in 0..5 { end_year(tab) }
   expect shows_reckoning(tab)
 
@@ -69,14 +66,14 @@ test "once the game is over, a building or the ledger opens a card that offers n
   expect tab.count(css(".peril, .holdings small")) == 0
 
   tab.click("Back to the reckoning")
-  expect shows_reckoning(tab) and tab.stored(:local, "game") == dairy_game(8)
+  expect shows_reckoning(tab) and stored_text(tab) == saved_text(overstretched(8))
 }
 
 test "from the keyboard, one press opens the books and one brings the reckoning back" {
   target = each(css("[data-company=dairy]"), css(".ledger tbody button", text: "Dairy"))
   key = each("enter", "space")
   tab = open_at_rest(1280, 800)
-  tab.store(:local, "game", dairy_game(8))
+  load(tab, overstretched(8))
   tab.press_in(target, key)
   wait(1s)
   expect tab.texts(css(".company-card h2")) == ["Dairy"]
@@ -86,7 +83,7 @@ test "from the keyboard, one press opens the books and one brings the reckoning 
 
 test "the reckoning shows first after a reload, and after 1929 is played again" {
   tab = open_game()
-  tab.store(:local, "game", dairy_game(8))
+  load(tab, overstretched(8))
   pick(tab, :dairy)
   tab.reload()
   expect shows_reckoning(tab)
@@ -100,7 +97,7 @@ test "the reckoning shows first after a reload, and after 1929 is played again" 
 
 test "a building that's pressed during the news of the crash doesn't displace the reckoning" {
   tab = open_game()
-  tab.store(:local, "game", dairy_game(7))
+  load(tab, overstretched(7))
   tab.click("End 1929")
   pick(tab, :dairy)
   tab.click("Skip ahead")
@@ -111,8 +108,8 @@ test "a building that's pressed during the news of the crash doesn't displace th
 
 test "a game that another tab has finished shows its reckoning, though a card was open" {
   tab = open_game()
-  tab.store(:local, "game", dairy_game(each(7, 8)))
+  load(tab, overstretched(each(7, 8)))
   pick(tab, :dairy)
-  tab.store(:local, "game", dairy_game(8).replace("90", "89"))
+  load(tab, [purchase(:ladders, 89, :dairy)] + idle_years(8))
   expect shows_reckoning(tab)
 }

@@ -1,7 +1,8 @@
 import test_tabs { BrowserTab, css }
-import ../rules/samples { inside_sale, lends, two_stakes }
+import ../rules/samples { inside_sale, lends, purchase, two_stakes }
 import ../steps {
-  books, buy, choose, end_year, load, open_at_rest, open_form, open_game, pick, prospect, yours,
+  books, buy, choose, end_year, load, load_text, open_at_rest, open_form, open_game, pick, prospect,
+  yours,
 }
 
 with test_tabs
@@ -73,8 +74,7 @@ test "a tab that hears of an undo and a new purchase together offers the new hol
   buy(tab, :ladders, 51, :bakery)
   buy(tab, :bakery, 5, :dairy)
   tab.click("Sell shares")
-  saved = tab.stored(:local, "game") else panic("the game is saved")
-  tab.store(:local, "game", saved.replace(`{"company":"bakery"}`, `{"company":"ladders"}`))
+  load(tab, [purchase(:ladders, 51, :bakery), purchase(:ladders, 5, :dairy)])
   expect tab.texts(css("#holder option")) == ["Ladder Factory, with 5 shares"]
   expect prospect(tab) == "A sale doesn't use up a purchase."
   tab.click("Sell for $420")
@@ -219,7 +219,7 @@ test "a saved game has its inside sales, as far as the rules allow" {
   ]
 
   tab = open_game()
-  tab.store(:local, "game", `{"number":12,"moves":[` + moves.join(",") + "]}")
+  load_text(tab, `{"number":12,"moves":[` + moves.join(",") + "]}")
   pick(tab, :bakery)
   expect tab.texts(css(".holders li")) == ["Ladder Factory 40", "Dairy 20", "Townsfolk 40"]
 }

@@ -7,7 +7,8 @@ import ../rules/report { Report }
 import ../rules/samples { before_boom_trap, fair_weather_trap, purchase, two_stakes }
 import ../rules/town { Town }
 import ../steps {
-  buy, choose, end_year, load, open_at_rest, open_form, open_game, pick, stories, yours,
+  buy, choose, end_year, load, open_at_rest, open_form, open_game, pick, stored_text, stories,
+  yours,
 }
 
 with test_tabs
@@ -120,7 +121,7 @@ test "a fair year's sale is on the card, and can be rehearsed, which changes not
     and perils[1].ends_with("and sells 28 shares of the Brewery.")
   expect tab.count(css("[data-company=ladders] .shaky")) == 1
 
-  before = (tab.stored(:local, "game"), tab.screen())
+  before = (stored_text(tab), tab.screen())
   tab.click("Fair year: 1 of 2")
   tab.click("Skip ahead")
   expect tab.is_visible("Only a rehearsal")
@@ -128,7 +129,7 @@ test "a fair year's sale is on the card, and can be rehearsed, which changes not
   expect stories(tab).has("{sale} You lose the Bakery.")
   expect tab.texts(css(".timeline li"))[3] == "1925 ·"
   tab.click("Back to 1925")
-  expect (tab.stored(:local, "game"), tab.screen()) == before
+  expect (stored_text(tab), tab.screen()) == before
 }
 
 test "a form gives a fair year's forecast for just as long as that's worse than the crash's" {

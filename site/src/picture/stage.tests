@@ -1,6 +1,5 @@
 import test_tabs { BoundingBox, BrowserTab, css, open_blank_tab, open_tab, wait }
-import ../rules/game { Move }
-import ../rules/samples { purchase, winning_moves }
+import ../rules/samples { overstretched, purchase, winning_moves }
 import ../steps { buy, load, make_move, open_at_rest, open_game, pick }
 
 with test_tabs
@@ -112,7 +111,7 @@ test "no sign covers a warning triangle, in any year" {
   tab = open_at_rest(width, height)
   for years in 0..8 {
     // In 1925 the Hatters' sign ends just short of the Ladder Factory.
-    load(tab, [purchase(:ladders, 90, :dairy)] + List.filled(years, Move.end_year))
+    load(tab, overstretched(years))
     if years == 3 { expect tab.count(css("[data-company=ladders] .shaky")) == 1 }
     picture = tab.bounding_box(css("#stage"))
     others = tab.bounding_boxes(css(".sign rect, .tag text"))

@@ -76,6 +76,9 @@ pub fn inside_sale(seller: Company, count: Count, company: Company, buyer: Compa
   :sell_inside(Deal { holder: :company(seller), company, count }, :company(buyer))
 }
 
+// That many years end, with no other move.
+pub fn idle_years(count: Size) -> List<Move> { List.filled(count, Move.end_year) }
+
 pub fn played(moves: [Move]) -> Game {
   var game = Game(first_town)
   for move in moves { game.play(move) }
@@ -85,6 +88,11 @@ pub fn played(moves: [Move]) -> Game {
 // An opening that leaves the Ladder Factory with two stakes and a heavy loan, in 1923.
 pub fn two_stakes() -> List<Move> {
   [purchase(:ladders, 61, :dairy), purchase(:ladders, 61, :bakery), :end_year]
+}
+
+// The Ladder Factory borrows nearly all that it can to buy 90 of the Dairy, and then `years` go by.
+pub fn overstretched(years: Size) -> List<Move> {
+  [purchase(:ladders, 90, :dairy)] + idle_years(years)
 }
 
 // In 1925, a fair year would make the Ladder Factory sell the Bakery, and the crash wouldn't.
