@@ -42,7 +42,10 @@ test "picking a building opens its books" {
   expect tab.count(css(".shares i")) == 100 and tab.count(css(".shares .camp-vane")) == 51
 
   // It has works of $12,000, $14,400 in cash, and 51 shares of the Picture House at $369.
-  expect tab.texts(css(".books dd")) == ["$452", "$12,000", "$1,680", "$14,400", "$15,409", "0%"]
+  expect tab.texts(css(".books > div")) == [
+    "A share $452", "Works $12,000", "Last profit $1,680", "Cash $14,400", "Loan limit $15,409",
+    "You own 0%",
+  ]
   expect tab.texts(css(".holdings li")) == ["51 of the Picture House earned $1,285"]
 }
 

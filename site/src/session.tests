@@ -1,8 +1,8 @@
 import test_tabs { BrowserTab, css, wait }
 import ./rules/samples { idle_years, lends, purchase }
 import ./steps {
-  buy, choose, end_year, give_up, load, load_text, open_at_rest, open_game, pick, saved_text,
-  stored_text, yours,
+  buy, choose, end_year, expect_figures, give_up, load, load_text, open_at_rest, open_game, pick,
+  saved_text, stored_text, yours,
 }
 
 with test_tabs
@@ -186,9 +186,9 @@ fn expect_first_morning(tab: BrowserTab) {
   expect stored_text(tab) == `{"number":12,"moves":[]}`
   expect tab.is_visible("End 1922") and tab.is_visible("2 purchases left")
   pick(tab, :ladders)
-  expect tab.texts(css(".books dd"))[3] == "$16,000"
+  expect_figures(tab, ["Cash $16,000"])
   pick(tab, :power)
-  expect tab.texts(css(".books dd"))[0] == "$640"
+  expect_figures(tab, ["A share $640"])
 }
 
 test "the first town can be chosen from another, and the page asks first" {

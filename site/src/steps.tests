@@ -25,12 +25,14 @@ pub fn open_form(tab: BrowserTab, company: Company, side: Str) {
   tab.click(css("[role=tab]", text: side))
 }
 
-// A card's share price, cash or loan, loan limit and IOUs.
-pub fn books(tab: BrowserTab, company: Company) -> List<Text> {
-  pick(tab, company)
-  figures = tab.texts(css(".books > div"))
-  [figures[0], figures[3], figures[4]] + tab.texts(css(".ious li"))
+// The open card has each of these figures, which are written with their labels: "Cash $16,000".
+pub fn expect_figures(tab: BrowserTab, figures: [Str]) {
+  shown = tab.texts(css(".books > div"))
+  for figure in figures { expect shown.has(figure) }
 }
+
+// The IOUs on the open card.
+pub fn listed_ious(tab: BrowserTab) -> List<Text> { tab.texts(css(".ious li")) }
 
 // What the open form says would come of its deal.
 pub fn prospect(tab: BrowserTab) -> Text { tab.texts(css(".prospect > p")).join(" ") }

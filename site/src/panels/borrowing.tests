@@ -2,8 +2,8 @@ import test_tabs { BrowserTab, css }
 import ../rules/game { Move }
 import ../rules/samples { lends, overstretched, purchase }
 import ../steps {
-  books, buy, choose, end_year, load, load_text, open_at_rest, open_form, open_game, prospect,
-  stories,
+  buy, choose, end_year, expect_figures, listed_ious, load, load_text, open_at_rest, open_form,
+  open_game, pick, prospect, stories,
 }
 
 with test_tabs
@@ -35,14 +35,12 @@ test "the Dairy lends to the Ladder Factory, which outlasts a reload and can be 
       + "The Ladder Factory pays no dividend while it owes."
   tab.click("Borrow $10,000")
   for _ in 0..2 {
-    expect books(tab, :dairy) == [
-      "A share $420",
-      "Cash $12,000",
-      "Loan limit $10,000",
-      "The Ladder Factory owes it $10,000",
-    ]
-    expect books(tab, :ladders)
-      == ["A share $220", "Cash $4,580", "Loan limit $13,710", "It owes the Dairy $10,000"]
+    pick(tab, :dairy)
+    expect_figures(tab, ["A share $420", "Cash $12,000", "Loan limit $10,000"])
+    expect listed_ious(tab) == ["The Ladder Factory owes it $10,000"]
+    pick(tab, :ladders)
+    expect_figures(tab, ["A share $220", "Cash $4,580", "Loan limit $13,710"])
+    expect listed_ious(tab) == ["It owes the Dairy $10,000"]
     open_form(tab, :ladders, "Borrow")
     expect refusal_of(tab, "1")
       == "You've made both of this year's purchases. End the year to make more."
@@ -50,8 +48,9 @@ test "the Dairy lends to the Ladder Factory, which outlasts a reload and can be 
   }
 
   tab.click("Undo")
-  expect books(tab, :ladders) == ["A share $220", "Loan $5,420", "Loan limit $13,710"]
-  expect tab.is_visible("1 purchase left")
+  pick(tab, :ladders)
+  expect_figures(tab, ["A share $220", "Loan $5,420", "Loan limit $13,710"])
+  expect listed_ious(tab) == [] and tab.is_visible("1 purchase left")
 }
 
 test "only a company that you control can borrow or repay" {
@@ -95,7 +94,9 @@ test "an IOU is repaid in parts, with no purchases left" {
   expect prospect(tab).ends_with("The IOU would be paid off. Repaying doesn't use up a purchase.")
   tab.click("Repay $4,000")
   end_year(tab)
-  expect books(tab, :ladders)[1] == "Loan $4,980" and tab.count(css(".ious")) == 0
+  pick(tab, :ladders)
+  expect_figures(tab, ["Loan $4,980"])
+  expect tab.count(css(".ious")) == 0
 }
 
 // In 1924, the Ladder Factory has a heavy loan, and owes both you and the Dairy.
@@ -149,10 +150,11 @@ test "a repayment stops at the loan limit, and shaking the ladder rehearses the 
   expect stories(tab).has("An IOU of $22,000 is called, and the Ladder Factory repays the Dairy.")
   tab.click("Back to 1923")
   end_year(tab)
-  expect books(tab, :ladders)[1] == "Loan $31,115"
+  pick(tab, :ladders)
+  expect_figures(tab, ["Loan $31,115"])
   tab.click("Go back to 1923")
   tab.click("Go back")
-  expect tab.texts(css(".ious li")) == ["It owes the Dairy $22,000"]
+  expect listed_ious(tab) == ["It owes the Dairy $22,000"]
 }
 
 test "on a phone and by keyboard, borrowing just enough ends the warning of a slump" {
@@ -189,6 +191,8 @@ test "a saved game has its IOUs, as far as the rules allow" {
 
   tab = open_game()
   load_text(tab, `{"number":12,"moves":[` + moves.join(",") + "]}")
-  expect books(tab, :ladders)[3..] == ["It owes you $51", "It owes the Dairy $1,000"]
-  expect books(tab, :ladders)[1] == "Loan $20,462" and tab.is_visible("2 purchases left")
+  pick(tab, :ladders)
+  expect listed_ious(tab) == ["It owes you $51", "It owes the Dairy $1,000"]
+  expect_figures(tab, ["Loan $20,462"])
+  expect tab.is_visible("2 purchases left")
 }

@@ -2,7 +2,7 @@ import test_tabs { css }
 import ../rules/game { Move }
 import ../rules/ious { Iou }
 import ../rules/samples { bare_town, idle_years, lends, overstretched, purchase, set_cash }
-import ../steps { buy, end_year, load, open_game, pick, stories }
+import ../steps { buy, end_year, expect_figures, listed_ious, load, open_game, pick, stories }
 
 test "a loan that's exactly at its limit isn't over it, and one of a dollar more is" {
   var town = bare_town()
@@ -21,7 +21,7 @@ test "a card says how far a loan is still over its limit after a forced sale" wi
   expect stories(tab).has("The Ladder Factory is $1,836 short, and sells 6 shares of the Dairy.")
   tab.click("On to 1925")
   pick(tab, :ladders)
-  expect tab.texts(css(".books dd"))[3..5] == ["$20,562", "$19,452"]
+  expect_figures(tab, ["Loan $20,562", "Loan limit $19,452"])
   expect tab.texts(css(".over-limit"))
     == ["Its loan is $1,110 over its limit. The bank will look again at the year's end."]
 
@@ -29,7 +29,7 @@ test "a card says how far a loan is still over its limit after a forced sale" wi
   tab.click("Skip ahead")
   expect not stories(tab).any(story => story.starts_with("The Ladder Factory is"))
   tab.click("On to 1926")
-  expect tab.texts(css(".books dd"))[3..5] == ["$20,585", "$22,110"]
+  expect_figures(tab, ["Loan $20,585", "Loan limit $22,110"])
   expect tab.count(css(".over-limit")) == 0
 }
 
@@ -49,12 +49,14 @@ test "the card says so for a company that isn't yours, too" with test_tabs {
 test "both cards list an IOU, and the borrower's says why it won't pay" with test_tabs {
   tab = open_game()
   load(tab, [purchase(:ladders, 51, :dairy), lends(:dairy, 10_000, :ladders), :end_year])
-  expect tab.texts(css(".ious li")) == ["The Ladder Factory owes it $10,000"]
-  expect tab.texts(css(".books dd"))[..5] == ["$432", "$20,000", "$2,300", "$13,200", "$10,000"]
+  expect listed_ious(tab) == ["The Ladder Factory owes it $10,000"]
+  expect_figures(tab, [
+    "A share $432", "Works $20,000", "Last profit $2,300", "Cash $13,200", "Loan limit $10,000",
+  ])
   expect tab.texts(css(".dividend small")) == ["Half of its profit goes to its shareholders."]
   pick(tab, :ladders)
-  expect tab.texts(css(".ious li")) == ["It owes the Dairy $10,000"]
-  expect tab.texts(css(".books dd"))[..4] == ["$233", "$6,000", "$721", "$5,301"]
+  expect listed_ious(tab) == ["It owes the Dairy $10,000"]
+  expect_figures(tab, ["A share $233", "Works $6,000", "Last profit $721", "Cash $5,301"])
   expect tab.texts(css(".dividend small"))
     == ["It pays no dividend while it owes an IOU. Its setting is kept."]
   expect tab.texts(css(".dividend [aria-pressed=true]")) == ["Half"]
@@ -85,6 +87,6 @@ test "a card lists debts first, and keeps the IOUs that stand after 1929" with t
   load(tab, overstretched(2) + [lends(:dairy, 9_000, :ladders), yours] + idle_years(6))
   pick(tab, :dairy)
   expect tab.is_visible("New Year's Day 1930")
-  expect tab.texts(css(".ious li")) == ["It owes you $51", "The Ladder Factory owes it $9,000"]
+  expect listed_ious(tab) == ["It owes you $51", "The Ladder Factory owes it $9,000"]
   expect tab.count(css(".call, .dividend")) == 0
 }

@@ -1,7 +1,8 @@
 import test_tabs { BrowserTab, css, wait }
 import ../rules/samples { idle_years, overstretched, purchase }
 import ../steps {
-  buy, end_year, load, open_at_rest, open_game, pick, saved_text, stored_text, yours,
+  buy, end_year, expect_figures, load, open_at_rest, open_game, pick, saved_text, stored_text,
+  yours,
 }
 
 with test_tabs
@@ -14,7 +15,7 @@ test "Undo gives back the money and the purchase" {
   expect yours(tab) == ["Ladder Factory"]
   expect tab.is_visible("2 purchases left") and tab.is_disabled("Undo")
   pick(tab, :ladders)
-  expect tab.texts(css(".books dd"))[3] == "$16,000"
+  expect_figures(tab, ["Cash $16,000"])
 }
 
 test "a dividend is set only for your own company, and leaves a half-filled form alone" {
@@ -54,13 +55,12 @@ test "once the game is over, a building or the ledger opens a card that offers n
 
   pick(tab, :dairy)
   expect tab.texts(css(".holders li")) == ["Ladder Factory 77", "Townsfolk 23"]
-  books = tab.texts(css(".books dd"))
-  expect [books[0], books[3], books[5]] == ["$419", "$28,900", "39%"]
+  expect_figures(tab, ["A share $419", "Cash $28,900", "You own 39%"])
   expect desk_controls(tab) == ["Back to the reckoning"]
 
   tab.click(css(".ledger tbody button", text: "Ladder Factory"))
   expect tab.texts(css(".holdings li"))[0].starts_with("77 of the Dairy")
-  expect tab.texts(css(".books dd"))[3..5] == ["$19,296", "$18,081"]
+  expect_figures(tab, ["Loan $19,296", "Loan limit $18,081"])
   expect tab.texts(css(".over-limit")) == ["Its loan is $1,215 over its limit."]
   expect desk_controls(tab) == ["Back to the reckoning"]
   expect tab.count(css(".peril, .holdings small")) == 0

@@ -17,41 +17,41 @@ test "the rules open and close, and leave a half-filled form alone" {
   tab = open_game()
   tab.type("Shares", "7")
   tab.click("How to play")
-  expect tab.count(css(".help dt")) == 10
+  expect tab.texts(css(".help dt")) == [
+    "Control", "Buying", "Loans", "Dividends", "Raids", "Bad years", "IOUs", "Interest and calls",
+    "Selling to your side", "Forecasts",
+  ]
   tab.press("escape")
   expect tab.count(css(".help dt")) == 0 and tab.value("Shares") == "7"
 }
 
-test "the rules say where a forced sale stops" {
+// What "How to play" says under a title.
+fn rule(title: Str) -> Text {
   tab = open_game()
   tab.click("How to play")
-  expect tab.texts(css(".help dd"))[5].ends_with(
+  at = tab.texts(css(".help dt")).find(title) else panic("no rule has the title {title}")
+  tab.texts(css(".help dd"))[at]
+}
+
+test "the rules say where a forced sale stops" {
+  expect rule("Bad years").ends_with(
     "It sells just enough to raise its shortfall. Selling lowers its limit too, and if it's still "
       + "over, the bank waits until the next year's end."
   )
 }
 
 test "the rules say what an IOU costs, and when it's called" {
-  tab = open_game()
-  tab.click("How to play")
-  expect tab.texts(css(".help dt"))[6..8] == ["IOUs", "Interest and calls"]
-  expect tab.texts(css(".help dd"))[7]
+  expect rule("Interest and calls")
     .contains("an IOU pays its lender 5%. If you no longer control both sides, it's called")
 }
 
 test "the rules say what it costs to sell to your own side" {
-  tab = open_game()
-  tab.click("How to play")
-  expect tab.texts(css(".help dt"))[8] == "Selling to your side"
-  expect tab.texts(css(".help dd"))[8]
+  expect rule("Selling to your side")
     .contains("It takes a purchase. The buyer pays the usual price")
 }
 
 test "the rules say when a good year has a forecast" {
-  tab = open_game()
-  tab.click("How to play")
-  expect tab.texts(css(".help dt"))[9] == "Forecasts"
-  expect tab.texts(css(".help dd"))[9].contains(
+  expect rule("Forecasts").contains(
     "Before 1929, a fair year or a boom is shown too, in red, whenever it would leave you fewer "
       + "than every bad year that's shown."
   )

@@ -1,8 +1,8 @@
 import test_tabs { BrowserTab, css }
 import ../rules/samples { inside_sale, lends, purchase, two_stakes }
 import ../steps {
-  books, buy, choose, end_year, load, load_text, open_at_rest, open_form, open_game, pick, prospect,
-  yours,
+  buy, choose, end_year, expect_figures, listed_ious, load, load_text, open_at_rest, open_form,
+  open_game, pick, prospect, yours,
 }
 
 with test_tabs
@@ -106,9 +106,14 @@ test "the Bakery is sold to the Dairy, which outlasts a reload and can be undone
   expect tab.texts(css(".verdict li"))[0] == "In a slump you'd keep 3 of 3"
   tab.click("Sell for $10,492")
   for _ in 0..2 {
-    expect books(tab, :ladders) == ["A share $227", "Loan $9,374", "Loan limit $16,084"]
-    expect books(tab, :dairy) == ["A share $429", "Cash $12,408", "Loan limit $15,246"]
-    expect books(tab, :bakery)[0] == "A share $172" and tab.texts(css(".your-part dd")) == ["19%"]
+    pick(tab, :ladders)
+    expect_figures(tab, ["A share $227", "Loan $9,374", "Loan limit $16,084"])
+    expect listed_ious(tab) == []
+    pick(tab, :dairy)
+    expect_figures(tab, ["A share $429", "Cash $12,408", "Loan limit $15,246"])
+    expect listed_ious(tab) == []
+    pick(tab, :bakery)
+    expect_figures(tab, ["A share $172", "You own 19%"])
     expect tab.texts(css(".holders li")) == ["Dairy 61", "Townsfolk 39"]
     expect stands_on(tab, :bakery, :dairy) and tab.is_visible("1 purchase left")
     expect tab.texts(css(".trials button"))[0] == "Slump: 3 of 3"
@@ -117,7 +122,9 @@ test "the Bakery is sold to the Dairy, which outlasts a reload and can be undone
   }
 
   tab.click("Undo")
-  expect books(tab, :ladders)[1] == "Loan $19,866" and tab.is_visible("2 purchases left")
+  pick(tab, :ladders)
+  expect_figures(tab, ["Loan $19,866"])
+  expect tab.is_visible("2 purchases left")
   expect stands_on(tab, :bakery, :ladders) and tab.count(css("[data-company=ladders] .shaky")) == 1
 }
 
@@ -140,7 +147,8 @@ test "the buyer starts at the townsfolk, and is never the seller" {
   choose(tab, "Buyer", :tycoon(:you))
   choose(tab, "Seller", :company(:ladders))
   expect tab.value("Buyer") == "{Holder.tycoon(:you).seat()}"
-  expect books(tab, :ladders)[3..] == ["It owes the Dairy $5,000"] and yours(tab).has("Bakery")
+  pick(tab, :ladders)
+  expect listed_ious(tab) == ["It owes the Dairy $5,000"] and yours(tab).has("Bakery")
 }
 
 test "the form says why a buyer is refused, and what a slump would do to one that borrows" {
@@ -183,7 +191,8 @@ test "you buy a share and sell it on, and then only the townsfolk can buy" {
   expect tab.is_disabled("Sell")
   choose(tab, "Buyer", :townsfolk)
   tab.click("Sell for $189")
-  expect books(tab, :dairy)[1] == "Cash $14,030"
+  pick(tab, :dairy)
+  expect_figures(tab, ["Cash $14,030"])
 
   // Going back keeps the sale of the year before, and forgets this year's.
   end_year(tab)
