@@ -1,5 +1,5 @@
 import test_tabs { becomes_true, css }
-import ./steps { buy, open_game, pick }
+import ./steps { buy, open_game, pick, press_sign }
 
 with test_tabs
 
@@ -36,7 +36,7 @@ test "through the other lens, a building's area is your part of it" {
 
 test "picking a building opens its books" {
   tab = open_game()
-  pick(tab, :hatters)
+  press_sign(tab, :hatters)
   expect tab.texts(css(".allegiance")) == ["Mrs. Vane's"]
   expect tab.texts(css(".holders li")) == ["Mrs. Vane 51", "Townsfolk 49"]
   expect tab.count(css(".shares i")) == 100 and tab.count(css(".shares .camp-vane")) == 51

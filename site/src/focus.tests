@@ -2,7 +2,7 @@ import random
 import test_tabs { BrowserTab, css, wait }
 import ./rules/cast { Company }
 import ./rules/samples { idle_years, two_stakes }
-import ./steps { load, open_at_rest, open_form, pick }
+import ./steps { load, open_at_rest, open_form, press_sign }
 
 with test_tabs
 
@@ -75,7 +75,7 @@ test "in any window, and whatever is on the desk, all that Tab reaches comes int
   tab = open_at_rest(width, height)
   load(tab, if desk is :reckoning | :closed_books { idle_years(8) } else { two_stakes() })
   match desk {
-    :buying | :closed_books => pick(tab, :laundry)
+    :buying | :closed_books => press_sign(tab, :laundry)
     :borrowing => open_form(tab, :ladders, "Borrow")
     :gazette => {
       tab.click("End 1923")
@@ -99,7 +99,7 @@ fn is_behind_the_bar(tab: BrowserTab) -> Bool {
 // Opens the Ladder Factory's card, and goes by Tab to its last dividend, just above the bar.
 fn open_with_focus_near_the_bar() -> BrowserTab {
   tab = open_at_rest(640, 600)
-  pick(tab, :ladders)
+  press_sign(tab, :ladders)
   tab.focus("How to play")
   while not tab.is_focused("Strip it") { tab.press("tab") }
   tab

@@ -1,8 +1,9 @@
 import test_tabs { BrowserTab, css, wait }
-import ./rules/samples { idle_years, lends, purchase }
+import ./rules/deals { Deal }
+import ./rules/samples { idle_years, inside_sale, lends, purchase, repays }
 import ./steps {
-  buy, choose, end_year, expect_figures, give_up, load, load_text, open_at_rest, open_game, pick,
-  saved_text, stored_text, yours,
+  buy, choose, end_year, expect_figures, give_up, load, load_text, make_move, open_at_rest,
+  open_game, pick, saved_text, stored_text, yours,
 }
 
 with test_tabs
@@ -79,6 +80,37 @@ test "a saved game can't set the dividend of a company that a sale has let go" {
   give_up(tab)
   buy(tab, :ladders, 1, :bakery)
   expect tab.texts(css(".dividend [aria-pressed=true]")) == ["Nothing"]
+}
+
+// The text is written out, so that this fails if a tab that's still on an older build could no
+// longer read what this one saves.
+test "each kind of move can be made with the controls, and is saved as it always was" {
+  tab = open_game()
+  for move in [
+    purchase(:ladders, 61, :dairy),
+    purchase(:ladders, 61, :bakery),
+    :set_payout(:bakery, :nothing),
+    :end_year,
+    :sell(Deal { holder: :company(:ladders), company: :bakery, count: 2 }),
+    inside_sale(:ladders, 20, :bakery, :dairy),
+    lends(:dairy, 500, :ladders),
+    repays(:ladders, 200, :dairy),
+  ] {
+    make_move(tab, move)
+  }
+
+  moves = [
+    `{"buy":{"holder":{"company":"ladders"},"company":"dairy","count":61}}`,
+    `{"buy":{"holder":{"company":"ladders"},"company":"bakery","count":61}}`,
+    `{"set_payout":["bakery","nothing"]}`,
+    `"end_year"`,
+    `{"sell":{"holder":{"company":"ladders"},"company":"bakery","count":2}}`,
+    `{"sell_inside":[{"holder":{"company":"ladders"},"company":"bakery","count":20},{"company":"dairy"}]}`,
+    `{"lend":{"lender":{"company":"dairy"},"borrower":"ladders","amount":500}}`,
+    `{"repay":{"lender":{"company":"dairy"},"borrower":"ladders","amount":200}}`,
+  ]
+
+  expect stored_text(tab) == `{"number":12,"moves":[` + moves.join(",") + "]}"
 }
 
 test "storage that's damaged or full doesn't stop the game" {

@@ -2,27 +2,41 @@
 import json
 import test_tabs { BrowserTab, css, open_blank_tab }
 import ./rules/cast { Company, Holder }
-import ./rules/deals { Deal }
+import ./rules/deals { Count, Deal }
 import ./rules/founding { first_town }
 import ./rules/game { Move }
+import ./rules/ious { Iou }
+import ./rules/samples { purchase }
 import ./session { SavedGame }
 
+// Selects a company, wherever its building is. After a move the buildings fly across one another,
+// so a pointer that was aimed at one could hit the next.
 pub fn pick(tab: BrowserTab, company: Company) {
+  tab.fire_event(css("[data-company={company.name}]"), "click")
+}
+
+// Presses a company's sign with the pointer, in a picture that's at rest.
+pub fn press_sign(tab: BrowserTab, company: Company) {
   tab.click(css(".company .name", text: company.title))
 }
 
 pub fn choose(tab: BrowserTab, field: Str, holder: Holder) { tab.type(field, "{holder.seat()}") }
 
-pub fn buy(tab: BrowserTab, buyer: Company, count: Int, company: Company) {
-  pick(tab, company)
-  choose(tab, "Buyer", :company(buyer))
-  tab.type("Shares", "{count}")
-  tab.click(css("#buy"))
+pub fn buy(tab: BrowserTab, buyer: Company, count: Count, company: Company) {
+  make_move(tab, purchase(buyer, count, company))
 }
 
 pub fn open_form(tab: BrowserTab, company: Company, side: Str) {
   pick(tab, company)
   tab.click(css("[role=tab]", text: side))
+}
+
+// Fills in the form for a sale, and doesn't make it.
+pub fn offer(tab: BrowserTab, seller: Holder, count: Int, company: Company, buyer: Holder) {
+  open_form(tab, company, "Sell shares")
+  choose(tab, "Seller", seller)
+  choose(tab, "Buyer", buyer)
+  tab.type("Shares", "{count}")
 }
 
 // The open card has each of these figures, which are written with their labels: "Cash $16,000".
@@ -94,14 +108,35 @@ pub fn open_at_rest(width: Int, height: Int) -> BrowserTab {
   tab
 }
 
+// Makes a move with the page's own controls.
 pub fn make_move(tab: BrowserTab, move: Move) {
   match move {
-    :buy(Deal { holder: :company(buyer), company, count }) => buy(tab, buyer, count, company)
+    :buy(deal) => {
+      open_form(tab, deal.company, "Buy shares")
+      choose(tab, "Buyer", deal.holder)
+      tab.type("Shares", "{deal.count}")
+      tab.click(css("#buy"))
+    }
+    :sell(deal) => submit_sale(tab, deal, :townsfolk)
+    :sell_inside(deal, buyer) => submit_sale(tab, deal, buyer)
+    :lend(iou) => submit_iou(tab, "Borrow", iou)
+    :repay(iou) => submit_iou(tab, "Repay", iou)
     :set_payout(company, payout) => {
       pick(tab, company)
       tab.click(payout.title)
     }
     :end_year => end_year(tab)
-    else => panic("no test makes that move")
   }
+}
+
+fn submit_sale(tab: BrowserTab, deal: Deal, buyer: Holder) {
+  offer(tab, deal.holder, deal.count, deal.company, buyer)
+  tab.click(css("#sell"))
+}
+
+fn submit_iou(tab: BrowserTab, side: Str, iou: Iou) {
+  open_form(tab, iou.borrower, side)
+  choose(tab, "Lender", iou.lender)
+  tab.type("Dollars", "{iou.amount}")
+  tab.click(css("#iou"))
 }

@@ -1,6 +1,9 @@
 import test_tabs { BrowserTab, css, wait }
 import ../rules/samples { idle_years, purchase, two_stakes, winning_moves }
-import ../steps { end_year, give_up, load, load_text, open_at_rest, open_game, pick, saved_text, stored_text, yours }
+import ../steps {
+  end_year, give_up, load, load_text, open_at_rest, open_game, pick, press_sign, saved_text,
+  stored_text, yours,
+}
 
 with test_tabs
 
@@ -148,10 +151,10 @@ test "a save with a move after the game's end shows the reckoning, and is kept u
 
 test "on a phone, the notice is whole and in view, wherever the page had been scrolled to" {
   tab = open_at_rest(360, 640)
-  pick(tab, :power)
+  press_sign(tab, :power)
   load_text(tab, stops_in_1923())
   if each(false, true) {
-    pick(tab, :dairy)
+    press_sign(tab, :dairy)
     tab.reload()
   }
 

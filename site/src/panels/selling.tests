@@ -1,7 +1,7 @@
 import test_tabs { BrowserTab, css }
 import ../rules/samples { inside_sale, lends, purchase, two_stakes }
 import ../steps {
-  buy, choose, end_year, expect_figures, listed_ious, load, load_text, open_at_rest, open_form,
+  buy, choose, end_year, expect_figures, listed_ious, load, load_text, offer, open_at_rest,
   open_game, pick, prospect, yours,
 }
 
@@ -79,13 +79,6 @@ test "a tab that hears of an undo and a new purchase together offers the new hol
   expect prospect(tab) == "A sale doesn't use up a purchase."
   tab.click("Sell for $420")
   expect tab.texts(css(".holders li")) == ["Ladder Factory 4", "Townsfolk 96"]
-}
-
-fn offer(tab: BrowserTab, seller: Holder, count: Int, company: Company, buyer: Holder) {
-  open_form(tab, company, "Sell shares")
-  choose(tab, "Seller", seller)
-  choose(tab, "Buyer", buyer)
-  tab.type("Shares", "{count}")
 }
 
 fn stands_on(tab: BrowserTab, company: Company, support: Company) -> Bool {

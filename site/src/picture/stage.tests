@@ -1,6 +1,7 @@
 import test_tabs { BoundingBox, BrowserTab, css, open_blank_tab, open_tab, wait }
+import ../rules/deals { Deal }
 import ../rules/samples { overstretched, purchase, winning_moves }
-import ../steps { buy, load, make_move, open_at_rest, open_game, pick }
+import ../steps { buy, load, make_move, open_at_rest, open_game, press_sign }
 
 with test_tabs
 
@@ -93,11 +94,11 @@ fn expect_whole_signs(tab: BrowserTab) {
 test "every sign in the street is whole, even at either end" {
   (width, height) = each((1280, 800), (1366, 720), (900, 800), (390, 800))
   tab = open_at_rest(width, height)
-  pick(tab, :power)
+  press_sign(tab, :power)
   expect_whole_signs(tab)
 
   // Selling one share puts the Ladder Factory, which has the longest name, on the first lot.
-  pick(tab, :ladders)
+  press_sign(tab, :ladders)
   tab.click("Sell shares")
   tab.type("Shares", "1")
   tab.click(css("#sell"))
@@ -168,7 +169,15 @@ test "on a phone, every year of the winning game can be read without pinching" {
   tab = open_at_rest(390, 800)
   moves = winning_moves()
   for move in moves[..moves.size - 1] {
-    if move == :end_year { expect_readable(tab) }
+    match move {
+      :end_year => expect_readable(tab)
+      :buy(Deal { company, .. }) | :set_payout(company, _) => {
+        press_sign(tab, company)
+        expect tab.texts(css(".company-card h2")) == [company.title]
+      }
+      else => {}
+    }
+
     make_move(tab, move)
   }
 
