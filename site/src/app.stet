@@ -1,6 +1,7 @@
 import widgets/dialog
 import widgets/tooltips
 import ./focus
+import ./narrator
 import ./panels/damage { DamageNotice }
 import ./panels/desk { ClosedBooks, Dealing }
 import ./panels/gazette { Gazette }
@@ -14,15 +15,16 @@ import ./panels/warnings { Warnings }
 import ./picture/lens { Lens }
 import ./picture/stage { Mood, Stage }
 import ./rules/outlook { Outlook }
+import ./save
+import ./selection
 import ./session
 import ./telling { Telling }
 
-// Apart from Undo, nothing drops a move or leaves a town unless the player has said yes.
-claim before session.start(_) { dialog.confirm returned true }
-claim before session.rewind(_) { dialog.confirm returned true }
-claim before session.give_up_the_rest() { dialog.confirm returned true }
+// There's one way to write the saved game.
+claim never uses Storage.set except [save.write]
 
-claim never uses Storage.set except [
+// Only these take it, so nothing else on the page can change the game.
+claim never uses save.write except [
   session.play,
   session.undo,
   session.start,
@@ -30,63 +32,66 @@ claim never uses Storage.set except [
   session.give_up_the_rest,
 ]
 
-// Without a yes, nothing is saved until `may_move` has found that all of the last save is shown.
-claim before session.resume(_) {
-  dialog.confirm returned true or session.may_move returned true
-}
+// Apart from Undo, nothing drops a move or leaves a town unless the player has said yes.
+claim before session.start(_) { dialog.confirm returned true }
+claim before session.rewind(_) { dialog.confirm returned true }
+claim before session.give_up_the_rest() { dialog.confirm returned true }
 
-claim never uses Storage.set except [session.resume]
+// Every write follows one of the two checks that save.stet describes.
+claim before save.write(_) {
+  save.check returned :whole or (dialog.confirm returned true and save.ask_to_lose returned true)
+}
 
 view Page() {
   var lens = Lens.command
-  live town = session.shown_town
+  live town = narrator.shown_town
 
   <div class="page light">
     <Masthead/>
     <main>
       <section class="outlook" aria-label="The town">
         <div>
-          if session.damage is some(damage) {
-            <DamageNotice damage={damage} on.give_up={session.start_over(:as_restored)}/>
+          if save.damage is some(damage) {
+            <DamageNotice damage={damage} on.give_up={session.ask_to(:give_up_the_rest)}/>
           }
           <Scoreboard town={@town} lens={edit @lens}/>
         </div>
         <Stage
           town={@town}
-          outlook={if session.telling is none { session.outlook } else { Outlook {} }}
-          mood={mood_of(session.telling, session.game.is_over())}
+          outlook={if narrator.telling is none { session.outlook } else { Outlook {} }}
+          mood={mood_of(narrator.telling, save.game.is_over())}
           lens={@lens}
-          selected={session.selected}
-          on.select={session.select(value)}
+          selected={selection.company}
+          on.select={selection.select(value)}
         >
-          if session.telling is none { <Coach game={session.game}/> }
+          if narrator.telling is none { <Coach game={save.game}/> }
         </Stage>
         <div class="strip">
-          if session.telling is some(telling) {
+          if narrator.telling is some(telling) {
             <p class="ticker" aria-hidden="true">{bulletin(telling.latest())}</p>
-          } else if session.game.is_over() {
+          } else if save.game.is_over() {
             <p class="ticker">"The dust has settled on Little Teetering."</p>
           } else {
             <Warnings
               outlook={session.outlook}
-              on.select={session.select(value)}
+              on.select={selection.select(value)}
               on.shake={session.shake(value)}
             />
           }
         </div>
       </section>
       <aside id="desk" class="desk" aria-label="Your desk">
-        if session.telling is some(telling) {
+        if narrator.telling is some(telling) {
           <Gazette telling={telling}/>
-        } else if session.shows_closed_books {
-          <ClosedBooks game={session.game}/>
-        } else if session.game.is_over() {
-          <Reckoning game={session.game}/>
+        } else if selection.shows_closed_books {
+          <ClosedBooks game={save.game}/>
+        } else if save.game.is_over() {
+          <Reckoning game={save.game}/>
         } else {
-          <Dealing game={session.game}/>
+          <Dealing game={save.game}/>
         }
       </aside>
-      <Records town={@town} reports={session.back_issues} on.select={session.select(value)}/>
+      <Records town={@town} reports={narrator.back_issues} on.select={selection.select(value)}/>
     </main>
     <dialog.ConfirmDialog/>
     <tooltips.Tooltips/>

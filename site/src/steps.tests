@@ -7,7 +7,7 @@ import ./rules/founding { first_town }
 import ./rules/game { Move }
 import ./rules/ious { Iou }
 import ./rules/samples { purchase }
-import ./session { SavedGame }
+import ./save { SavedGame }
 
 // Selects a company, wherever its building is. After a move the buildings fly across one another,
 // so a pointer that was aimed at one could hit the next.

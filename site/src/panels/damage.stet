@@ -1,5 +1,5 @@
 // The notice that a saved game couldn't be restored.
-import ../session { Damage }
+import ../save { Damage }
 
 pub view DamageNotice(damage: Damage, on.give_up) {
   // After a reload, the browser scrolls back to where the page was.

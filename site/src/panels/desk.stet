@@ -2,6 +2,7 @@
 import widgets/tabs
 import ../rules/control { controls }
 import ../rules/game { Game }
+import ../selection
 import ../session
 import ../words { kind_of_year }
 import ./borrowing { BorrowForm, RepayForm }
@@ -19,7 +20,7 @@ table Side | title: Str {
 }
 
 pub view Dealing(game: Game) {
-  live company = session.selected
+  live company = selection.company
 
   <div class="papers">
     <CompanyCard town={game.town} company={@company} is_over={false}>
@@ -53,10 +54,10 @@ pub view ClosedBooks(game: Game) {
 
   <div class="papers">
     <p class="dateline">"New Year's Day {game.year()}"</p>
-    <CompanyCard town={game.town} company={session.selected} is_over={true}/>
+    <CompanyCard town={game.town} company={selection.company} is_over={true}/>
   </div>
   <footer class="desk-actions">
-    <button id="close-books" class="ink" on.click={session.close_books()}>
+    <button id="close-books" class="ink" on.click={selection.back_to_the_reckoning()}>
       "Back to the reckoning"
     </button>
   </footer>
@@ -64,7 +65,7 @@ pub view ClosedBooks(game: Game) {
 
 view Forms(game: Game) {
   var chosen = Side.buy
-  live sides = if controls(game.town.register, :you, session.selected) {
+  live sides = if controls(game.town.register, :you, selection.company) {
     Side.all.list()
   } else {
     [Side.buy, :sell]
@@ -90,25 +91,25 @@ view Forms(game: Game) {
         :buy => <BuyForm
           key={@round}
           game={game}
-          company={session.selected}
+          company={selection.company}
           on.buy={session.play(:buy(value))}
         />
         :sell => <SellForm
           key={@round}
           game={game}
-          company={session.selected}
+          company={selection.company}
           on.sell={session.play(value)}
         />
         :borrow => <BorrowForm
           key={@round}
           game={game}
-          company={session.selected}
+          company={selection.company}
           on.borrow={session.play(:lend(value))}
         />
         :repay => <RepayForm
           key={@round}
           game={game}
-          company={session.selected}
+          company={selection.company}
           on.repay={session.play(:repay(value))}
         />
       }

@@ -1,7 +1,8 @@
 // The town's newspaper, which tells how a year ended.
+import ../narrator
 import ../rules/cast { Tycoon }
 import ../rules/report { Item }
-import ../session
+import ../save
 import ../telling { Telling }
 import ./headlines { casualties, headline, story }
 
@@ -24,8 +25,8 @@ pub view Gazette(telling: Telling) {
     <div class="column"><Stories items={telling.items()} aria-live="polite"/></div>
   </article>
   <footer class="desk-actions">
-    <button id="go-on" class="ink" autofocus on.click={session.go_on()}>
-      {next_step(telling, session.game.is_over())}
+    <button id="go-on" class="ink" autofocus on.click={narrator.go_on()}>
+      {next_step(telling, save.game.is_over())}
     </button>
   </footer>
 }

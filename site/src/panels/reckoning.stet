@@ -55,7 +55,7 @@ pub view Reckoning(game: Game) {
     </p>
     if game.number != first_town {
       <p>
-        <button class="link" on.click={session.start_over(:first_town)}>
+        <button class="link" on.click={session.ask_to(:leave_for_first_town)}>
           "Play the first town"
         </button>
         ", no. {first_town}. It can be won outright."
@@ -63,10 +63,8 @@ pub view Reckoning(game: Game) {
     }
   </article>
   <footer class="desk-actions">
-    <button on.click={session.start_over(:this_town)}>"This town again"</button>
-    <button id="end-year" class="ink" on.click={session.start_over(:another_town)}>
-      "Another town"
-    </button>
+    <button on.click={session.ask_to(:start_again)}>"This town again"</button>
+    <button id="end-year" class="ink" on.click={session.ask_to(:leave_town)}>"Another town"</button>
   </footer>
 }
 
