@@ -1,13 +1,12 @@
 // What the deal forms suggest, and how they explain a refusal.
 import ../rules/cast { Company, Holder }
 import ../rules/control { agents, majority, votes }
-import ../rules/deals { Count, Deal, Refusal, quote }
-import ../rules/ious { Amount, Iou }
+import ../rules/deals { Count, Deal, quote }
+import ../rules/ious { Amount }
+import ../rules/refusal { Refusal }
 import ../rules/rivals { safe_majority }
 import ../rules/town { Town }
 import ../words { dollars, shares, the }
-
-const no_purchases_left = "You've made both of this year's purchases. End the year to make more."
 
 // How many more shares would bring your votes up to `aim`.
 pub fn shares_to_reach(town: Town, company: Company, aim: Int) -> Count? {
@@ -30,27 +29,6 @@ pub fn suggested_buyer(town: Town, company: Company, count: Count) -> Holder {
 fn is_allowed(town: Town, deal: Deal) -> Bool {
   _ = quote(town, :you, deal) catch _ { return false }
   true
-}
-
-pub fn explain(refusal: Refusal, deal: Deal) -> Text {
-  (buyer, company) = (deal.holder, deal.company.title)
-  match refusal {
-    :not_yours => "You don't control {the(buyer)}."
-    :circular if buyer == :company(deal.company) => "Refused: a company can't buy its own shares."
-    :circular =>
-      "Refused: that would be a circle, since the {company} already owns a piece of {the(buyer)}."
-    :too_few(0) => "No shares of the {company} can be had."
-    :too_few(most) => "Only {shares(most)} can be had in one purchase."
-    :too_dear(missing) if buyer is :tycoon(_) =>
-      "You're {dollars(missing)} short, and the bank lends only to companies."
-    :too_dear(missing) =>
-      "Even with all that the bank will lend, {the(buyer)} is {dollars(missing)} short."
-    :sells_to_itself => "Refused: the seller can't be the buyer too."
-    :no_deals_left => no_purchases_left
-    :game_over => "The game is over."
-    :lends_to_itself | :owes_borrower | :more_than_cash | :more_than_owed | :beyond_limit =>
-      panic("only an IOU is refused for that")
-  }
 }
 
 pub fn means(town: Town, holder: Holder) -> Text {
@@ -83,24 +61,36 @@ pub fn most_to_repay(town: Town, lender: Holder, borrower: Company) -> Amount? {
   Amount.of(min(town.ious.owed(lender, borrower), town.spare(:company(borrower))))
 }
 
-pub fn explain_iou(refusal: Refusal, town: Town, iou: Iou) -> Text {
-  (lender, borrower) = (iou.lender, iou.borrower.title)
-  (cash, spare) = (town.cash(lender), town.spare(:company(iou.borrower)))
+pub fn explain(refusal: Refusal) -> Text {
   match refusal {
-    :not_yours => "You have to control both sides."
-    :lends_to_itself => "Refused: a company can't lend to itself."
-    :owes_borrower => "Refused: {the(lender)} owes the {borrower}, and so can't lend to it."
-    :more_than_cash if cash <= 0 =>
-      "There's no cash to lend, and nobody borrows from the bank to lend."
-    :more_than_cash => "The most that {the(lender)} can lend is {dollars(cash)}."
-    :more_than_owed =>
-      "The {borrower} owes {the(lender)} only {dollars(town.ious.owed(lender, iou.borrower))}."
-    :beyond_limit if spare <= 0 => "The {borrower} has no cash, and the bank will lend it no more."
-    :beyond_limit =>
-      "Even with all that the bank will lend, the {borrower} can repay only {dollars(spare)}."
-    :no_deals_left => no_purchases_left
     :game_over => "The game is over."
-    :circular | :too_few(_) | :too_dear(_) | :sells_to_itself =>
-      panic("only a deal in shares is refused for that")
+    :no_purchases_left => "You've made both of this year's purchases. End the year to make more."
+    :not_yours(holder) => "You don't control {the(holder)}."
+    :circular(buyer, company) if buyer == :company(company) =>
+      "Refused: a company can't buy its own shares."
+    :circular(buyer, company) => "Refused: that would be a circle, since the {company.title} already owns a piece of {the(buyer)}."
+    :too_few(company, 0) => "No shares of the {company.title} can be had."
+    :too_few(_, most) => "Only {shares(most)} can be had in one purchase."
+    :too_dear(:tycoon(_), missing) =>
+      "You're {dollars(missing)} short, and the bank lends only to companies."
+    :too_dear(buyer, missing) =>
+      "Even with all that the bank will lend, {the(buyer)} is {dollars(missing)} short."
+    :more_than_held(held) => ask_for_count(held)
+    :sells_to_itself => "Refused: the seller can't be the buyer too."
+    :side_not_yours => "You have to control both sides."
+    :lends_to_itself => "Refused: a company can't lend to itself."
+    :owes_borrower(lender, borrower) =>
+      "Refused: {the(lender)} owes the {borrower.title}, and so can't lend to it."
+    :more_than_cash(_, cash) if cash <= 0 =>
+      "There's no cash to lend, and nobody borrows from the bank to lend."
+    :more_than_cash(lender, cash) => "The most that {the(lender)} can lend is {dollars(cash)}."
+    :more_than_owed(lender, borrower, owed) =>
+      "The {borrower.title} owes {the(lender)} only {dollars(owed)}."
+    :beyond_limit(borrower, spare) if spare <= 0 =>
+      "The {borrower.title} has no cash, and the bank will lend it no more."
+    :beyond_limit(borrower, spare) =>
+      "Even with all that the bank will lend, the {borrower.title} can repay only {dollars(spare)}."
   }
 }
+
+pub fn ask_for_count(most: Int) -> Text { "Choose from 1 to {shares(most)}." }

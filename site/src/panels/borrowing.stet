@@ -7,7 +7,7 @@ import ../rules/ious { Amount, Iou }
 import ../rules/lending { iou_percent }
 import ../rules/outlook { Outlook }
 import ../words { dollars, name_of, the }
-import ./advice { explain_iou, means, most_to_repay, purse, suggested_amount, suggested_lender }
+import ./advice { explain, means, most_to_repay, purse, suggested_amount, suggested_lender }
 import ./fields { AmountField, HolderField }
 import ./warnings { Verdict }
 
@@ -23,7 +23,7 @@ fn weigh(
   amount = typed else return :refused("Choose whole dollars, from $1 up.")
   iou = Iou { lender, borrower, amount }
   after = game.after(if is_repaying { :repay(iou) } else { :lend(iou) }) catch refusal {
-    return :refused(explain_iou(refusal, game.town, iou))
+    return :refused(explain(refusal))
   }
 
   :allowed(iou, after)

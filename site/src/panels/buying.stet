@@ -16,7 +16,7 @@ type Prospect = allowed(deal: Deal, terms: Quote, after: Game) | refused(reason:
 fn weigh(game: Game, buyer: Holder, company: Company, typed: Count?) -> Prospect {
   count = typed else return :refused("Choose from 1 to 100 shares.")
   deal = Deal { holder: buyer, company, count }
-  after = game.after(:buy(deal)) catch refusal { return :refused(explain(refusal, deal)) }
+  after = game.after(:buy(deal)) catch refusal { return :refused(explain(refusal)) }
   terms = quote(game.town, :you, deal) catch _ { panic("a deal that was made has a quote") }
   :allowed(deal, terms, after)
 }

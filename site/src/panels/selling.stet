@@ -6,7 +6,7 @@ import ../rules/game { Game, Move }
 import ../rules/outlook { Outlook }
 import ../rules/report { losses_between }
 import ../words { dollars, list_of, name_of, shares, the }
-import ./advice { explain, means, purse }
+import ./advice { ask_for_count, explain, means, purse }
 import ./fields { CountField, HolderField, Preset }
 import ./warnings { Verdict }
 
@@ -23,15 +23,10 @@ pub view SellForm(game: Game, company: Company, on.sell: Move) {
 type Prospect = allowed(move: Move, after: Game) | refused(reason: Text)
 
 fn weigh(game: Game, seller: Holder, buyer: Holder, company: Company, typed: Count?) -> Prospect {
-  miscounted = Prospect.refused("Choose from 1 to {shares(game.town.held(seller, company))}.")
-  count = typed else return miscounted
+  count = typed else return :refused(ask_for_count(game.town.held(seller, company)))
   deal = Deal { holder: seller, company, count }
   move: Move = if buyer == :townsfolk { :sell(deal) } else { :sell_inside(deal, buyer) }
-  after = game.after(move) catch refusal {
-    if refusal is :too_few(_) { return miscounted }
-    return :refused(explain(refusal, Deal { ..deal, holder: buyer }))
-  }
-
+  after = game.after(move) catch refusal { return :refused(explain(refusal)) }
   :allowed(move, after)
 }
 

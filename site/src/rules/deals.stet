@@ -1,6 +1,7 @@
 // Buying and selling shares.
 import ./cast { Company, Holder, Tycoon }
 import ./control { answers_to, directs, empire, say }
+import ./refusal { Refusal }
 import ./register { Register, shares_issued }
 import ./town { Town, loan_limit, share_value }
 
@@ -19,20 +20,6 @@ pub data Deal { holder: Holder, company: Company, count: Count }
 pub data Pried { from: Holder, count: Int }
 
 pub data Quote { price: Int, cost: Int, pried: Pried? }
-
-pub type Refusal =
-  | not_yours
-  | circular
-  | too_few(available: Int)
-  | too_dear(missing: Int)
-  | sells_to_itself
-  | lends_to_itself
-  | owes_borrower
-  | more_than_cash
-  | more_than_owed
-  | beyond_limit
-  | no_deals_left
-  | game_over
 
 // The rule of raids. Nobody raids their own side, and a tycoon's own shares can't be pried loose
 // while they have a second company to lean on.
@@ -154,16 +141,19 @@ fn raidable(town: Town, raider: Tycoon, company: Company) -> Pried? {
 // What a purchase would cost, or why it would be refused.
 pub fn quote(town: Town, tycoon: Tycoon, deal: Deal) -> Quote {
   spec is_theirs = answers_to(town.register, tycoon, deal.holder)
-  claim (fails :not_yours) == not is_theirs
-  claim (fails :circular)
+  claim (fails :not_yours(_)) == not is_theirs
+  claim (fails :circular(_, _))
     == (is_theirs and town.register.closes_a_circle(deal.holder, deal.company))
   claim succeeds == may_buy(town, tycoon, deal)
   claim if succeeds {
     result.price == asking_price(town, deal) and result.cost == result.price * deal.count
   }
 
-  if not directs(town.register, tycoon, deal.holder) { fail Refusal.not_yours }
-  if town.register.would_be_circular(deal.holder, deal.company) { fail Refusal.circular }
+  if not directs(town.register, tycoon, deal.holder) { fail Refusal.not_yours(deal.holder) }
+  if town.register.would_be_circular(deal.holder, deal.company) {
+    fail Refusal.circular(deal.holder, deal.company)
+  }
+
   price_up(town, deal, to_pry(town, tycoon, deal))
 }
 
@@ -175,7 +165,7 @@ pub fn price_up(town: Town, deal: Deal, pried: Pried?) -> Quote {
   price = if pried is none { usual_price } else { usual_price * raid_percent / 100 }
   cost = price * deal.count
   funds = town.cash(deal.holder) + town.credit_limit(deal.holder, bought: usual_price * deal.count)
-  if cost > funds { fail Refusal.too_dear(cost - funds) }
+  if cost > funds { fail Refusal.too_dear(deal.holder, cost - funds) }
   Quote { price, cost, pried }
 }
 
@@ -184,8 +174,8 @@ fn to_pry(town: Town, tycoon: Tycoon, deal: Deal) -> Pried? {
 
   offered = town.held(:townsfolk, deal.company)
   if deal.count <= offered { return none }
-  most = raidable(town, tycoon, deal.company) else fail Refusal.too_few(offered)
-  if deal.count > offered + most.count { fail Refusal.too_few(offered + most.count) }
+  most = raidable(town, tycoon, deal.company) else fail Refusal.too_few(deal.company, offered)
+  if deal.count > offered + most.count { fail Refusal.too_few(deal.company, offered + most.count) }
   Pried { from: most.from, count: deal.count - offered }
 }
 
@@ -200,8 +190,8 @@ pub fn buy(edit town: Town, tycoon: Tycoon, deal: Deal) -> Quote {
 
   // A purchase is refused if the buyer isn't the tycoon's, or else if it would close a circle.
   spec is_theirs = answers_to(before.register, tycoon, deal.holder)
-  claim (fails :not_yours) == not is_theirs
-  claim (fails :circular)
+  claim (fails :not_yours(_)) == not is_theirs
+  claim (fails :circular(_, _))
     == (is_theirs and before.register.closes_a_circle(deal.holder, deal.company))
 
   // The refusal does come back, since nothing can panic but a sum that's too large for an Int.
@@ -256,9 +246,9 @@ pub fn sell(edit town: Town, tycoon: Tycoon, deal: Deal) {
   claim succeeds == may_sell(before, tycoon, deal)
   claim if fails { identical(town, before) } else { was_sold(before, town, deal) }
 
-  if not directs(town.register, tycoon, deal.holder) { fail Refusal.not_yours }
+  if not directs(town.register, tycoon, deal.holder) { fail Refusal.not_yours(deal.holder) }
   held = town.held(deal.holder, deal.company)
-  if held < deal.count { fail Refusal.too_few(held) }
+  if held < deal.count { fail Refusal.more_than_held(held) }
   trade(edit town, deal.company, deal.holder, :townsfolk, deal.count, town.price(deal.company))
 }
 

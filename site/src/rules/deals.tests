@@ -27,19 +27,19 @@ test "the bank lends up to half of the assets, counting the new shares, and not 
   var town = bare_town()
   expect quote(town, :you, by_ladders(60, :laundry)).cost == 6_000
   set_cash(edit town, :ladders, -1)
-  expect quote(town, :you, by_ladders(60, :laundry)) fails Refusal.too_dear(1)
+  expect quote(town, :you, by_ladders(60, :laundry)) fails Refusal.too_dear(:company(:ladders), 1)
 }
 
 test "the bank lends nothing to a person" {
   deal = Deal { holder: :tycoon(:you), company: :bakery, count: 1 }
-  expect quote(bare_town(), :you, deal) fails Refusal.too_dear(80)
+  expect quote(bare_town(), :you, deal) fails Refusal.too_dear(:tycoon(:you), 80)
 }
 
 test "you can't deal for a company that you don't control" {
   var town = town_with_rival(51)
   deal = Deal { holder: :company(:hatters), company: :bakery, count: 1 }
-  expect buy(edit town, :you, deal) fails Refusal.not_yours
-  expect sell(edit town, :you, deal) fails Refusal.not_yours
+  expect buy(edit town, :you, deal) fails Refusal.not_yours(:company(:hatters))
+  expect sell(edit town, :you, deal) fails Refusal.not_yours(:company(:hatters))
 }
 
 test "fifty votes don't let you deal for a company, and fifty-one do" {
@@ -47,8 +47,8 @@ test "fifty votes don't let you deal for a company, and fifty-one do" {
   give(edit town, :company(:ladders), 50, :dairy)
   give(edit town, :company(:dairy), 5, :bakery)
   deal = Deal { holder: :company(:dairy), company: :bakery, count: 1 }
-  expect buy(edit town, :you, deal) fails Refusal.not_yours
-  expect sell(edit town, :you, deal) fails Refusal.not_yours
+  expect buy(edit town, :you, deal) fails Refusal.not_yours(:company(:dairy))
+  expect sell(edit town, :you, deal) fails Refusal.not_yours(:company(:dairy))
 
   give(edit town, :tycoon(:you), 1, :dairy)
   expect buy(edit town, :you, deal) succeeds
@@ -60,7 +60,7 @@ test "a circle is refused, however much money there is" {
   give(edit town, :company(:ladders), 51, :bakery)
   set_cash(edit town, :bakery, 50_000)
   deal = Deal { holder: :company(:bakery), company: :ladders, count: 1 }
-  expect buy(edit town, :you, deal) fails Refusal.circular
+  expect buy(edit town, :you, deal) fails Refusal.circular(:company(:bakery), :ladders)
 }
 
 test "a circle through all twelve companies is refused, even where it would take a raid" {
@@ -73,7 +73,7 @@ test "a circle through all twelve companies is refused, even where it would take
   before = copy town
   for company in Company.all {
     deal = Deal { holder: :company(:power), company, count: 1 }
-    expect buy(edit town, :you, deal) fails Refusal.circular
+    expect buy(edit town, :you, deal) fails Refusal.circular(:company(:power), _)
   }
 
   expect town == before
@@ -90,12 +90,18 @@ test "a raid pays half as much again for every share, and pays those that it tak
 }
 
 test "sixty-one shares are too many for one raid, but sixty aren't" {
-  expect quote(town_with_rival(61), :you, by_ladders(51, :bakery)) fails Refusal.too_few(49)
+  expect quote(town_with_rival(61), :you, by_ladders(51, :bakery)) fails Refusal.too_few(
+    :bakery,
+    49,
+  )
   expect quote(town_with_rival(60), :you, by_ladders(50, :bakery)).pried?.count == 10
 }
 
 test "a tycoon's own shares are safe until they're down to one company" {
-  expect quote(town_with_rival(51), :you, by_ladders(51, :hatters)) fails Refusal.too_few(49)
+  expect quote(town_with_rival(51), :you, by_ladders(51, :hatters)) fails Refusal.too_few(
+    :hatters,
+    49,
+  )
   expect quote(town_with_rival(50), :you, by_ladders(51, :hatters)).pried?.from
     == Holder.tycoon(:vane)
 }
@@ -107,13 +113,13 @@ test "you can't raid your own companies" {
     holder: :tycoon(:you),
     company: :bakery,
     count: 1,
-  }) fails Refusal.too_few(0)
+  }) fails Refusal.too_few(:bakery, 0)
 }
 
 test "a sale brings in the usual price" {
   var town = bare_town()
   give(edit town, :company(:ladders), 51, :bakery)
-  expect sell(edit town, :you, by_ladders(52, :bakery)) fails Refusal.too_few(51)
+  expect sell(edit town, :you, by_ladders(52, :bakery)) fails Refusal.more_than_held(51)
   sell(edit town, :you, by_ladders(1, :bakery))
   expect town.cash(:company(:ladders)) == 80
   expect controller(town.register, :bakery) is none
@@ -124,7 +130,7 @@ test "a raid pries from the largest holder, and from nobody else" {
   give(edit town, :company(:hotel), 45, :bakery)
   expect quote(town, :you, by_ladders(35, :bakery)).pried
     == Pried { from: :company(:hotel), count: 10 }
-  expect quote(town, :you, by_ladders(36, :bakery)) fails Refusal.too_few(35)
+  expect quote(town, :you, by_ladders(36, :bakery)) fails Refusal.too_few(:bakery, 35)
 }
 
 test "no purchase leaves its buyer over the loan limit, or breaks a stake of sixty-one" (

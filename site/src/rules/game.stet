@@ -1,11 +1,12 @@
 // One game: a town, eight years, and the moves that you've made.
 import ./cast { Company, Holder }
 import ./control { answers_to, controls, say }
-import ./deals { Deal, Refusal, buy, may_buy, may_sell, sell, was_bought, was_sold }
+import ./deals { Deal, buy, may_buy, may_sell, sell, was_bought, was_sold }
 import ./founding { first_year, found_town, last_year, write_almanac }
 import ./inside { may_sell_inside, sell_inside, was_sold_inside }
 import ./ious { Iou }
 import ./lending { lend, may_lend, may_repay, only_lent, repay }
+import ./refusal { Refusal }
 import ./report { Report }
 import ./rivals { Plan, make_plans }
 import ./town { Payout, Town, books_balance }
@@ -149,7 +150,7 @@ pub fn Game.play(edit self, move: Move) {
     if before.reports.size < 8
         and before.purchases_left > 0
         and answers_to(before.town.register, :you, deal.holder) {
-      fails :circular
+      fails :circular(_, _)
     }
   }
 
@@ -181,24 +182,24 @@ pub fn Game.play(edit self, move: Move) {
   if @is_over() { fail Refusal.game_over }
   match move {
     :buy(deal) => {
-      if @purchases_left == 0 { fail Refusal.no_deals_left }
+      if @purchases_left == 0 { fail Refusal.no_purchases_left }
       _ = buy(edit @town, :you, deal)
       @purchases_left -= 1
     }
     :sell(deal) => sell(edit @town, :you, deal)
     :set_payout(company, payout) => {
-      if not controls(@town.register, :you, company) { fail Refusal.not_yours }
+      if not controls(@town.register, :you, company) { fail Refusal.not_yours(:company(company)) }
       @town.payouts[Int(company)] = payout
     }
     :end_year => return @end_year()
     :lend(iou) => {
-      if @purchases_left == 0 { fail Refusal.no_deals_left }
+      if @purchases_left == 0 { fail Refusal.no_purchases_left }
       lend(edit @town, iou)
       @purchases_left -= 1
     }
     :repay(iou) => repay(edit @town, iou)
     :sell_inside(deal, buyer) => {
-      if @purchases_left == 0 { fail Refusal.no_deals_left }
+      if @purchases_left == 0 { fail Refusal.no_purchases_left }
       sell_inside(edit @town, deal, buyer)
       @purchases_left -= 1
     }

@@ -15,10 +15,10 @@ test "the whole of the first town can be won, and kept through the crash" {
 
 test "there are two purchases a year, and a refused one isn't counted" {
   var game = Game(first_town)
-  expect game.play(purchase(:ladders, 100, :power)) fails Refusal.too_dear(_)
+  expect game.play(purchase(:ladders, 100, :power)) fails Refusal.too_dear(_, _)
   game.play(purchase(:ladders, 51, :bakery))
   game.play(purchase(:bakery, 1, :dairy))
-  expect game.play(purchase(:bakery, 1, :dairy)) fails Refusal.no_deals_left
+  expect game.play(purchase(:bakery, 1, :dairy)) fails Refusal.no_purchases_left
   game.play(:sell(Deal { holder: :company(:bakery), company: :dairy, count: 1 }))
   game.play(:end_year)
   expect game.purchases_left == 2 and game.year() == 1923
@@ -26,14 +26,14 @@ test "there are two purchases a year, and a refused one isn't counted" {
 
 test "only your own companies' dividends can be set" {
   var game = Game(first_town)
-  expect game.play(:set_payout(:hatters, :strip)) fails Refusal.not_yours
+  expect game.play(:set_payout(:hatters, :strip)) fails Refusal.not_yours(:company(:hatters))
 }
 
 test "a company's dividend can be set with fifty-one votes, and not with one or with fifty" {
   for count in [1, 50] {
     var game = Game(first_town)
     game.play(purchase(:ladders, count, :bakery))
-    expect game.play(:set_payout(:bakery, :strip)) fails Refusal.not_yours
+    expect game.play(:set_payout(:bakery, :strip)) fails Refusal.not_yours(:company(:bakery))
   }
 
   game = replay(first_town, [purchase(:ladders, 51, :bakery), :set_payout(:bakery, :strip)])
@@ -43,8 +43,11 @@ test "a company's dividend can be set with fifty-one votes, and not with one or 
 test "a circular purchase is refused, and doesn't use up a purchase" {
   var game = Game(first_town)
   game.play(purchase(:ladders, 51, :bakery))
-  expect game.play(purchase(:bakery, 1, :ladders)) fails Refusal.circular
-  expect game.play(purchase(:bakery, 1, :bakery)) fails Refusal.circular
+  expect game.play(purchase(:bakery, 1, :ladders)) fails Refusal.circular(
+    :company(:bakery),
+    :ladders,
+  )
+  expect game.play(purchase(:bakery, 1, :bakery)) fails Refusal.circular(:company(:bakery), :bakery)
   expect game.purchases_left == 1
 }
 

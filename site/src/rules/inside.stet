@@ -1,7 +1,8 @@
 // An inside sale, in which shares go from one holder on your side to another.
 import ./cast { Company, Holder, company_count }
 import ./control { answers_to, directs, say, say_among }
-import ./deals { Deal, Refusal, may_sell, only_traded, price_up, trade }
+import ./deals { Deal, may_sell, only_traded, price_up, trade }
+import ./refusal { Refusal }
 import ./town { Town, assets_among, loan_limit, share_value, shortfall }
 
 // The rule of inside sales. What the townsfolk hold has no part in it.
@@ -31,14 +32,12 @@ pub fn sell_inside(edit town: Town, deal: Deal, buyer: Holder) {
   claim if fails { identical(town, before) } else { was_sold_inside(before, town, deal, buyer) }
 
   Deal { holder: seller, company, count } = deal
-  if not directs(town.register, :you, seller) or not directs(town.register, :you, buyer) {
-    fail Refusal.not_yours
-  }
-
+  if not directs(town.register, :you, seller) { fail Refusal.not_yours(seller) }
+  if not directs(town.register, :you, buyer) { fail Refusal.not_yours(buyer) }
   if buyer == seller { fail Refusal.sells_to_itself }
-  if town.register.would_be_circular(buyer, company) { fail Refusal.circular }
+  if town.register.would_be_circular(buyer, company) { fail Refusal.circular(buyer, company) }
   held = town.held(seller, company)
-  if held < count { fail Refusal.too_few(held) }
+  if held < count { fail Refusal.more_than_held(held) }
   terms = price_up(town, Deal { ..deal, holder: buyer }, none)
   trade(edit town, company, seller, buyer, count, terms.price)
 }

@@ -29,7 +29,7 @@ fn forced_sales(game: Game, company: Company) -> List<Sale> {
 test "an inside sale pays off the seller's loan, takes a purchase, and changes no price" {
   before = played(two_stakes())
   expect before.town.loan(:company(:ladders)) == 19_866 and Outlook(before).trials[0].kept == 2
-  expect before.after(inside_sale(:ladders, 62, :bakery, :dairy)) fails Refusal.too_few(61)
+  expect before.after(inside_sale(:ladders, 62, :bakery, :dairy)) fails Refusal.more_than_held(61)
   game = restacked()
   expect cash_and_limit(game, :ladders) == (-9_374, 16_084)
   expect cash_and_limit(game, :dairy) == (12_408, 15_246)
@@ -55,7 +55,10 @@ test "a stake on the right rung comes through the slump" {
 
 test "the buyer borrows within its limit, and a slump can then make it sell" {
   var game = played(two_stakes()).after(:end_year)
-  expect game.play(inside_sale(:ladders, 61, :dairy, :bakery)) fails Refusal.too_dear(35)
+  expect game.play(inside_sale(:ladders, 61, :dairy, :bakery)) fails Refusal.too_dear(
+    :company(:bakery),
+    35,
+  )
   game.play(inside_sale(:ladders, 60, :dairy, :bakery))
   expect game.town.cash(:company(:ladders)) == 8_559
   expect cash_and_limit(game, :bakery) == (-18_500, 18_700)
@@ -69,13 +72,16 @@ test "you buy with your own cash and sell in your own name, until the purchases 
   var game = restacked().after(:end_year)
   one = Deal { holder: :company(:dairy), company: :bakery, count: 1 }
   expect game.town.cash(you) == 204
-  expect game.play(:sell_inside(Deal { ..one, count: 2 }, you)) fails Refusal.too_dear(174)
+  expect game.play(:sell_inside(Deal { ..one, count: 2 }, you)) fails Refusal.too_dear(
+    :tycoon(:you),
+    174,
+  )
   game.play(:sell_inside(one, you))
   expect game.town.cash(you) == 15
   game.play(:sell_inside(Deal { ..one, holder: you }, :company(:ladders)))
   expect game.town.cash(you) == 204 and game.town.loan(:company(:ladders)) == 8_987
 
-  expect game.play(inside_sale(:dairy, 1, :bakery, :ladders)) fails Refusal.no_deals_left
+  expect game.play(inside_sale(:dairy, 1, :bakery, :ladders)) fails Refusal.no_purchases_left
   game.play(:sell(one))
   expect game.town.cash(:company(:dairy)) == 14_030
 }
@@ -95,15 +101,18 @@ test "the seller and the buyer are two holders on your side, and make no circle"
   game = restacked()
   one = Deal { holder: :company(:dairy), company: :bakery, count: 1 }
   for buyer in [Holder.townsfolk, :tycoon(:vane), :company(:hatters), :company(:power)] {
-    expect game.after(:sell_inside(one, buyer)) fails Refusal.not_yours
+    expect game.after(:sell_inside(one, buyer)) fails Refusal.not_yours(buyer)
   }
 
   hers = Deal { holder: :tycoon(:vane), company: :hatters, count: 1 }
-  expect game.after(:sell_inside(hers, :company(:dairy))) fails Refusal.not_yours
+  expect game.after(:sell_inside(hers, :company(:dairy))) fails Refusal.not_yours(:tycoon(:vane))
   expect game.after(:sell_inside(one, one.holder)) fails Refusal.sells_to_itself
   for buyer in [Company.ladders, :dairy, :bakery] {
     flagship = Deal { holder: you, company: :ladders, count: 1 }
-    expect game.after(:sell_inside(flagship, :company(buyer))) fails Refusal.circular
+    expect game.after(:sell_inside(flagship, :company(buyer))) fails Refusal.circular(
+      :company(buyer),
+      :ladders,
+    )
   }
 }
 
@@ -113,7 +122,10 @@ test "it's no raid when the townsfolk have none, and the bank lends not a dollar
   give(edit town, :company(:ladders), 100, :laundry)
   deal = Deal { holder: :company(:ladders), company: :laundry, count: 80 }
   set_cash(edit town, :bakery, -1)
-  expect sell_inside(edit town, deal, :company(:bakery)) fails Refusal.too_dear(1)
+  expect sell_inside(edit town, deal, :company(:bakery)) fails Refusal.too_dear(
+    :company(:bakery),
+    1,
+  )
   set_cash(edit town, :bakery, 0)
   sell_inside(edit town, deal, :company(:bakery))
   expect town.loan(:company(:bakery)) == 8_000 and town.cash(:company(:ladders)) == 8_000

@@ -1,8 +1,8 @@
 // Lending to one of your companies, repaying, and what comes of IOUs at a year's end.
 import ./cast { Company, Holder, Tycoon }
 import ./control { answers_to, controls, directs, say }
-import ./deals { Refusal }
 import ./ious { Iou }
+import ./refusal { Refusal }
 import ./town { Town, funds, loan_limit, share_value, worth_comes_from_above }
 
 // An IOU pays its lender this percentage a year.
@@ -43,15 +43,16 @@ pub fn lend(edit town: Town, iou: Iou) {
 
   borrower = Holder.company(iou.borrower)
   if not directs(town.register, :you, iou.lender) or not directs(town.register, :you, borrower) {
-    fail Refusal.not_yours
+    fail Refusal.side_not_yours
   }
 
   if iou.lender == borrower { fail Refusal.lends_to_itself }
   if iou.lender is :company(lender) and town.ious.owed(borrower, lender) > 0 {
-    fail Refusal.owes_borrower
+    fail Refusal.owes_borrower(iou.lender, iou.borrower)
   }
 
-  if iou.amount > town.cash(iou.lender) { fail Refusal.more_than_cash }
+  cash = town.cash(iou.lender)
+  if iou.amount > cash { fail Refusal.more_than_cash(iou.lender, cash) }
   town.pay(iou.lender, borrower, iou.amount)
   town.ious.add(iou)
 }
@@ -61,9 +62,11 @@ pub fn repay(edit town: Town, iou: Iou) {
   claim succeeds == may_repay(before, iou)
   claim if fails { identical(town, before) } else { only_lent(before, town, iou, -iou.amount) }
 
-  if not controls(town.register, :you, iou.borrower) { fail Refusal.not_yours }
-  if iou.amount > town.ious.owed(iou.lender, iou.borrower) { fail Refusal.more_than_owed }
-  if iou.amount > town.spare(:company(iou.borrower)) { fail Refusal.beyond_limit }
+  if not controls(town.register, :you, iou.borrower) { fail Refusal.side_not_yours }
+  owed = town.ious.owed(iou.lender, iou.borrower)
+  if iou.amount > owed { fail Refusal.more_than_owed(iou.lender, iou.borrower, owed) }
+  spare = town.spare(:company(iou.borrower))
+  if iou.amount > spare { fail Refusal.beyond_limit(iou.borrower, spare) }
   pay_back(edit town, iou)
 }
 

@@ -19,18 +19,25 @@ test "lending pays off the loan first, takes a purchase, and changes no price or
   var game = played([purchase(:ladders, 51, :dairy)])
   before = copy game
   expect Amount.of(0) is none
-  expect game.play(lends(:dairy, 22_001, :ladders)) fails Refusal.more_than_cash
+  expect game.play(lends(:dairy, 22_001, :ladders)) fails Refusal.more_than_cash(
+    :company(:dairy),
+    22_000,
+  )
   game.play(lends(:dairy, 10_000, :ladders))
   expect of_both(it => game.town.cash(:company(it))) == (4_580, 12_000)
   expect of_both(it => game.town.price(it)) == (220, 420)
   expect of_both(it => game.town.credit_limit(:company(it))) == (13_710, 10_000)
-  expect game.play(lends(:dairy, 1, :ladders)) fails Refusal.no_deals_left
+  expect game.play(lends(:dairy, 1, :ladders)) fails Refusal.no_purchases_left
   expect game.undone() == before and before.town.loan(:company(:ladders)) == 5_420
 }
 
 test "repaying takes no purchase, and leaves the town as if nothing had been lent" {
   var game = propped_up(10_000)
-  expect game.play(repays(:ladders, 10_001, :dairy)) fails Refusal.more_than_owed
+  expect game.play(repays(:ladders, 10_001, :dairy)) fails Refusal.more_than_owed(
+    :company(:dairy),
+    :ladders,
+    10_000,
+  )
   game.play(repays(:ladders, 6_000, :dairy))
   expect of_both(it => game.town.cash(:company(it))) == (-1_420, 18_000)
   expect owed_to_dairy(game) == 4_000
@@ -58,11 +65,11 @@ test "both sides have to be yours, and can't be the same company" {
   var town = ladder_of_three()
   town.pay(:townsfolk, :tycoon(:vane), 1_000)
   give(edit town, :company(:ladders), 50, :hotel)
-  expect lend(edit town, iou(:hotel, 1, :ladders)) fails Refusal.not_yours
-  expect lend(edit town, iou(:ladders, 1, :hotel)) fails Refusal.not_yours
+  expect lend(edit town, iou(:hotel, 1, :ladders)) fails Refusal.side_not_yours
+  expect lend(edit town, iou(:ladders, 1, :hotel)) fails Refusal.side_not_yours
   expect lend(edit town, iou(:dairy, 1, :dairy)) fails Refusal.lends_to_itself
   for lender in [Holder.tycoon(:vane), :townsfolk] {
-    expect lend(edit town, Iou { lender, borrower: :dairy, amount: 1 }) fails Refusal.not_yours
+    expect lend(edit town, Iou { lender, borrower: :dairy, amount: 1 }) fails Refusal.side_not_yours
   }
 }
 
@@ -71,13 +78,19 @@ test "lending again adds to the IOU, and nobody borrows from the bank to lend" {
   lend(edit town, iou(:ladders, 400, :bakery))
   lend(edit town, iou(:ladders, 600, :bakery))
   expect town.ious.all == [iou(:ladders, 1_000, :bakery)]
-  expect lend(edit town, iou(:ladders, 1, :bakery)) fails Refusal.more_than_cash
+  expect lend(edit town, iou(:ladders, 1, :bakery)) fails Refusal.more_than_cash(
+    :company(:ladders),
+    0,
+  )
 }
 
 test "a company can't lend to one that it owes, but IOUs make no circle" {
   var town = ladder_of_three()
   lend(edit town, iou(:ladders, 100, :dairy))
-  expect lend(edit town, iou(:dairy, 1, :ladders)) fails Refusal.owes_borrower
+  expect lend(edit town, iou(:dairy, 1, :ladders)) fails Refusal.owes_borrower(
+    :company(:dairy),
+    :ladders,
+  )
   lend(edit town, iou(:dairy, 200, :bakery))
   lend(edit town, iou(:bakery, 300, :ladders))
   expect [Company.ladders, :dairy, :bakery].map(it => town.ious.balance(:company(it)))
@@ -99,7 +112,7 @@ test "a lender that you've let go can still be repaid, but a borrower can't repa
   game.play(:sell(Deal { holder: :company(:ladders), company: :dairy, count: 1 }))
   game.play(repays(:ladders, 1, :dairy))
   game.play(:sell(Deal { holder: :tycoon(:you), company: :ladders, count: 1 }))
-  expect game.play(repays(:ladders, 1, :dairy)) fails Refusal.not_yours
+  expect game.play(repays(:ladders, 1, :dairy)) fails Refusal.side_not_yours
 }
 
 // Ends the year, and gives the news of its calls and of the Ladder Factory's forced sale.
@@ -117,7 +130,10 @@ test "an IOU pays interest, stops its borrower's dividend, and is called when it
   expect of_both(it => game.town.dividend(it)) == (0, 11) and game.town.payout(:ladders) == :half
   expect of_both(it => game.town.cash(:company(it))) == (5_301, 13_200)
   expect of_both(it => game.town.price(it)) == (233, 432) and owed_to_dairy(game) == 10_000
-  expect game.play(lends(:ladders, 1, :dairy)) fails Refusal.owes_borrower
+  expect game.play(lends(:ladders, 1, :dairy)) fails Refusal.owes_borrower(
+    :company(:ladders),
+    :dairy,
+  )
 
   expect end_year(edit game) == [News.called(iou(:dairy, 10_000, :ladders))]
   expect of_both(it => game.town.cash(:company(it))) == (-2_866, 24_600)
@@ -132,7 +148,7 @@ test "a repayment stops at the loan limit, but a call goes past it and forces a 
   expect game.town.loan(:company(:ladders)) == 11_755
   expect game.town.credit_limit(:company(:ladders)) == 28_397
   expect game.after(repays(:ladders, 16_642, :dairy)).town.loan(:company(:ladders)) == 28_397
-  expect game.play(repays(:ladders, 16_643, :dairy)) fails Refusal.beyond_limit
+  expect game.play(repays(:ladders, 16_643, :dairy)) fails Refusal.beyond_limit(:ladders, 16_642)
 
   sale = Sale { seller: :ladders, company: :dairy, count: 1, price: 385, short: 290 }
   expect end_year(edit game)
@@ -158,7 +174,10 @@ test "just enough money saves the bottom rung from a sale, and a dollar less doe
 test "you can lend from your own pocket, and a forced sale leaves the IOUs standing" {
   var game = eve_of_the_slump()
   yours = Iou { lender: :tycoon(:you), borrower: :ladders, amount: 51 }
-  expect game.play(:lend(Iou { ..yours, amount: 52 })) fails Refusal.more_than_cash
+  expect game.play(:lend(Iou { ..yours, amount: 52 })) fails Refusal.more_than_cash(
+    :tycoon(:you),
+    51,
+  )
   game.play(:lend(yours))
   game.play(lends(:dairy, 1_000, :ladders))
   expect end_year(edit game) is [:sold(_, _, [Sale { company: :dairy, count: 3, .. }])]
