@@ -17,6 +17,16 @@ pub fn percent(part: F64) -> Text {
 
 pub fn shares(count: Int) -> Text { count.with_noun("share", "shares") }
 
+// These two word the same figure, a holder's cash, which is negative while it has a loan. The first
+// follows a name in a list, and the second goes in a sentence.
+pub fn with_or_owing(cash: Int) -> Text {
+  if cash < 0 { "owing {dollars(-cash)}" } else { "with {dollars(cash)}" }
+}
+
+pub fn cash_or_loan(cash: Int) -> Text {
+  if cash < 0 { "a loan of {dollars(-cash)}" } else { "{dollars(cash)} in cash" }
+}
+
 pub fn name_of(holder: Holder) -> Str {
   match holder {
     :townsfolk => "Townsfolk"
@@ -58,5 +68,8 @@ expect dollars(1_234_567) == "$1,234,567" and dollars(-50) == "−$50"
 
 expect [0.0, 0.00001, 0.0046, 0.0677, 0.0999, 0.51].map(percent)
   == ["0%", "<0.01%", "0.46%", "6.8%", "10%", "51%"]
+
+expect [-50, 0].map(with_or_owing) == ["owing $50", "with $0"]
+expect [-50, 0].map(cash_or_loan) == ["a loan of $50", "$0 in cash"]
 
 expect list_of([:bakery, :dairy, :hotel]) == "the Bakery, the Dairy and the Grand Hotel"

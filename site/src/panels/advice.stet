@@ -31,16 +31,6 @@ fn is_allowed(town: Town, deal: Deal) -> Bool {
   true
 }
 
-pub fn means(town: Town, holder: Holder) -> Text {
-  loan = town.loan(holder)
-  if loan > 0 { "owing {dollars(loan)}" } else { "with {dollars(town.cash(holder))}" }
-}
-
-pub fn purse(town: Town, holder: Holder) -> Text {
-  loan = town.loan(holder)
-  if loan > 0 { "a loan of {dollars(loan)}" } else { "{dollars(town.cash(holder))} in cash" }
-}
-
 // Of those that may lend to `borrower`, the one with the most cash.
 pub fn suggested_lender(town: Town, borrower: Company) -> Holder {
   lenders = agents(town.register, :you).filter(holder => {

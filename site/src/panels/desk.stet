@@ -92,25 +92,25 @@ view Forms(game: Game) {
           key={@round}
           game={game}
           company={selection.company}
-          on.buy={session.play(:buy(value))}
+          on.play={session.play(value)}
         />
         :sell => <SellForm
           key={@round}
           game={game}
           company={selection.company}
-          on.sell={session.play(value)}
+          on.play={session.play(value)}
         />
         :borrow => <BorrowForm
           key={@round}
           game={game}
           company={selection.company}
-          on.borrow={session.play(:lend(value))}
+          on.play={session.play(value)}
         />
         :repay => <RepayForm
           key={@round}
           game={game}
           company={selection.company}
-          on.repay={session.play(:repay(value))}
+          on.play={session.play(value)}
         />
       }
     </tabs.Panel>

@@ -39,9 +39,10 @@ pub view CountField(edit count: Count?, children: view()) {
   </div>
 }
 
-pub view Preset(label: Str, shares: Count, edit count: Count?) {
-  <button type="button" class="small" aria-pressed={@count == shares} on.click={@count = shares}>
-    "{label}: {shares}"
+// A button that fills in a field, and looks pressed while the field has its number.
+pub view Preset<T: Copy + Equal + Owned>(label: Str, number: T, edit field: T?) {
+  <button type="button" class="small" aria-pressed={@field == number} on.click={@field = number}>
+    {label}
   </button>
 }
 
@@ -52,14 +53,7 @@ pub view AmountField(edit amount: Amount?, most: Amount?) {
     <div class="counts">
       <input id="amount" type="number" inputmode="numeric" min="1" value={edit @amount}/>
       if most is some(preset) {
-        <button
-          type="button"
-          class="small"
-          aria-pressed={@amount == preset}
-          on.click={@amount = preset}
-        >
-          "Most: {dollars(preset)}"
-        </button>
+        <Preset label="Most: {dollars(preset)}" number={preset} field={edit @amount}/>
       }
     </div>
   </div>
