@@ -41,7 +41,13 @@ pub fn go_on() {
     telling.told = telling.report.items.size
   } else {
     stop()
-    Window.focus("end-year")
-    if save.game.is_over() { Window.scroll_into_view("desk") }
+
+    // The focus goes to whichever button takes the place of the Gazette's.
+    if save.game.is_over() {
+      Window.focus("another-town")
+      Window.scroll_into_view("desk")
+    } else {
+      Window.focus("end-year")
+    }
   }
 }

@@ -145,7 +145,7 @@ test "a repayment stops at the loan limit, and shaking the ladder rehearses the 
     == "Even with all that the bank will lend, the Ladder Factory can repay only $16,642."
   tab.click("Most: $16,642")
   expect tab.is_enabled("Repay $16,642")
-  tab.click(css(".trials button", showing: "Slump"))
+  tab.click(css(".forecasts button", showing: "Slump"))
   tab.click("Skip ahead")
   expect stories(tab).has("An IOU of $22,000 is called, and the Ladder Factory repays the Dairy.")
   tab.click("Back to 1923")
@@ -166,7 +166,7 @@ test "on a phone and by keyboard, borrowing just enough ends the warning of a sl
   for key in ["right", "tab"] { tab.press(key) }
   while not tab.is_focused("Dollars") { tab.press("tab") }
   tab.type("Dollars", "1799")
-  expect tab.texts(css(".verdict li"))[0] == "In a slump you'd keep 2 of 2"
+  expect tab.texts(css(".deal-forecasts li"))[0] == "In a slump you'd keep 2 of 2"
   expect not tab.overflows_horizontally(css("html, [role=tablist], .deal"))
   tab.press("enter")
   expect tab.texts(css(".peril b")) == ["In the crash:"]

@@ -35,7 +35,7 @@ test "a save that stops early says where, and is kept until the rest is given up
   expect tab.has_text(css(".damage"), "It stopped in 1923")
 
   pick(tab, :power)
-  tab.click(css(".trials button", showing: "Crash"))
+  tab.click(css(".forecasts button", showing: "Crash"))
   tab.click("Skip ahead")
   tab.click("Back to 1923")
   tab.click("End 1923")
@@ -183,13 +183,13 @@ fn flawed_save(flaw: Flaw, place: u16) -> Text {
 type Arrival = on_opening | heard | unheard
 
 table Press | selector: Str {
-  end_year  | "#end-year"
+  end_year  | ":is(#end-year, #another-town)"
   undo      | ".desk-actions button:first-of-type"
   deal      | ".deal .primary"
   dividend  | ".dividend button:last-child"
   go_back   | ".timeline li:first-child button"
   new_town  | ".masthead nav button:last-child"
-  rehearse  | ".trials button:last-child"
+  rehearse  | ".forecasts button:last-child"
 }
 
 type Presses = List<Press> where 1 <= it.size <= 4

@@ -4,7 +4,7 @@ import ../rules/game { Game, Move }
 import ../rules/outlook { Outlook }
 import ../rules/town { Town }
 import ./advice { explain }
-import ./warnings { Verdict }
+import ./warnings { DealForecasts }
 
 // The town as a move would leave it, and what would then be coming at the year's end.
 pub data Preview { town: Town, outlook: Outlook }
@@ -43,7 +43,7 @@ pub view MoveForm<T: Copy + Owned>(
       match @prospect {
         :allowed(it, after) => {
           <p>outcome(it, after)</p>
-          <Verdict trials={after.outlook.trials}/>
+          <DealForecasts forecasts={after.outlook.forecasts}/>
         }
         :refused(reason) => <p class="refusal">{reason}</p>
       }

@@ -64,7 +64,9 @@ pub view Reckoning(game: Game) {
   </article>
   <footer class="desk-actions">
     <button on.click={session.ask_to(:start_again)}>"This town again"</button>
-    <button id="end-year" class="ink" on.click={session.ask_to(:leave_town)}>"Another town"</button>
+    <button id="another-town" class="ink" on.click={session.ask_to(:leave_town)}>
+      "Another town"
+    </button>
   </footer>
 }
 

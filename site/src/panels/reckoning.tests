@@ -1,6 +1,6 @@
 import test_tabs { css, wait }
-import ../rules/samples { bare_town, give, winning_moves }
-import ../steps { buy, end_year, make_move, open_game, yours }
+import ../rules/samples { bare_town, give, idle_years, winning_moves }
+import ../steps { buy, end_year, load, make_move, open_game, yours }
 
 test "each ending has its words" {
   expect epitaph(12, 12, true) == "The whole town, and it stood"
@@ -100,6 +100,15 @@ test "leaving asks first while the crash is still being told" with test_tabs {
   expect tab.is_visible("Leave this town?")
   tab.click("Cancel")
   expect tab.texts(css(".gazette .dateline span"))[0] == "31 December 1929"
+}
+
+test "after the Gazette, the focus is on the button that takes its place" with test_tabs {
+  tab = open_game()
+  load(tab, idle_years(6))
+  end_year(tab)
+  expect tab.is_focused("End 1929")
+  end_year(tab)
+  expect tab.is_focused("Another town")
 }
 
 test "one Enter too many at the end of a game doesn't erase it" with test_tabs {

@@ -64,7 +64,7 @@ test "the seller that you choose is the one that sells" {
   tab.click("Sell shares")
   choose(tab, "Seller", :company(:bakery))
   tab.click("All: 21")
-  expect tab.texts(css(".verdict b")) == ["2 of 2", "2 of 2"]
+  expect tab.texts(css(".deal-forecasts b")) == ["2 of 2", "2 of 2"]
   tab.click(css("#sell"))
   expect tab.texts(css(".holders li")) == ["Ladder Factory 30", "Townsfolk 70"]
 }
@@ -89,14 +89,14 @@ fn stands_on(tab: BrowserTab, company: Company, support: Company) -> Bool {
 test "the Bakery is sold to the Dairy, which outlasts a reload and can be undone" {
   tab = open_game()
   load(tab, two_stakes())
-  expect tab.texts(css(".trials button"))[0] == "Slump: 2 of 3"
+  expect tab.texts(css(".forecasts button"))[0] == "Slump: 2 of 3"
   offer(tab, :company(:ladders), 62, :bakery, :company(:dairy))
   expect prospect(tab) == "Choose from 1 to 61 shares." and tab.is_disabled("Sell")
   tab.click("All: 61")
   expect prospect(tab)
     == "This would leave the Ladder Factory with a loan of $9,374, and the Dairy with $12,408 in "
       + "cash. It takes a purchase."
-  expect tab.texts(css(".verdict li"))[0] == "In a slump you'd keep 3 of 3"
+  expect tab.texts(css(".deal-forecasts li"))[0] == "In a slump you'd keep 3 of 3"
   tab.click("Sell for $10,492")
   for _ in 0..2 {
     pick(tab, :ladders)
@@ -109,7 +109,7 @@ test "the Bakery is sold to the Dairy, which outlasts a reload and can be undone
     expect_figures(tab, ["A share $172", "You own 19%"])
     expect tab.texts(css(".holders li")) == ["Dairy 61", "Townsfolk 39"]
     expect stands_on(tab, :bakery, :dairy) and tab.is_visible("1 purchase left")
-    expect tab.texts(css(".trials button"))[0] == "Slump: 3 of 3"
+    expect tab.texts(css(".forecasts button"))[0] == "Slump: 3 of 3"
     expect tab.count(css("[data-company=ladders] .shaky")) == 0
     tab.reload()
   }
@@ -159,7 +159,7 @@ test "the form says why a buyer is refused, and what a slump would do to one tha
   expect prospect(tab).starts_with(
     "This would leave the Ladder Factory with $8,559 in cash, and the Bakery with a loan of $18,500."
   )
-  expect tab.texts(css(".verdict li"))[0] == "In a slump you'd keep 2 of 3"
+  expect tab.texts(css(".deal-forecasts li"))[0] == "In a slump you'd keep 2 of 3"
   tab.click("Sell for $28,200")
   end_year(tab)
   expect yours(tab) == ["Ladder Factory", "Bakery"]

@@ -7,7 +7,7 @@ pub view Timeline(past: [Weather], this_year: Int, on.rewind: Int) {
   <ol class="timeline" aria-label="The years">
     for year in first_year..=last_year {
       weather = past.get(year - first_year)
-      note = weather?.title else forecast(past, year)
+      note = weather?.title else what_is_feared(past, year)
       <li
         class={weather?.name else "future"}
         aria-current={if year == this_year { "step" } else { "false" }}
@@ -34,7 +34,7 @@ view Year(year: Int, note: Str) {
   <span>{note}</span>
 }
 
-fn forecast(past: [Weather], year: Int) -> Str {
+fn what_is_feared(past: [Weather], year: Int) -> Str {
   if year == last_year { return "Crash!" }
   if earliest_slump <= year <= latest_slump and not past.has(:slump) { "Slump?" } else { "·" }
 }

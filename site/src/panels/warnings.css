@@ -12,7 +12,7 @@ b { font-family: var(--font-heading) }
 small { display: block; color: var(--faint-ink); font-size: .8rem }
 small.alarm { color: var(--alarm); font-weight: 700 }
 
-.trials {
+.forecasts {
   display: flex;
   flex-wrap: wrap;
   align-content: start;
@@ -20,10 +20,10 @@ small.alarm { color: var(--alarm); font-weight: 700 }
   padding: 6px 12px;
   border-top: 4px solid var(--ink);
 }
-.trials p { width: 100% }
-.trials button { flex: 1; font-weight: 700; white-space: nowrap }
+.forecasts p { width: 100% }
+.forecasts button { flex: 1; font-weight: 700; white-space: nowrap }
 
-.verdict {
+.deal-forecasts {
   display: flex;
   flex-wrap: wrap;
   gap: 4px;
@@ -32,10 +32,20 @@ small.alarm { color: var(--alarm); font-weight: 700 }
   list-style: none;
   font-size: .78rem;
 }
-.verdict li { flex: auto; margin: 0; padding: 3px 2px; border-radius: 4px; text-align: center }
-.verdict b { font-family: inherit }
+.deal-forecasts li {
+  flex: auto;
+  margin: 0;
+  padding: 3px 2px;
+  border-radius: 4px;
+  text-align: center;
+}
+.deal-forecasts b { font-family: inherit }
 
-.trials button, .verdict li { border-color: #8fae86; background: #e2eed8; color: #24521f }
-.trials .alarm, .verdict .alarm { border-color: #d9998f; background: #fadfd6; color: var(--alarm) }
+.forecasts button, .deal-forecasts li { border-color: #8fae86; background: #e2eed8; color: #24521f }
+.forecasts .alarm, .deal-forecasts .alarm {
+  border-color: #d9998f;
+  background: #fadfd6;
+  color: var(--alarm);
+}
 
-@media (max-width: 700px) { .trials { grid-column: 1 / -1; padding-bottom: 10px } }
+@media (max-width: 700px) { .forecasts { grid-column: 1 / -1; padding-bottom: 10px } }

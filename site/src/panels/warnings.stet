@@ -1,7 +1,7 @@
 // The strip under the picture, which warns of the rivals' bids and of what the weather could do.
 import icons { Icon }
 import ../rules/cast { Company, Holder, Tycoon }
-import ../rules/outlook { Bid, Outlook, Trial }
+import ../rules/outlook { Bid, Outlook, Forecast }
 import ../rules/weather { Weather }
 import ../words { kind_of_year, list_of, shares, the }
 
@@ -23,23 +23,23 @@ pub view Warnings(outlook: Outlook, on.select: Company, on.shake: Weather) {
       }
     </div>
   }
-  <div class="trials" role="group" aria-labelledby="trials-label">
-    <p id="trials-label"><b>"Shake the ladder."</b>" If it hit now, you'd keep:"</p>
-    for trial in outlook.trials {
+  <div class="forecasts" role="group" aria-labelledby="forecasts-label">
+    <p id="forecasts-label"><b>"Shake the ladder."</b>" If it hit now, you'd keep:"</p>
+    for forecast in outlook.forecasts {
       <button
         class="small"
-        class.alarm={trial.kept < trial.at_stake}
-        on.click={on.shake(trial.weather)}
+        class.alarm={forecast.kept < forecast.at_stake}
+        on.click={on.shake(forecast.weather)}
       >
         <Icon
-          name={match trial.weather {
+          name={match forecast.weather {
             :boom => icons.sun
             :fair => icons.cloud_sun
             :slump => icons.cloud_rain
             :crash => icons.cloud_lightning
           }}
         />
-        "{label(trial.weather)}: {trial.kept} of {trial.at_stake}"
+        "{label(forecast.weather)}: {forecast.kept} of {forecast.at_stake}"
       </button>
     }
   </div>
@@ -66,12 +66,13 @@ fn prospects(bid: Bid) -> Text {
   "{remedy}, or you'll lose {if lost.size > 2 { "{lost.size} companies" } else { list_of(lost) }}."
 }
 
-// How your ladder would fare after a deal.
-pub view Verdict(trials: [Trial]) {
-  <ul class="verdict" aria-label="After this deal">
-    for trial in trials {
-      <li class.alarm={trial.kept < trial.at_stake}>
-        "In {kind_of_year(trial.weather)} you'd keep " <b>"{trial.kept} of {trial.at_stake}"</b>
+// A form's forecasts, which are for the town as its deal would leave it.
+pub view DealForecasts(forecasts: [Forecast]) {
+  <ul class="deal-forecasts" aria-label="After this deal">
+    for forecast in forecasts {
+      <li class.alarm={forecast.kept < forecast.at_stake}>
+        "In {kind_of_year(forecast.weather)} you'd keep "
+        <b>"{forecast.kept} of {forecast.at_stake}"</b>
       </li>
     }
   </ul>

@@ -67,7 +67,7 @@ test "a rival who has no bid to make is lying low" {
 test "shaking the ladder shows the crash, and changes nothing" {
   tab = open_game()
   pick(tab, :power)
-  expect tab.texts(css(".verdict li"))
+  expect tab.texts(css(".deal-forecasts li"))
     == ["In a slump you'd keep 1 of 2", "In the crash you'd keep 1 of 2"]
   tab.click(css("#buy"))
   expect tab.count(css("[data-company=ladders] .shaky")) == 1
@@ -94,9 +94,9 @@ test "shaking the ladder shows the crash, and changes nothing" {
 test "a larger dividend from above steadies the rung below" {
   tab = open_game()
   buy(tab, :ladders, 51, :power)
-  expect tab.texts(css(".trials button")) == ["Slump: 1 of 2", "Crash: 1 of 2"]
+  expect tab.texts(css(".forecasts button")) == ["Slump: 1 of 2", "Crash: 1 of 2"]
   tab.click("Strip it")
-  expect tab.texts(css(".trials button")) == ["Slump: 2 of 2", "Crash: 2 of 2"]
+  expect tab.texts(css(".forecasts button")) == ["Slump: 2 of 2", "Crash: 2 of 2"]
   expect tab.count(css("[data-company=ladders] .shaky")) == 0
 }
 
@@ -104,8 +104,8 @@ test "a fair year that would cost you more than the crash has a forecast, in red
   tab = open_game()
   load(tab, fair_weather_trap())
   expect yours(tab) == ["Ladder Factory", "Bakery"]
-  expect tab.texts(css(".trials button")) == ["Fair year: 1 of 2", "Crash: 2 of 2"]
-  expect tab.texts(css(".trials .alarm")) == ["Fair year: 1 of 2"]
+  expect tab.texts(css(".forecasts button")) == ["Fair year: 1 of 2", "Crash: 2 of 2"]
+  expect tab.texts(css(".forecasts .alarm")) == ["Fair year: 1 of 2"]
   end_year(tab)
   expect yours(tab) == ["Ladder Factory"]
 }
@@ -137,13 +137,13 @@ test "a form gives a fair year's forecast for just as long as that's worse than 
   load(tab, fair_weather_trap())
   open_form(tab, :brewery, "Sell shares")
   tab.type("Shares", "7")
-  expect tab.texts(css(".verdict li"))
+  expect tab.texts(css(".deal-forecasts li"))
     == ["In a fair year you'd keep 1 of 2", "In the crash you'd keep 2 of 2"]
-  expect tab.texts(css(".verdict .alarm")) == ["In a fair year you'd keep 1 of 2"]
+  expect tab.texts(css(".deal-forecasts .alarm")) == ["In a fair year you'd keep 1 of 2"]
   tab.type("Shares", "8")
-  expect tab.texts(css(".verdict li")) == ["In the crash you'd keep 2 of 2"]
+  expect tab.texts(css(".deal-forecasts li")) == ["In the crash you'd keep 2 of 2"]
   tab.click("Sell for $3,520")
-  expect tab.texts(css(".trials button")) == ["Crash: 2 of 2"]
+  expect tab.texts(css(".forecasts button")) == ["Crash: 2 of 2"]
 
   // A fair year would still force a sale, but it no longer has a forecast.
   pick(tab, :ladders)
@@ -163,7 +163,7 @@ test "a fair year has its forecast in the year of the slump too, and all three f
   ])
 
   forecasts: List<Text> = ["Fair year: 1 of 3", "Slump: 2 of 3", "Crash: 2 of 3"]
-  expect tab.texts(css(".trials button")) == forecasts
+  expect tab.texts(css(".forecasts button")) == forecasts
   strip = tab.bounding_box(css(".strip"))
   for forecast in forecasts {
     box = tab.bounding_box(forecast)
@@ -188,14 +188,14 @@ test "a boom has a forecast once it's worse than every bad year, and all four fi
   ]
 
   tab.type("Shares", "40")
-  expect tab.texts(css(".verdict li")) == others
+  expect tab.texts(css(".deal-forecasts li")) == others
   tab.type("Shares", "41")
-  expect tab.texts(css(".verdict li")) == [Text("In a boom you'd keep 1 of 3")] + others
+  expect tab.texts(css(".deal-forecasts li")) == [Text("In a boom you'd keep 1 of 3")] + others
   tab.type("Shares", "50")
   tab.click("Buy for $23,450")
   forecasts: List<Text> = ["Boom: 1 of 3", "Fair year: 1 of 3", "Slump: 2 of 3", "Crash: 2 of 3"]
-  expect tab.texts(css(".trials button")) == forecasts
-  expect tab.texts(css(".trials .alarm")) == forecasts
+  expect tab.texts(css(".forecasts button")) == forecasts
+  expect tab.texts(css(".forecasts .alarm")) == forecasts
   expect not tab.overflows_horizontally(css("html"))
 }
 
@@ -221,9 +221,9 @@ test "a boom's sale is on the card, and is the one that the boom brings" {
 
 test "a good year that's no worse than the bad ones has no forecast" {
   tab = open_game()
-  expect tab.texts(css(".trials button")) == ["Slump: 1 of 1", "Crash: 1 of 1"]
+  expect tab.texts(css(".forecasts button")) == ["Slump: 1 of 1", "Crash: 1 of 1"]
   load(tab, two_stakes())
-  expect tab.texts(css(".trials button")) == ["Slump: 2 of 3", "Crash: 2 of 3"]
+  expect tab.texts(css(".forecasts button")) == ["Slump: 2 of 3", "Crash: 2 of 3"]
 }
 
 test "with only one company, even your own shares are in danger, until you get a second" {

@@ -28,7 +28,7 @@ fn forced_sales(game: Game, company: Company) -> List<Sale> {
 
 test "an inside sale pays off the seller's loan, takes a purchase, and changes no price" {
   before = played(two_stakes())
-  expect before.town.loan(:company(:ladders)) == 19_866 and Outlook(before).trials[0].kept == 2
+  expect before.town.loan(:company(:ladders)) == 19_866 and Outlook(before).forecasts[0].kept == 2
   expect before.after(inside_sale(:ladders, 62, :bakery, :dairy)) fails Refusal.more_than_held(61)
   game = restacked()
   expect cash_and_limit(game, :ladders) == (-9_374, 16_084)
@@ -38,7 +38,7 @@ test "an inside sale pays off the seller's loan, takes a purchase, and changes n
     expect town.held(:townsfolk, :bakery) == 39
   }
 
-  expect game.town.held(:company(:dairy), :bakery) == 61 and Outlook(game).trials[0].kept == 3
+  expect game.town.held(:company(:dairy), :bakery) == 61 and Outlook(game).forecasts[0].kept == 3
   expect game.purchases_left == 1 and game.undone() == before
 }
 
@@ -131,8 +131,8 @@ test "it's no raid when the townsfolk have none, and the bank lends not a dollar
   expect town.loan(:company(:bakery)) == 8_000 and town.cash(:company(:ladders)) == 8_000
 }
 
-// The town after a sale by the ticket's words, or none if it's refused. This makes the sale first,
-// and only then asks the bank.
+// A slow model of "Selling to your own side" in README.md. It gives the town after a sale, or none
+// if that's refused. Unlike the code, it makes the sale first, and only then asks the bank.
 fn sold_by_hand(before: Town, deal: Deal, buyer: Holder) -> Town? {
   if buyer == deal.holder { return none }
   var town = copy before

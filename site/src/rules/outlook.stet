@@ -14,11 +14,10 @@ import ./weather { Weather }
 // now, though an earlier bid may take it before this one is made.
 pub data Bid { plan: Plan, outcome: Item, you_have_second: Bool }
 
-// A forecast: a kind of year, and how many of the companies that you have now would still be yours
-// after it.
-pub data Trial { key weather: Weather, report: Report, kept: Int, at_stake: Int }
+// A kind of year, and how many of the companies that you have now would still be yours after it.
+pub data Forecast { key weather: Weather, report: Report, kept: Int, at_stake: Int }
 
-pub data Outlook { bids: List<Bid> = [], trials: List<Trial> = [] }
+pub data Outlook { bids: List<Bid> = [], forecasts: List<Forecast> = [] }
 
 // How many of the companies that were yours `before` are still yours `after`.
 spec fn still_yours(before: Town, after: Town) -> Int {
@@ -31,13 +30,13 @@ pub fn Outlook.new(game: Game) -> Outlook {
   // Ending a year never leaves you fewer of the companies that you had than the worst forecast
   // said.
   claim if game.after(:end_year) returns next {
-    any trial in result.trials { trial.kept <= still_yours(game.town, next.town) }
+    any forecast in result.forecasts { forecast.kept <= still_yours(game.town, next.town) }
   }
 
-  claim identical(result.trials, forecasts(game))
+  claim identical(result.forecasts, make_forecasts(game))
 
-  trials = forecasts(game)
-  first = trials.first() else return Outlook {}
+  forecasts = make_forecasts(game)
+  first = forecasts.first() else return Outlook {}
 
   // A report begins with an item for each plan, whatever the weather turns out to be.
   bids = List.filled_by(game.plans.size, at => Bid {
@@ -46,7 +45,7 @@ pub fn Outlook.new(game: Game) -> Outlook {
     you_have_second: first.at_stake > 1,
   })
 
-  Outlook { bids, trials }
+  Outlook { bids, forecasts }
 }
 
 // How many of your companies you'd keep if this year had that weather.
@@ -63,26 +62,26 @@ spec fn has_forecast(game: Game, weather: Weather) -> Bool {
 }
 
 // They run from the best weather to the worst.
-fn forecasts(game: Game) -> List<Trial> {
+fn make_forecasts(game: Game) -> List<Forecast> {
   claim every weather: Weather {
-    result.any(trial => trial.weather == weather) == has_forecast(game, weather)
+    result.any(forecast => forecast.weather == weather) == has_forecast(game, weather)
   }
 
-  claim every trial in result { trial.kept == would_keep(game, trial.weather) }
+  claim every forecast in result { forecast.kept == would_keep(game, forecast.weather) }
 
-  bad = game.threats().map(weather => Trial(game, weather))
+  bad = game.threats().map(weather => Forecast(game, weather))
   if game.year() >= last_year { return bad }
-  good = [Trial(game, :boom), Trial(game, :fair)]
-  good.filter(trial => bad.all(threat => trial.kept < threat.kept)) + bad
+  good = [Forecast(game, :boom), Forecast(game, :fair)]
+  good.filter(forecast => bad.all(threat => forecast.kept < threat.kept)) + bad
 }
 
-fn Trial.new(game: Game, weather: Weather) -> Trial {
+fn Forecast.new(game: Game, weather: Weather) -> Forecast {
   claim result.weather == weather and result.kept == would_keep(game, weather)
 
   report = game.rehearse(weather)
   yours = empire(game.town.register, :you)
   kept = yours.count(company => controls(report.town.register, :you, company))
-  Trial { weather, report, kept, at_stake: yours.size }
+  Forecast { weather, report, kept, at_stake: yours.size }
 }
 
 pub fn Bid.is_foiled(self) -> Bool { @outcome.news is :foiled(_) }
@@ -100,20 +99,20 @@ pub fn Outlook.bidders(self, company: Company) -> List<Tycoon> {
 
 // The IOUs that will be called this year. That's settled by the bids, whatever the weather.
 pub fn Outlook.calls(self) -> List<Iou> {
-  trial = @trials.first() else return []
-  trial.report.items.filter_map(item => if item.news is :called(iou) { iou } else { none })
+  forecast = @forecasts.first() else return []
+  forecast.report.items.filter_map(item => if item.news is :called(iou) { iou } else { none })
 }
 
 // The news of what `company` would be forced to sell: in each good year that has a forecast, and in
 // the first of the bad years that would make it sell.
 pub fn Outlook.forced_sales(self, company: Company) -> List<(Weather, News)> {
   var sales = List<(Weather, News)>()
-  for trial in @trials {
-    item = trial.report.items.first_where(
+  for forecast in @forecasts {
+    item = forecast.report.items.first_where(
       it => it.news is :sold(seller, _, _) and seller == company
     ) else continue
-    sales.push((trial.weather, item.news))
-    if trial.weather.is_bad() { break }
+    sales.push((forecast.weather, item.news))
+    if forecast.weather.is_bad() { break }
   }
 
   sales

@@ -23,7 +23,7 @@ test "a company is warned of its own forced sale, and of no other's" {
   expect outlook.forced_sales(:power).is_empty()
 }
 
-// No game is known in which a boom has a forecast, so these are made up.
+// These forecasts are made up, so that each company sells in a different set of years.
 test "a company is warned of each good year that has a forecast, and of just one bad year" {
   selling: List<(Weather, List<Company>)> = [
     (:boom, [:dairy, :ladders]),
@@ -34,9 +34,14 @@ test "a company is warned of each good year that has a forecast, and of just one
 
   town = bare_town()
   outlook = Outlook {
-    trials: selling.map(((weather, sellers)) => {
+    forecasts: selling.map(((weather, sellers)) => {
       items = sellers.map(seller => Item { news: :sold(seller, 1, []), losses: [], town })
-      Trial { weather, report: Report { year: 1923, weather, items, town }, kept: 0, at_stake: 1 }
+      Forecast {
+        weather,
+        report: Report { year: 1923, weather, items, town },
+        kept: 0,
+        at_stake: 1,
+      }
     }),
   }
 
@@ -52,5 +57,6 @@ test "a fair year has its forecast in 1928 too, though that's always a boom" {
   ])
 
   expect game.year() == 1928
-  expect Outlook(game).trials.map(it => (it.weather, it.kept)) == [(Weather.fair, 2), (:crash, 3)]
+  expect Outlook(game).forecasts.map(it => (it.weather, it.kept))
+    == [(Weather.fair, 2), (:crash, 3)]
 }

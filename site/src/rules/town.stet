@@ -5,7 +5,7 @@ import ./register { Register, shares_issued }
 import ./weather { Weather }
 
 // The bank lends a company up to this percentage of the value of its works and its holdings.
-pub const lending_percent = 50
+pub const loan_limit_percent = 50
 
 // How much a company pays out at the end of a year. `strip` is all of its cash, and not just
 // profit.
@@ -141,7 +141,7 @@ pub fn Town.credit_limit(self, holder: Holder, bought: Int = 0) -> Int {
   claim result == loan_limit(self, holder, bought)
 
   :company(company) = holder else return 0
-  (@assets(company) + bought) * lending_percent / 100
+  (@assets(company) + bought) * loan_limit_percent / 100
 }
 
 // The cash that `holder` has or can still borrow. If this is negative, it's short of cash.
