@@ -79,7 +79,7 @@ view Debts(town: Town, company: Company) {
 
   if not @ious.is_empty() {
     <ul class="ious" aria-label="IOUs">
-      for iou in @ious key (iou.lender.seat(), iou.borrower) {
+      for iou in @ious key iou.sides() {
         <li>
           <span>
             if iou.borrower == company {

@@ -24,8 +24,7 @@ pub view Dealing(game: Game) {
 
   <div class="papers">
     <CompanyCard town={game.town} company={@company} is_over={false}>
-      for iou in session.outlook.calls().filter(it => it.involves(@company))
-          key (iou.lender.seat(), iou.borrower) {
+      for iou in session.outlook.calls().filter(it => it.involves(@company)) key iou.sides() {
         <p class="call"><b>"At the year's end: "</b>{story(:called(iou))}</p>
       }
       for (weather, news) in session.outlook.forced_sales(@company) key weather {

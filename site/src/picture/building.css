@@ -12,7 +12,6 @@
 .raised .plank { opacity: 1 }
 
 .sign { transition: translate .5s; text-anchor: middle }
-.side-sign .sign { translate: 83px -35px }
 .sign rect { fill: var(--sign, transparent); stroke: var(--sign-edge, none); stroke-width: 1.2 }
 .raised .sign rect { fill: var(--sign, var(--paper)); stroke: var(--sign-edge, var(--camp)) }
 .name { font: 700 11.5px var(--font-heading); fill: var(--sign-ink, var(--ink)) }

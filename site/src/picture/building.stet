@@ -5,8 +5,8 @@ import ../rules/town { Town }
 import ../rules/weather { Weather }
 import ../words { dollars, kind_of_year, owns, percent }
 import ./art { art_of, bulk }
-import ./layout { frontage }
 import ./lens { Lens }
+import ./sign { sign_height, sign_slide, sign_top, sign_width, street_sign_width }
 
 pub view Building(town: Town, company: Company, lens: Lens, has_side_sign: Bool) {
   live art = art_of(company)
@@ -21,14 +21,10 @@ pub view Building(town: Town, company: Company, lens: Lens, has_side_sign: Bool)
     "{dollars(town.price(company))} a share"
   }
 
-  // In the street, a sign and its border keep within their lot.
-  live sign_width = if @master is none { frontage - 2.0 } else { 94.0 }
+  live width = if @master is none { street_sign_width } else { sign_width }
+  live slide = sign_slide(has_side_sign and @master is not none)
 
-  <g
-    class="building"
-    class.raised={@master is not none}
-    class.side-sign={has_side_sign and @master is not none}
-  >
+  <g class="building" class.raised={@master is not none}>
     <rect class="reach" x="-40" y="-50" width="80" height="56"/>
     <g transform="scale({bulk(company)})">
       <path class="ghost" d={@art.walls}/>
@@ -45,10 +41,10 @@ pub view Building(town: Town, company: Company, lens: Lens, has_side_sign: Bool)
       </g>
     </g>
     <rect class="plank" x="-34" width="68" height="4" rx="2"/>
-    <g class="sign">
-      <rect x={-@sign_width / 2.0} y="4" width={@sign_width} height="31" rx="3"/>
-      <text class="name" y="18">{company.title}</text>
-      <text class="caption" y="30.5">{@caption}</text>
+    <g class="sign" style.translate="{@slide.0}px {@slide.1}px">
+      <rect x={-@width / 2.0} y={sign_top} width={@width} height={sign_height} rx="3"/>
+      <text class="name" y={sign_top + 14.0}>{company.title}</text>
+      <text class="caption" y={sign_top + 26.5}>{@caption}</text>
     </g>
   </g>
 }

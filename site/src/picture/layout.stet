@@ -40,6 +40,8 @@ pub data Rung { key company: Company, master: Tycoon, support: Holder, level: In
 // and `top` is negative if it has grown above the frame.
 pub data Layout { rungs: List<Rung>, spots: List<Spot>, top: F64, bottom: F64 }
 
+pub fn Layout.spot(self, holder: Holder) -> edit Spot { @spots[holder.seat()] }
+
 pub fn Layout.rung(self, company: Company) -> Rung? {
   @rungs.first_where(it => it.company == company)
 }
@@ -78,9 +80,7 @@ pub fn Layout.new(town: Town, frame: Frame) -> Layout {
     bottom: frame.height - (if growth > 0.0 { empty_street(rungs, frame) } else { 0.0 }),
   }
 
-  for company in Company.all {
-    layout.spots[Holder.company(company).seat()] = frame.lot(company)
-  }
+  for company in Company.all { layout.spot(:company(company)) = frame.lot(company) }
 
   // Signs hang to the right, so the ladders stand left of their slots' middles.
   var left = 0.2 * step - (if frame.has_side_signs() { 44.0 * scale } else { 0.0 })
@@ -107,13 +107,13 @@ fn slots_for(rungs: [Rung], tycoon: Tycoon, is_crowded: Bool) -> F64 {
 fn Layout.part_the_tycoons(edit self, frame: Frame) {
   var least = elbow_room, most = frame.width - name_width
   for tycoon in left_to_right {
-    edit spot = @spots[Holder.tycoon(tycoon).seat()]
+    edit spot = @spot(:tycoon(tycoon))
     spot.x = max(spot.x, least)
     least = spot.x + name_width + elbow_room
   }
 
   for tycoon in reverse left_to_right {
-    edit spot = @spots[Holder.tycoon(tycoon).seat()]
+    edit spot = @spot(:tycoon(tycoon))
     spot.x = min(spot.x, most)
     most = spot.x - name_width - elbow_room
   }
@@ -154,7 +154,7 @@ data Grid { frame: Frame, step: F64, rise: F64, scale: F64 }
 // allow(may-not-terminate): Each rung is a level above its support.
 fn Layout.place(edit self, holder: Holder, left: F64, slots: F64, grid: Grid) {
   middle = left + slots * grid.step / 2.0
-  @spots[holder.seat()] = if holder is :company(company) and @rung(company) is some(rung) {
+  @spot(holder) = if holder is :company(company) and @rung(company) is some(rung) {
     grid.spot(middle, rung.level)
   } else {
     Spot { x: min(middle, grid.frame.width - name_width), y: grid.frame.ground }

@@ -7,12 +7,12 @@ fn expect_tidy(town: Town, frame: Frame) {
   layout = Layout(town, frame)
   if frame != :tall { expect (layout.top, layout.bottom) == (0.0, frame.height) }
   for rung in layout.rungs {
-    spot = layout.spots[Holder.company(rung.company).seat()]
+    spot = layout.spot(:company(rung.company))
     expect 34.0 * spot.scale < spot.x < frame.width - 47.0 * spot.scale
-    expect layout.top + 50.0 * spot.scale < spot.y < layout.spots[rung.support.seat()].y
+    expect layout.top + 50.0 * spot.scale < spot.y < layout.spot(rung.support).y
     for other in layout.rungs {
       if other == rung { continue }
-      there = layout.spots[Holder.company(other.company).seat()]
+      there = layout.spot(:company(other.company))
       expect (there.x - spot.x).abs() > (frame.slot - 1.0) * spot.scale
         or (there.y - spot.y).abs() > (frame.rung - 1.0) * spot.scale
     }
@@ -59,13 +59,13 @@ test "on a phone, any town is tidy, and one that's up to five wide has lettering
   tops =
     layout.rungs.count(rung => not layout.rungs.any(it => it.support == :company(rung.company)))
   for company in Company.all {
-    spot = layout.spots[Holder.company(company).seat()]
+    spot = layout.spot(:company(company))
     expect spot.y + 35.0 * spot.scale < layout.bottom
     if tops <= 5 { expect 11.0 * spot.scale * 390.0 / Frame.tall.width >= 8.0 }
   }
 
   // A figure is 34 across, and a name ends up to 93 to the right of its middle.
-  [vane, you, grubb] = left_to_right.map(it => layout.spots[Holder.tycoon(it).seat()].x) else {
+  [vane, you, grubb] = left_to_right.map(it => layout.spot(:tycoon(it)).x) else {
     panic("there are three tycoons")
   }
 

@@ -33,13 +33,16 @@ pub fn sways(town: Town, is_storm: Bool) -> List<F64> {
   })
 }
 
+// There's a body for each holder, in the order of the layout's spots.
 pub fn at_rest(layout: Layout) -> List<Body> { layout.spots.map(spot => Body { spot }) }
+
+pub fn body_of(bodies: [Body], holder: Holder) -> edit Body { bodies[holder.seat()] }
 
 // Where the wind would have each holder be, `seconds` after the page opened.
 pub fn blown(layout: Layout, frame: Frame, sways: [F64], seconds: F64) -> List<Body> {
   var targets = at_rest(layout)
   for rung in layout.rungs {
-    edit target = targets[Holder.company(rung.company).seat()]
+    edit target = body_of(edit targets, :company(rung.company))
     height = (frame.ground - target.spot.y) / (frame.ground - layout.top)
 
     // A wave runs up each ladder, and the three ladders keep different time.

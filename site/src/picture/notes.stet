@@ -5,8 +5,9 @@ import ../rules/ious { Iou }
 import ../rules/town { Town }
 import ../words { dollars, the }
 import ./layout { Frame, Layout, Spot, tycoon_height }
-import ./motion { Body, at_rest }
+import ./motion { Body, at_rest, body_of }
 import ./rigging { along, tag_height, top_of }
+import ./sign { sign_height, sign_slide, sign_top, sign_width }
 
 const note_width = 56.0
 const note_height = 28.0
@@ -32,26 +33,25 @@ fn room_for_note(middle: Spot) -> Area {
   area(Spot { ..middle, scale: 1.0 }, -across, -down, across, down)
 }
 
+// A sign in the street is a little narrower than this.
+fn room_for_sign(building: Spot, is_beside: Bool) -> Area {
+  (across, down) = sign_slide(is_beside)
+  (left, top) = (across - sign_width / 2.0, down + sign_top)
+  area(building, left, top, left + sign_width, top + sign_height)
+}
+
 // What a note has to keep clear of: buildings, signs, tycoons, ladders and share counts.
 fn obstacles(layout: Layout, frame: Frame) -> List<Area> {
-  var taken = Tycoon.all.map(
-    it => area(layout.spots[Holder.tycoon(it).seat()], -17.0, -tycoon_height, 95.0, 3.0)
-  )
+  var taken = Tycoon.all.map(it => area(layout.spot(:tycoon(it)), -17.0, -tycoon_height, 95.0, 3.0))
   for company in Company.all {
-    spot = layout.spots[Holder.company(company).seat()]
+    spot = layout.spot(:company(company))
     taken.push(area(spot, -39.0, -52.0, 34.0, 4.0))
-    taken.push(
-      if frame.has_side_signs() and layout.rung(company) is not none {
-        area(spot, 36.0, -31.0, 130.0, 0.0)
-      } else {
-        area(spot, -47.0, 4.0, 47.0, 35.0)
-      }
-    )
+    taken.push(room_for_sign(spot, frame.has_side_signs() and layout.rung(company) is not none))
   }
 
   bodies = at_rest(layout)
   for rung in layout.rungs {
-    (foot, top) = (top_of(rung.support, bodies), layout.spots[Holder.company(rung.company).seat()])
+    (foot, top) = (top_of(rung.support, bodies), layout.spot(:company(rung.company)))
     taken.push(area(along(foot, top, tag_height(frame, layout, rung)), -28.0, -8.0, -6.0, 8.0))
     for step in 1..6 {
       taken.push(area(along(foot, top, F64(step) / 6.0), -6.0, -6.0, 6.0, 6.0))
@@ -63,7 +63,7 @@ fn obstacles(layout: Layout, frame: Frame) -> List<Area> {
 
 // A cord is tied to the middle of a building or a tycoon.
 fn knot(holder: Holder, bodies: [Body]) -> Spot {
-  along(bodies[holder.seat()].spot, top_of(holder, bodies), 0.5)
+  along(body_of(bodies, holder).spot, top_of(holder, bodies), 0.5)
 }
 
 fn halfway(iou: Iou, bodies: [Body]) -> Spot {
@@ -119,7 +119,7 @@ fn nearest_clear(iou: Iou, bodies: [Body], taken: [Area], picture: Area) -> Note
 pub view Notes(frame: Frame, town: Town, layout: Layout, bodies: [Body]) {
   live notes = hang_notes(town.ious.all, layout, frame)
 
-  for note in @notes key (note.iou.lender.seat(), note.iou.borrower) {
+  for note in @notes key note.iou.sides() {
     <g class="cord" data-from={note.iou.lender.seat()} data-to={note.iou.borrower.name}>
       <Cord
         from={knot(note.iou.lender, bodies)}
@@ -128,7 +128,7 @@ pub view Notes(frame: Frame, town: Town, layout: Layout, bodies: [Body]) {
       />
     </g>
   }
-  for note in @notes key (note.iou.lender.seat(), note.iou.borrower) {
+  for note in @notes key note.iou.sides() {
     (iou, middle) = (note.iou, note.middle(bodies))
     <g class="note" role="img" transform="translate({middle.x} {middle.y})">
       <title>"The {iou.borrower.title} owes {the(iou.lender)} {dollars(iou.amount)}"</title>

@@ -5,11 +5,11 @@ import ../rules/cast { Company, Holder }
 import ../rules/town { Town }
 import ./art { chimney_height, roof_height }
 import ./layout { Frame, Layout, Rung, Spot, tycoon_height }
-import ./motion { Body, at_rest }
+import ./motion { Body, at_rest, body_of }
 
 // Where a ladder stands on a holder, which is on a building's roof or in a tycoon's hands.
 pub fn top_of(holder: Holder, bodies: [Body]) -> Spot {
-  Body { spot, tilt, .. } = bodies[holder.seat()]
+  Body { spot, tilt, .. } = body_of(bodies, holder)
   height =
     spot.scale * (if holder is :company(company) { roof_height(company) } else { tycoon_height })
   Spot { ..spot, x: spot.x + height * (tilt * pi / 180.0).sin(), y: spot.y - height }
@@ -27,7 +27,7 @@ pub fn tag_height(frame: Frame, layout: Layout, rung: Rung) -> F64 {
   usual = if frame.has_side_signs() { 0.5 } else { 0.25 }
   :company(below) = rung.support else return usual
   foot = top_of(rung.support, at_rest(layout))
-  top = layout.spots[Holder.company(rung.company).seat()]
+  top = layout.spot(:company(rung.company))
   clearance = (chimney_height(below) - roof_height(below) + tag_reach) * foot.scale
   max(usual, clearance / (foot.y - top.y))
 }
@@ -37,7 +37,7 @@ pub view Ladders(town: Town, layout: Layout, bodies: [Body], is_payday: Bool) {
     <g class="ladder" data-from={rung.support.seat()} data-to={rung.company.name}>
       <Ladder
         foot={top_of(rung.support, bodies)}
-        top={bodies[Holder.company(rung.company).seat()].spot}
+        top={body_of(bodies, :company(rung.company)).spot}
         is_paying={is_payday and town.dividend(rung.company) > 0}
       />
     </g>
@@ -64,7 +64,7 @@ view Ladder(foot: Spot, top: Spot, is_paying: Bool) {
 pub view Tags(frame: Frame, town: Town, layout: Layout, bodies: [Body]) {
   for rung in layout.rungs {
     height = tag_height(frame, layout, rung)
-    top = bodies[Holder.company(rung.company).seat()].spot
+    top = body_of(bodies, :company(rung.company)).spot
     spot = along(top_of(rung.support, bodies), top, height)
     <g
       class="tag"
@@ -89,7 +89,7 @@ fn loose_stakes(town: Town, layout: Layout) -> List<Stake> {
 pub view Threads(town: Town, layout: Layout, bodies: [Body], selected: Company) {
   live stakes = loose_stakes(town, layout)
 
-  for stake in @stakes key (stake.holder.seat(), stake.company) {
+  for stake in @stakes key (stake.holder, stake.company) {
     from = top_of(stake.holder, bodies)
     to = top_of(:company(stake.company), bodies)
     <path

@@ -6,14 +6,14 @@ import ./art { bulk }
 fn expect_clear_counts(town: Town, frame: Frame) {
   layout = Layout(town, frame)
   for rung in layout.rungs {
-    top = layout.spots[Holder.company(rung.company).seat()]
+    top = layout.spot(:company(rung.company))
     middle = along(top_of(rung.support, at_rest(layout)), top, tag_height(frame, layout, rung)).y
 
     // The digits are 8 high, and these heights include the ink of each outline.
     underside = if frame.has_side_signs() { 4.5 } else { 35.6 }
     expect (middle - top.y) / top.scale - 4.0 > underside
     :company(below) = rung.support else continue
-    expect (layout.spots[rung.support.seat()].y - middle) / top.scale - 4.0 > 45.8 * bulk(below)
+    expect (layout.spot(rung.support).y - middle) / top.scale - 4.0 > 45.8 * bulk(below)
   }
 }
 

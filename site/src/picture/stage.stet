@@ -8,7 +8,7 @@ import ./building { Building, Signals }
 import ./figure { Figure }
 import ./layout { Layout }
 import ./lens { Lens }
-import ./motion { Body, at_rest, blown, sways }
+import ./motion { Body, at_rest, blown, body_of, sways }
 import ./notes { Notes }
 import ./rigging { Ladders, Tags, Threads }
 import ./scenery { Scenery, VacantLot }
@@ -60,7 +60,7 @@ pub view Stage(
       <Notes frame={@frame} town={town} layout={@layout} bodies={@bodies}/>
       <Ladders town={town} layout={@layout} bodies={@bodies} is_payday={mood == :payday}/>
       for tycoon in Tycoon.all {
-        <g class="camp-{tycoon.name}" transform={placement(@bodies[Holder.tycoon(tycoon).seat()])}>
+        <g class="camp-{tycoon.name}" transform={placement(body_of(@bodies, :tycoon(tycoon)))}>
           <Figure tycoon={tycoon} is_holding={@layout.rungs.any(it => it.master == tycoon)}/>
         </g>
       }
@@ -75,7 +75,7 @@ pub view Stage(
           on.click={on.select(company)}
           on.keydown.enter.prevent={on.select(company)}
           on.keydown.space.prevent={on.select(company)}
-          transform={placement(@bodies[Holder.company(company).seat()])}
+          transform={placement(body_of(@bodies, :company(company)))}
         >
           <Building
             town={town}

@@ -10,6 +10,9 @@ pub fn Iou.is_between(self, lender: Holder, borrower: Company) -> Bool {
   @lender == lender and @borrower == borrower
 }
 
+// What tells one IOU in the book from another, whatever its amount.
+pub fn Iou.sides(self) -> (Holder, Company) { (@lender, @borrower) }
+
 pub fn Iou.involves(self, company: Company) -> Bool {
   @borrower == company or @lender == :company(company)
 }
