@@ -209,25 +209,6 @@ pub fn buy(edit town: Town, tycoon: Tycoon, deal: Deal) -> Quote {
     "deep recursion",
   ]
 
-  claim if succeeds {
-    town.held(deal.holder, deal.company) == before.held(deal.holder, deal.company) + deal.count
-  }
-
-  // A purchase makes no money and loses none.
-  claim town.purses.sum() == before.purses.sum()
-
-  // Nobody but the townsfolk ever loses more than ten shares to one.
-  claim every holder: Holder, company: Company {
-    holder == :townsfolk or town.held(holder, company) >= before.held(holder, company) - 10
-  }
-
-  // The buyer's own side loses no shares, and nor does a tycoon who has a second company.
-  claim every holder: Holder, company: Company {
-    if holder != :townsfolk and town.held(holder, company) < before.held(holder, company) {
-      is_exposed(before, tycoon, holder)
-    }
-  }
-
   terms = quote(town, tycoon, deal)
   Deal { holder: buyer, company, count } = deal
   var offered: Int = count

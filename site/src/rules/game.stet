@@ -23,6 +23,8 @@ pub type Move =
   | repay(Iou)
   | sell_inside(deal: Deal, buyer: Holder)
 
+fn Move.takes_a_purchase(self) -> Bool { self is :buy(_) | :lend(_) | :sell_inside(_, _) }
+
 pub type Game {
   pub readonly number: Int,
   pub readonly town: Town,
@@ -180,31 +182,22 @@ pub fn Game.play(edit self, move: Move) {
   ]
 
   if @is_over() { fail Refusal.game_over }
+  purchases = if move.takes_a_purchase() { 1 } else { 0 }
+  if purchases > @purchases_left { fail Refusal.no_purchases_left }
   match move {
-    :buy(deal) => {
-      if @purchases_left == 0 { fail Refusal.no_purchases_left }
-      _ = buy(edit @town, :you, deal)
-      @purchases_left -= 1
-    }
+    :buy(deal) => _ = buy(edit @town, :you, deal)
     :sell(deal) => sell(edit @town, :you, deal)
     :set_payout(company, payout) => {
       if not controls(@town.register, :you, company) { fail Refusal.not_yours(:company(company)) }
       @town.payouts[Int(company)] = payout
     }
-    :end_year => return @end_year()
-    :lend(iou) => {
-      if @purchases_left == 0 { fail Refusal.no_purchases_left }
-      lend(edit @town, iou)
-      @purchases_left -= 1
-    }
+    :end_year => @end_year()
+    :lend(iou) => lend(edit @town, iou)
     :repay(iou) => repay(edit @town, iou)
-    :sell_inside(deal, buyer) => {
-      if @purchases_left == 0 { fail Refusal.no_purchases_left }
-      sell_inside(edit @town, deal, buyer)
-      @purchases_left -= 1
-    }
+    :sell_inside(deal, buyer) => sell_inside(edit @town, deal, buyer)
   }
 
+  @purchases_left = if move == :end_year { purchases_a_year } else { @purchases_left - purchases }
   @moves.push(move)
 }
 
@@ -225,8 +218,6 @@ fn Game.end_year(edit self) {
   report = @rehearse(@almanac[@reports.size])
   @town = report.town
   @reports.push(report)
-  @purchases_left = purchases_a_year
-  @moves.push(:end_year)
   @plans = if @is_over() { [] } else { make_plans(@town) }
 }
 
