@@ -1,5 +1,6 @@
-import test_tabs { becomes_true, css }
-import ./steps { buy, open_game, pick, press_sign }
+import test_tabs { becomes_true, css, wait }
+import ./rules/cast { Holder }
+import ./steps { buy, expect_figures, open_game, pick, press_sign, prospect, stories, yours }
 
 with test_tabs
 
@@ -12,6 +13,36 @@ test "the first picture has each tycoon's ladder, and the rest of the town in th
 
   // The Bakery has works of $8,000, and $8,800 in cash.
   expect tab.texts(css("[data-company=bakery] .caption")) == ["$168 a share"]
+}
+
+test "the first year in README.md plays as it's shown there" {
+  tab = open_game()
+  tab.click("Raid-proof: 61")
+  expect prospect(tab) == "You'd command it with 61 votes, and own 31%. It takes a loan of $9,620."
+  tab.click("Buy for $25,620")
+  expect_figures(tab, ["Cash $22,000"])
+
+  pick(tab, :brewery)
+  expect tab.value("Buyer") == "{Holder.company(:dairy).seat()}"
+  tab.click("Raid-proof: 61")
+  tab.click("Buy for $27,816")
+  expect tab.texts(css(".gauge strong")) == ["22%", "6.0%"]
+  expect tab.texts(css(".notice p"))
+    == ["Mrs. Vane wants the Grand Hotel", "Col. Grubb wants the Power Station"]
+  expect tab.texts(css(".forecasts button")) == ["Slump: 3 of 3", "Crash: 3 of 3"]
+
+  tab.click("End 1922")
+  wait(10s)
+  expect tab.texts(css(".gazette h2")) == ["A fair year for trade"]
+  expect stories(tab) == [
+    "Mrs. Vane's Picture House buys 61 shares of the Grand Hotel for $34,160.",
+    "Col. Grubb's Foundry buys 51 shares of the Power Station for $32,640.",
+    "Works are now valued at 100% of their fair worth.",
+    "Dividends come down the ladder, and $102 reaches your pocket.",
+  ]
+
+  tab.click("On to 1923")
+  expect yours(tab) == ["Ladder Factory", "Dairy", "Brewery"]
 }
 
 test "the scoreboard sets what you command against what you own" {
