@@ -20,10 +20,10 @@ import ./selection
 import ./session
 import ./telling { Telling }
 
-// There's one way to write the saved game.
+// Every write to storage goes through one function.
 claim never uses Storage.set except [save.write]
 
-// Only these take it, so nothing else on the page can change the game.
+// Only these may call that function, so nothing else on the page can change the game.
 claim never uses save.write except [
   session.play,
   session.undo,
@@ -37,7 +37,7 @@ claim before session.start(_) { dialog.confirm returned true }
 claim before session.rewind(_) { dialog.confirm returned true }
 claim before session.give_up_the_rest() { dialog.confirm returned true }
 
-// Every write follows one of the two checks that save.stet describes.
+// Every write is one of the two that save.stet says are safe.
 claim before save.write(_) {
   save.check returned :whole or (dialog.confirm returned true and save.ask_to_lose returned true)
 }

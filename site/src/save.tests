@@ -1,7 +1,9 @@
 import test_tabs { css, wait }
 import ./rules/deals { Deal }
 import ./rules/samples { inside_sale, lends, purchase, repays }
-import ./steps { buy, end_year, give_up, load, load_text, make_move, open_game, pick, stored_text, yours }
+import ./steps {
+  buy, end_year, give_up, load, load_text, make_move, open_game, pick, stored_text, yours,
+}
 
 with test_tabs
 

@@ -1,6 +1,9 @@
 import test_tabs { BrowserTab, css, wait }
 import ./rules/samples { idle_years, lends, purchase }
-import ./steps { choose, end_year, expect_figures, load, load_text, open_at_rest, open_game, pick, saved_text, stored_text }
+import ./steps {
+  choose, end_year, expect_figures, load, load_text, open_at_rest, open_game, pick, saved_text,
+  stored_text,
+}
 
 with test_tabs
 

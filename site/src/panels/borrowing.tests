@@ -1,7 +1,10 @@
 import test_tabs { BrowserTab, css }
 import ../rules/game { Move }
 import ../rules/samples { lends, overstretched, purchase }
-import ../steps { buy, choose, end_year, expect_figures, listed_ious, load, load_text, open_at_rest, open_form, open_game, pick, prospect, stories }
+import ../steps {
+  buy, choose, end_year, expect_figures, listed_ious, load, load_text, open_at_rest, open_form,
+  open_game, pick, prospect, stories,
+}
 
 with test_tabs
 

@@ -1,6 +1,9 @@
 import test_tabs { BrowserTab, css, wait }
 import ../rules/samples { idle_years, purchase, two_stakes, winning_moves }
-import ../steps { end_year, give_up, load, load_text, open_at_rest, open_game, pick, press_sign, saved_text, stored_text, yours }
+import ../steps {
+  end_year, give_up, load, load_text, open_at_rest, open_game, pick, press_sign, saved_text,
+  stored_text, yours,
+}
 
 with test_tabs
 

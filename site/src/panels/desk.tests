@@ -1,6 +1,9 @@
 import test_tabs { BrowserTab, css, wait }
 import ../rules/samples { idle_years, overstretched, purchase }
-import ../steps { buy, end_year, expect_figures, load, open_at_rest, open_game, pick, saved_text, stored_text, yours }
+import ../steps {
+  buy, end_year, expect_figures, load, open_at_rest, open_game, pick, saved_text, stored_text,
+  yours,
+}
 
 with test_tabs
 

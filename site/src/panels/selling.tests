@@ -1,6 +1,9 @@
 import test_tabs { BrowserTab, css }
 import ../rules/samples { inside_sale, lends, purchase, two_stakes }
-import ../steps { buy, choose, end_year, expect_figures, listed_ious, load, load_text, offer, open_at_rest, open_game, pick, prospect, yours }
+import ../steps {
+  buy, choose, end_year, expect_figures, listed_ious, load, load_text, offer, open_at_rest,
+  open_game, pick, prospect, yours,
+}
 
 with test_tabs
 

@@ -6,7 +6,10 @@ import ../rules/game { Game }
 import ../rules/report { Report }
 import ../rules/samples { before_boom_trap, fair_weather_trap, purchase, two_stakes }
 import ../rules/town { Town }
-import ../steps { buy, choose, end_year, load, open_at_rest, open_form, open_game, pick, stored_text, stories, yours }
+import ../steps {
+  buy, choose, end_year, load, open_at_rest, open_form, open_game, pick, stored_text, stories,
+  yours,
+}
 
 with test_tabs
 
